@@ -106,6 +106,8 @@ fn Heap.place(edit self, key: Str, encoded: [u8]) {
   for part in encoded.chunks(page.capacity(@images.page_size) - rows.overhead) {
     cell_size = rows.overhead + part.size
     number = @space.page_for(cell_size)
+
+    // allow(slow-guard): one pass over the slots is cheap, and an overfull page would lose rows.
     slot = @edit_page(number, contents => page.allocate(edit contents, cell_size))
     @note_room(number)
     pieces.push(Piece { address: Address { page: number, slot: u16(slot) }, size: part.size })
