@@ -1,0 +1,79 @@
+// Every file of a store is a run of frames, so that torn or damaged bytes are noticed.
+//
+//     CRC-32C of the rest | the frame's own offset | size of the body | body
+//
+// The checksum starts from the file's label. With the offset, that keeps a frame from passing
+// anywhere but where it was written, as stale blocks might after a power cut.
+import crc
+import io
+
+pub const header_size = 20
+
+pub data Damaged { file: Text, problem: Text }
+
+pub fn encode(label: u32, offset: Size, body: [u8]) -> List<u8> {
+  var frame = List.filled(4, u8(0))
+  frame.put_le64(u64(offset))
+  frame.put_le64(u64(body.size))
+  frame.extend(body)
+  frame.store_le32(0, crc.crc32c(label, frame[4..]))
+  frame
+}
+
+// The size of the frame whose header begins `data`, if it belongs at `offset` and fits in `limit`.
+fn frame_size(data: [u8], offset: Size, limit: Int) -> Int? {
+  if try data.le64(4) != u64(offset) { return none }
+  body_size = try Size.of(try data.le64(12))
+  if body_size > limit - header_size { none } else { header_size + body_size }
+}
+
+// Returns the body of the frame that begins `data`, which was read from `offset`.
+pub fn parse(label: u32, offset: Size, data: [u8]) -> [u8]? {
+  size = try frame_size(data, offset, data.size)
+  if data.load_le32(0) != crc.crc32c(label, data[4..size]) { return none }
+  data[header_size..size]
+}
+
+// Whether a whole frame begins anywhere in `data`, which was read from `offset`.
+pub fn has_any(label: u32, offset: Size, data: [u8]) -> Bool {
+  for at in 0..data.size {
+    if parse(label, offset + at, data[at..]) is not none { return true }
+  }
+
+  false
+}
+
+// Reads the body of a frame that's known to have been saved, and to end by `file_size`.
+pub fn read_at(file: io.File, file_size: Size, label: u32, offset: Size) -> List<u8> {
+  if file.read_exact(offset, header_size) is some(header)
+      and frame_size(header, offset, file_size - offset) is some(size)
+      and file.read_exact(offset, size) is some(frame)
+      and parse(label, offset, frame) is some(body) {
+    return body.list()
+  }
+
+  fail Damaged { file: file.name, problem: "the record at byte {offset} is missing or damaged" }
+}
+
+// Durably adds a frame at `offset`, in place of whatever a crash left there, and returns its end.
+// The file is locked meanwhile, so a reader that takes its lock never sees a write in progress.
+pub fn append(path: Path, label: u32, offset: Size, body: [u8]) -> Size {
+  claim if succeeds { io.Appender.add returned _ }
+  claim if succeeds {
+    after io.Appender.add(_, _) returned _ { io.Appender.sync returned _ }
+  }
+
+  var log = io.open_appender(path)
+  if log.size < offset {
+    fail Damaged { file: log.file.name, problem: "it has been cut short" }
+  }
+
+  if log.size > offset {
+    log.cut_to(offset)
+    log.sync()
+  }
+
+  log.add(encode(label, offset, body))
+  log.sync()
+  log.size
+}

@@ -1,0 +1,25 @@
+import system { FakeDisk }
+
+test "a frame reads back, but only in its own place" (body: List<u8>, offset: u32, rest: List<u8>) {
+  frame = encode(7, offset, body)
+  expect parse(7, offset, frame + rest)?.list() == body
+  expect parse(8, offset, frame) is none and parse(7, Int(offset) + 1, frame) is none
+}
+
+test "a frame that's cut short, or has any byte changed, is refused" {
+  var frame = encode(7, 100, "body")
+  at = each(0..24)
+  expect parse(7, 100, frame[..at]) is none
+  frame[at] ^= each(1, 0x80)
+  expect parse(7, 100, frame) is none
+}
+
+test "appending replaces a torn end" with Fs, Disk, FileInfo, FileControl = FakeDisk.new() {
+  end = append("log", 7, 0, "one")
+  Fs.files["log"].extend("half of a long frame that was being written")
+  size = append("log", 7, end, "two")
+  expect Fs.files["log"] == encode(7, 0, "one") + encode(7, end, "two")
+  expect read_at(io.open("log"), size, 7, end) == "two".bytes
+  expect read_at(io.open("log"), size, 7, end + 1) fails Damaged { .. }
+  expect append("log", 7, size + 1, "three") fails Damaged { .. }
+}

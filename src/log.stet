@@ -1,0 +1,107 @@
+// The page log on disk: numbered segment files, each a run of frames that hold one record.
+import bytes { Bytes }
+import io
+import ./frames { Damaged }
+import ./images { Record }
+
+pub data Position { segment: Size = 0, offset: Size = 0 }
+pub Position is Ordered
+
+// A segment ends with the record that takes it to this size or beyond.
+pub type SegmentSize = Size where it > 0
+
+pub data PageLog { folder: Path, segment_size: SegmentSize }
+
+// A record, the bytes that it takes up, and where the next one goes.
+pub data Entry { record: Record, size: Int, next: Position }
+
+pub fn PageLog.path(self, segment: Size) -> Path { "{@folder}/{segment.zero_pad(10)}" }
+
+// The numbers of the segments that are on the disk, in order.
+pub fn PageLog.segments(self) -> List<Size> {
+  io.list_names(@folder).filter_map(name => Size.of(try name.parse_digits(10))).sorted()
+}
+
+fn PageLog.position(self, segment: Size, offset: Size) -> Position {
+  if offset >= @segment_size {
+    Position { segment: segment + 1 }
+  } else {
+    Position { segment, offset }
+  }
+}
+
+// Durably writes a record. `at` has to be the end of the log, and there may be only one writer.
+pub fn PageLog.append(self, at: Position, take record: Record) -> Entry {
+  claim if succeeds { frames.append returned _ }
+
+  end = frames.append(@path(at.segment), u32.wrap(at.segment), at.offset, bytes.encode(record))
+  Entry { record, size: end - at.offset, next: @position(at.segment, end) }
+}
+
+// Passes on the records from `from` to the end of the log, a segment at a time. They're all
+// durable by then. It's safe to call while the writer is at work.
+pub fn PageLog.read<E>(self, from: Position, visit: fn([Entry]) fails E) {
+  // This is looked up first, since a segment is only sure to be whole once a later one exists.
+  newest = @segments().last() else 0
+  var at = from
+  loop {
+    entries = @read_segment(at)
+    end = entries.last()?.next else at
+    is_whole = end.segment > at.segment
+    if not is_whole and newest > at.segment {
+      fail @damaged(end, "is missing or damaged, though later segments exist")
+    }
+
+    if not entries.is_empty() { visit(entries) }
+    if not is_whole { return }
+    at = end
+  }
+}
+
+pub fn PageLog.damaged(self, at: Position, problem: Str) -> Damaged {
+  Damaged { file: "{@path(at.segment)}", problem: "the record at byte {at.offset} {problem}" }
+}
+
+fn PageLog.read_segment(self, from: Position) -> List<Entry> {
+  data = @durable_bytes(from)
+  label = u32.wrap(from.segment)
+  var entries = List<Entry>(), at = from
+  while at.segment == from.segment {
+    rest = data[at.offset - from.offset..]
+    body = frames.parse(label, at.offset, rest) else {
+      // Each record is synced before the next is written, so a crash can only tear the last one.
+      if frames.has_any(label, at.offset, rest) { fail @damaged(at, "is damaged") }
+      break
+    }
+
+    record = bytes.try_decode<Record>(body) else fail @damaged(at, "has an unknown format")
+    size = frames.header_size + body.size
+    at = @position(at.segment, at.offset + size)
+    entries.push(Entry { record, size, next: at })
+  }
+
+  entries
+}
+
+// Returns the rest of a segment. A writer that was killed may have left a record that isn't
+// synced. Nobody may act on it until it is, or a power cut could take back a commit that's in the
+// feed.
+fn PageLog.durable_bytes(self, from: Position) -> List<u8> {
+  claim if succeeds and not result.is_empty() { io.File.sync returned _ and io.sync returned _ }
+
+  file = io.open(@path(from.segment)) catch io.Error { reason: :missing, .. } {
+    if from.offset > 0 { fail @damaged(from, "is in a segment that's missing") }
+    return []
+  }
+
+  file.lock(shared: true)
+  size = file.size()
+  if size < from.offset { fail @damaged(from, "is past the end of its segment") }
+  data = file.read_exact(from.offset, size - from.offset) else fail file.error(:changed)
+  if not data.is_empty() {
+    file.sync()
+    io.sync(@folder)
+  }
+
+  data
+}

@@ -1,0 +1,59 @@
+import system { FakeDisk }
+
+with Fs, Disk, FileInfo, FileControl = FakeDisk.new()
+
+fn commit(transaction: Size) -> Record { Record { changes: [], outcome: :commit(transaction) } }
+
+// A log of this many commits, with three in each segment, and where it ends.
+fn written(count: Int) -> (PageLog, Position) {
+  io.make_folders("log")
+  log = PageLog {
+    folder: "log",
+    segment_size: 3 * (frames.header_size + bytes.encode(commit(1)).size),
+  }
+
+  var end = Position {}
+  for transaction in 1..=count { end = log.append(end, commit(transaction)).next }
+  (log, end)
+}
+
+fn entries_from(log: PageLog, from: Position) -> List<Entry> {
+  var all = List<Entry>()
+  log.read(from, entries => all.extend(entries))
+  all
+}
+
+test "the log reads back across segments, from any record" {
+  (log, end) = written(each(5, 6, 7))
+  all = entries_from(log, Position {})
+  expect all.size >= 5 and all.last()?.next == end
+  for index, entry in all {
+    expect entry.record == commit(index + 1)
+    expect entries_from(log, entry.next) == all[index + 1..]
+  }
+}
+
+test "a torn last record is left out, and written over" {
+  (log, _) = written(5)
+  size = Fs.files["log/0000000001"].size - each(1, 20)
+  Fs.files["log/0000000001"].truncate(size)
+  all = entries_from(log, Position {})
+  expect all.size == 4
+  _ = log.append(all[3].next, commit(9))
+  expect entries_from(log, all[3].next).map(entry => entry.record) == [commit(9)]
+}
+
+test "damage before the last record isn't taken for the end of the log" {
+  (log, _) = written(8)
+  match each(0..4) {
+    0 => {
+      at = each(0, 5, 13, 22)
+      Fs.files["log/0000000002"][at] ^= 1
+    }
+    1 => _ = Fs.files["log/0000000001"].pop()
+    2 => io.remove("log/0000000001")
+    else => io.save("log/0000000001", io.read("log/0000000000"))
+  }
+
+  expect entries_from(log, Position {}) fails Damaged { .. }
+}
