@@ -4,6 +4,7 @@
 //
 // The checksum starts from the file's label. With the offset, that keeps a frame from passing
 // anywhere but where it was written, as stale blocks might after a power cut.
+import bytes { Anywhere, Bytes }
 import crc
 import io
 
@@ -76,4 +77,29 @@ pub fn append(path: Path, label: u32, offset: Size, body: [u8]) -> Size {
   log.add(encode(label, offset, body))
   log.sync()
   log.size
+}
+
+// The label of every file that isn't a segment of the log.
+pub const plain_label: u32 = 0
+
+// A frame that holds one value.
+pub fn of_value<T: Bytes<Anywhere>>(offset: Size, value: T) -> List<u8> {
+  encode(plain_label, offset, bytes.encode(value))
+}
+
+// Reads such a frame, and moves `offset` past it.
+pub fn read_value<T: Bytes<Anywhere> + Owned>(file: io.File, edit offset: Size) -> T {
+  body = read_at(file, file.size(), plain_label, offset)
+  value = bytes.try_decode<T>(body) else fail Damaged {
+    file: file.name,
+    problem: "the record at byte {offset} has an unknown format",
+  }
+
+  offset += header_size + body.size
+  value
+}
+
+pub fn first_value<T: Bytes<Anywhere> + Owned>(path: Path) -> T {
+  var offset: Size = 0
+  read_value<T>(io.open(path), edit offset)
 }
