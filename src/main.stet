@@ -1,15 +1,22 @@
 // rowfeed: a small store that logs only byte changes to pages, and a decoder that turns that log
 // back into row changes.
 import cli
+import error
 import io
 import system
-import ./layout { Settings }
+import ./frames { Damaged }
+import ./layout { NotAStore, Settings }
 import ./log { SegmentSize }
 import ./page { PageSize }
+import ./script { Mistake }
+import ./store
 
 // Keeps a table of rows, and decodes its page log into a feed of row changes.
 type Command =
-  | init(store: cli.File, Init)  // make a store in a new or empty folder
+  | init(store: cli.File, Init)      // make a store in a new or empty folder
+  | run(store: cli.File)             // run the statements on standard input
+  | get(store: cli.File, key: Text)  // print a row's committed value
+  | scan(store: cli.File)            // print the committed table
 
 data Init {
   page_size: PageSize = 4096,             // bytes in a page, from 64 to 32768
@@ -19,12 +26,30 @@ data Init {
 Command is cli.Cli
 Init is cli.Cli
 
+data NoSuchRow {}
+
 fn perform(command: Command) {
   match command {
-    :init(store, sizes) => layout.create(store.path(), Settings {
+    :init(folder, sizes) => layout.create(folder.path(), Settings {
       page_size: sizes.page_size,
       segment_size: sizes.segment_size,
     })
+    :run(folder) => {
+      var writer = store.open(layout.open(folder.path()))
+      script.run(edit writer, io.stdin())
+    }
+    :get(folder, key) => {
+      value = store.committed_table(layout.open(folder.path())).get(key) else fail NoSuchRow {}
+      io.write_stdout("{value}\n")
+    }
+    :scan(folder) => {
+      rows = store.committed_table(layout.open(folder.path()))
+      io.with_stdout(
+        add => for key in rows.sorted_keys() {
+          add("{key} {rows.get(key) else panic("a listed key has a row")}\n")
+        }
+      )
+    }
   }
 }
 
@@ -34,6 +59,16 @@ fn report(exit_code: u8, message: Str) -> u8 {
 
 fn main() -> u8 {
   command = cli.read<Command>("rowfeed") catch e { return cli.report(e) }
-  perform(command) catch failure { return report(3, "{failure}") }
+  perform(command) catch failure {
+    return match failure {
+      Mistake(mistake) => report(1, "line {mistake.line_number}: {mistake.problem.message}")
+      NoSuchRow(_) => report(1, "no row has that key")
+      NotAStore(_) => report(3, "that folder isn't a store, which `rowfeed init` makes")
+      error.Error(reason) => report(3, "the store can't be made: {reason}")
+      io.Error(reason) => report(3, "{reason}")
+      Damaged(damage) => report(4, "{damage.file}: {damage.problem}")
+    }
+  }
+
   0
 }

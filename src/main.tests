@@ -1,7 +1,26 @@
 // These tests run the real main on a simulated machine.
-import server/scenarios { CommandResult, read_file_bytes, run_command, write_file }
+import server/scenarios {
+  CommandResult, check_all_or_nothing, check_concurrent, read_file_bytes, run_command, write_file,
+}
 
 fn with_tool(scene: fn()) { scenarios.run(main, autostart: false, scene) }
+
+// Pages and segments are tiny, so that a few rows span pages and a few commits span segments.
+fn with_store(scene: fn()) {
+  with_tool(() => {
+    _ = output("init db --page-size 64 --segment-size 256")
+    scene()
+  })
+}
+
+// Runs a command that has to succeed, and returns what it printed.
+fn output(command: Str, input: Str = "") -> Text {
+  finished = run_command(command, input: input)
+  expect finished.exit_code == 0 and finished.stderr == ""
+  finished.stdout
+}
+
+const long = "0123456789".repeat(15)
 
 test "init makes a store, but never over anything" with scenarios {
   with_tool(() => {
@@ -16,4 +35,52 @@ test "init makes a store, but never over anything" with scenarios {
     expect run_command("init other --page-size 63").exit_code == 2
     expect run_command("init other --segment-size 0").exit_code == 2
   })
+}
+
+test "only committed work is in the table" with scenarios {
+  with_store(() => {
+    script = "put b 2\n\n# both\nbegin\nput a {long}\nput c 3\ncommit\nbegin\ndelete a\nrollback\n"
+    expect output("run db", script) == "committed 1\ncommitted 2\nrolled back\n"
+    expect output("run db", "delete c\nmove a\ntidy") == "committed 3\ncommitted 4\ncommitted 5\n"
+    expect output("scan db") == "a {long}\nb 2\n"
+    expect output("get db b") == "2\n"
+    expect run_command("get db c")
+      == CommandResult { exit_code: 1, stderr: "rowfeed: no row has that key\n" }
+    expect run_command("scan nowhere").exit_code == 3
+  })
+}
+
+test "a mistake stops the script, and its open transaction never commits" with scenarios {
+  (ending, message) = each(
+    ("", "line 4: the input ended inside a transaction"),
+    ("begin\ncommit\n", "line 5: a transaction is already open"),
+    ("put c\ncommit\n", "line 5: expected begin"),
+    ("rollback\ncommit\n", "line 6: no transaction is open"),
+  )
+  with_store(() => {
+    stopped = run_command("run db", input: "put a 1\nbegin\nput a {long}\nput b {long}\n{ending}")
+    expect stopped.exit_code == 1 and stopped.stderr.contains(message)
+    expect output("run db", "put c 3\n") == "committed 2\n"
+    expect output("scan db") == "a 1\nc 3\n"
+  })
+}
+
+test "whatever fails, a transaction happens completely or not at all" with scenarios {
+  with_store(() => {
+    _ = output("run db", "put a 1\nput b 2\n")
+    script = "begin\nput a {long}\ndelete b\nput c {long}\ncommit\n"
+    check_all_or_nothing("run db", input: script, reads: ["scan db"], ignored_files: ["db/log"])
+  })
+}
+
+test "two writers take turns" with scenarios {
+  with_store(
+    () => check_concurrent(
+      "run db",
+      "run db",
+      reads: ["scan db"],
+      first_input: "put a 1\nput b 1\n",
+      second_input: "begin\nput a 2\nput b {long}\ncommit\n",
+    )
+  )
 }

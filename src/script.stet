@@ -1,0 +1,84 @@
+// The statements that `run` reads, one on each line.
+import io
+import ./store { Operation, Store }
+
+type Statement = begin | commit | rollback | work(Operation)
+
+pub table Problem | message: Str {
+  not_utf8        | "the line isn't UTF-8"
+  unknown         | "expected begin, commit, rollback, put KEY VALUE, delete KEY, move KEY or tidy"
+  already_open    | "a transaction is already open"
+  none_open       | "no transaction is open"
+  never_finished  | "the input ended inside a transaction, so it wasn't committed"
+}
+
+pub data Mistake { line_number: Int, problem: Problem }
+
+fn is_key(word: Str) -> Bool { not word.is_empty() and not word.has(' ') }
+
+fn parse(line: Str) -> Statement? {
+  match line.cut(' ') {
+    ("begin", none) => :begin
+    ("commit", none) => :commit
+    ("rollback", none) => :rollback
+    ("tidy", none) => :work(:tidy)
+    ("delete", some(key)) if is_key(key) => :work(:delete(key))
+    ("move", some(key)) if is_key(key) => :work(:relocate(key))
+    ("put", some(rest)) if rest.cut(' ') is (key, some(value)) and is_key(key) =>
+      :work(:put(key, value))
+    else => none
+  }
+}
+
+// Runs statements until the input ends, or one of them is wrong. A transaction that's open then is
+// left without a commit, and the next writer rolls it back.
+pub fn run(edit store: Store, take input: io.Reader) {
+  var is_open = false, line_number = 0
+  input.each_line(line => {
+    line_number += 1
+    run_line(edit store, edit is_open, line) catch Problem(problem) {
+      fail Mistake { line_number, problem }
+    }
+  })
+
+  if is_open { fail Mistake { line_number, problem: :never_finished } }
+}
+
+fn run_line(edit store: Store, edit is_open: Bool, line: [u8]) {
+  // Nothing is reported as committed until the store says that it is.
+  claim before report_commit(transaction) { last Store.commit returned transaction }
+
+  text = line.utf8() else fail Problem.not_utf8
+  if text.is_blank() or text.starts_with("#") { return }
+  match parse(text) else fail Problem.unknown {
+    :begin if is_open => fail Problem.already_open
+    :commit | :rollback if not is_open => fail Problem.none_open
+    :begin => is_open = true
+    :commit => {
+      is_open = false
+      report_commit(store.commit())
+    }
+    :rollback => {
+      is_open = false
+      store.rollback()
+      io.write_stdout("rolled back\n")
+    }
+    :work(operation) => {
+      store.perform(operation)
+      if not is_open { report_commit(store.commit()) }
+    }
+  }
+}
+
+fn report_commit(transaction: Size) { io.write_stdout("committed {transaction}\n") }
+
+test parse {
+  "put k two  words " => :work(:put("k", "two  words "))
+  "put k "            => :work(:put("k", ""))
+  "put k"             => none
+  "put  v"            => none
+  "delete k"          => :work(:delete("k"))
+  "delete k v"        => none
+  "move "             => none
+  "commit now"        => none
+}

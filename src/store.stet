@@ -1,0 +1,76 @@
+// The store: the table in memory, and the log that makes it durable.
+import io
+import ./heap { Heap }
+import ./images { Images, Outcome }
+import ./layout { Layout }
+import ./replay { Progress }
+import ./snapshot
+
+// The one writer. After any failure it's ahead of its log, and has to be dropped.
+pub type Store { layout: Layout, heap: Heap, progress: Progress, lock: io.Lock }
+
+fn recover(layout: Layout) -> (Images, Progress) {
+  (saved, position) = snapshot.load(layout.store_pages(), layout.page_size)
+  var images = saved, progress = Progress(position)
+  layout.log.read(
+    position,
+    entries => for entry in entries {
+      progress.follow(layout.log, edit images, entry, (_, _) => {})
+    },
+  )
+
+  (images, progress)
+}
+
+// Doesn't wait for the writer.
+pub fn committed_table(layout: Layout) -> Heap { Heap(recover(layout).0) }
+
+// Waits for any other writer to finish.
+pub fn open(layout: Layout) -> Store {
+  lock = io.lock(layout.store_folder())
+  (images, progress) = recover(layout)
+  var store = Store { layout, heap: Heap(images), progress, lock }
+
+  // An earlier writer stopped partway. Without this, the next commit would take its work along.
+  if store.progress.is_in_transaction() { store.rollback() }
+  store
+}
+
+pub type Operation = put(key: Text, value: Text) | delete(key: Text) | relocate(key: Text) | tidy
+
+// Adds to the open transaction, which is everything since the last commit or rollback.
+pub fn Store.perform(edit self, operation: Operation) {
+  match operation {
+    :put(key, value) => @heap.put(key, value)
+    :delete(key) => @heap.delete(key)
+    :relocate(key) => @heap.relocate(key)
+    :tidy => for number in 0..@heap.page_count() {
+      @heap.tidy(u32(number))
+      @spill_if_large()
+    }
+  }
+
+  @spill_if_large()
+}
+
+// Returns the transaction's number, once it's durable.
+pub fn Store.commit(edit self) -> Size {
+  claim if succeeds { Store.write_record(outcome: :commit(result)) returned _ }
+
+  transaction = Size(@heap.images.transaction + 1)
+  @write_record(:commit(transaction))
+  transaction
+}
+
+pub fn Store.rollback(edit self) { @write_record(:rollback) }
+
+// A large transaction goes to the log as it runs, so that segments stay near their size.
+fn Store.spill_if_large(edit self) {
+  if @heap.dirty_bytes() >= @layout.log.segment_size { @write_record(:unfinished) }
+}
+
+fn Store.write_record(edit self, outcome: Outcome) {
+  claim if succeeds { io.Appender.sync returned _ }
+
+  @progress.advance(@layout.log.append(@progress.next, @heap.next_record(outcome)))
+}
