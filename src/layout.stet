@@ -4,10 +4,13 @@
 //     log/NUMBER         the page log
 //     store/pages        the store's page file
 //     decoder/pages      the decoder's own page file
+//     decoder/feed       the row changes
+//     decoder/bookmark   how far the log has been decoded, and where the feed ends
 import bytes { Bytes }
 import file_trees
 import io
 import system
+import ./feed { Bookmark, Feed }
 import ./frames
 import ./log { PageLog, SegmentSize }
 import ./page { PageSize }
@@ -34,6 +37,7 @@ pub fn create(folder: Path, settings: Settings) {
     tree.add_file("settings", add => add(frames.of_value(0, settings)))
     tree.add_file("store/pages", add => add(no_pages))
     tree.add_file("decoder/pages", add => add(no_pages))
+    tree.add_file("decoder/bookmark", add => add(frames.of_value(0, Bookmark {})))
   })
 }
 
@@ -48,6 +52,7 @@ pub fn open(folder: Path) -> Layout {
   Layout { folder, page_size: settings.page_size, log }
 }
 
+pub fn Layout.feed(self) -> Feed { Feed { folder: @decoder_folder() } }
 pub fn Layout.store_folder(self) -> Path { "{@folder}/store/" }
 pub fn Layout.store_pages(self) -> Path { "{@folder}/store/pages" }
 pub fn Layout.decoder_folder(self) -> Path { "{@folder}/decoder/" }

@@ -58,6 +58,13 @@ pub fn PageLog.read<E>(self, from: Position, visit: fn([Entry]) fails E) {
   }
 }
 
+// A damaged last record looks just like a torn one, unless the decoder has already been past it.
+pub fn PageLog.check_reaches(self, end: Position, decoded: Position) {
+  if end < decoded {
+    fail @damaged(end, "has been decoded, but is now missing or damaged")
+  }
+}
+
 pub fn PageLog.damaged(self, at: Position, problem: Str) -> Damaged {
   Damaged { file: "{@path(at.segment)}", problem: "the record at byte {at.offset} {problem}" }
 }

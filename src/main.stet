@@ -4,6 +4,8 @@ import cli
 import error
 import io
 import system
+import ./decoder
+import ./feed { NotYetDecoded }
 import ./frames { Damaged }
 import ./layout { NotAStore, Settings }
 import ./log { SegmentSize }
@@ -17,14 +19,21 @@ type Command =
   | run(store: cli.File)             // run the statements on standard input
   | get(store: cli.File, key: Text)  // print a row's committed value
   | scan(store: cli.File)            // print the committed table
+  | decode(store: cli.File)          // decode new transactions into the feed
+  | feed(store: cli.File, Resume)    // print the feed, a line of JSON for each transaction
 
 data Init {
   page_size: PageSize = 4096,             // bytes in a page, from 64 to 32768
   segment_size: SegmentSize = 4_194_304,  // bytes of log in a file
 }
 
+data Resume {
+  after: Size = 0,  // start after this transaction
+}
+
 Command is cli.Cli
 Init is cli.Cli
+Resume is cli.Cli
 
 data NoSuchRow {}
 
@@ -50,6 +59,15 @@ fn perform(command: Command) {
         }
       )
     }
+    :decode(folder) => {
+      var follower = decoder.open(layout.open(folder.path()))
+      follower.catch_up()
+      io.write_stdout("decoded through {follower.bookmark.transaction}\n")
+    }
+    :feed(folder, resume) => {
+      source = layout.open(folder.path()).feed()
+      io.with_stdout(add => source.read(resume.after, transaction => add("{transaction.json()}\n")))
+    }
   }
 }
 
@@ -63,6 +81,10 @@ fn main() -> u8 {
     return match failure {
       Mistake(mistake) => report(1, "line {mistake.line_number}: {mistake.problem.message}")
       NoSuchRow(_) => report(1, "no row has that key")
+      NotYetDecoded(gap) => report(
+        1,
+        "can't resume after transaction {gap.asked}, since the feed only reaches {gap.decoded}",
+      )
       NotAStore(_) => report(3, "that folder isn't a store, which `rowfeed init` makes")
       error.Error(reason) => report(3, "the store can't be made: {reason}")
       io.Error(reason) => report(3, "{reason}")

@@ -1,6 +1,7 @@
 // These tests run the real main on a simulated machine.
 import server/scenarios {
-  CommandResult, check_all_or_nothing, check_concurrent, read_file_bytes, run_command, write_file,
+  CommandResult, becomes_true, check_all_or_nothing, check_concurrent, read_file_bytes, run_command,
+  start_command, write_file,
 }
 
 fn with_tool(scene: fn()) { scenarios.run(main, autostart: false, scene) }
@@ -83,4 +84,78 @@ test "two writers take turns" with scenarios {
       second_input: "begin\nput a 2\nput b {long}\ncommit\n",
     )
   )
+}
+
+test "the feed has each transaction's net effect, and nothing for moves or rollbacks"
+    with scenarios {
+  with_store(() => {
+    _ = output(
+      "run db",
+      """
+        put ann "A" \\ é
+        put bo {long}
+        move bo
+        tidy
+        begin
+        put ann {long}
+        put cy {long}
+        rollback
+        begin
+        put cy 1
+        put bo 1
+        put bo 2
+        delete cy
+        delete ann
+        commit
+        """,
+    )
+    expect output("feed db") == ""
+    expect output("decode db") == "decoded through 5\n"
+    expect output("feed db").lines() == [
+      `{"transaction":1,"changes":[{"op":"insert","key":"ann","before":null,"after":"\"A\" \\ é"}]}`,
+      `{"transaction":2,"changes":[{"op":"insert","key":"bo","before":null,"after":"`
+        + long
+        + `"}]}`,
+      `{"transaction":5,"changes":[{"op":"delete","key":"ann","before":"\"A\" \\ é","after":null},`
+        + `{"op":"update","key":"bo","before":"`
+        + long
+        + `","after":"2"}]}`,
+    ]
+  })
+}
+
+test "the decoder and a reader each resume where they left off" with scenarios {
+  with_store(() => {
+    for round in 0..4 {
+      _ = output("run db", "put a {round}\nput b {round}\nmove a\n")
+      for _ in 0..2 {
+        expect output("decode db") == "decoded through {round * 3 + 3}\n"
+      }
+    }
+
+    whole = output("feed db")
+    expect whole.lines().size == 8
+    for after in 0..=12 {
+      expect output("feed db --after {after}").lines() == whole.lines()[after - after / 3..]
+    }
+
+    expect run_command("feed db --after 13").exit_code == 1
+  })
+}
+
+test "a transaction that's open is decoded only once it commits" with scenarios {
+  with_store(() => {
+    writer = start_command("run db")
+    writer.type_text("begin\nput a {long}\nput b {long}\n")
+    expect becomes_true(1s, () => read_file_bytes("db/log/0000000000") is not none)
+    expect output("decode db") == "decoded through 0\n" and output("scan db") == ""
+
+    writer.type_text("delete b\ncommit\n")
+    expect becomes_true(1s, () => writer.stdout() == "committed 1\n")
+    expect output("decode db") == "decoded through 1\n"
+    expect output("feed db")
+      == `{"transaction":1,"changes":[{"op":"insert","key":"a","before":null,"after":"`
+        + long
+        + "\"}]}\n"
+  })
 }

@@ -28,7 +28,9 @@ pub fn committed_table(layout: Layout) -> Heap { Heap(recover(layout).0) }
 // Waits for any other writer to finish.
 pub fn open(layout: Layout) -> Store {
   lock = io.lock(layout.store_folder())
+  decoded = layout.feed().bookmark().position
   (images, progress) = recover(layout)
+  layout.log.check_reaches(progress.settled, decoded)
   var store = Store { layout, heap: Heap(images), progress, lock }
 
   // An earlier writer stopped partway. Without this, the next commit would take its work along.

@@ -1,0 +1,52 @@
+// Follows the page log with page images of its own, and publishes each commit's net effect.
+import io
+import ./feed { Bookmark, Feed, Transaction }
+import ./images { Images }
+import ./layout { Layout }
+import ./log { Entry }
+import ./replay { Progress }
+import ./row_diff
+import ./snapshot
+
+// After any failure it may be ahead of its bookmark, and has to be dropped.
+pub type Decoder {
+  layout: Layout,
+  images: Images,
+  progress: Progress,
+  pub readonly bookmark: Bookmark,
+  lock: io.Lock,
+}
+
+// Waits for any other decoder to finish.
+pub fn open(layout: Layout) -> Decoder {
+  lock = io.lock(layout.decoder_folder())
+  bookmark = layout.feed().bookmark()
+  (images, position) = snapshot.load(layout.decoder_pages(), layout.page_size)
+  Decoder { layout, images, progress: Progress(position), bookmark, lock }
+}
+
+// Publishes every transaction that has been committed so far.
+pub fn Decoder.catch_up(edit self) {
+  log = copy @layout.log
+  log.read(copy @progress.next, entries => @decode(entries))
+  log.check_reaches(@progress.settled, @bookmark.position)
+}
+
+fn Decoder.decode(edit self, entries: [Entry]) {
+  // The bookmark only moves forward.
+  claim before Feed.publish(_, was, _, position, _) { position > was.position }
+
+  var found = List<Transaction>()
+  for entry in entries {
+    @progress.follow(@layout.log, edit @images, entry, (number, images) => {
+      // The page file is older than the bookmark. Up to there, the log only brings it up to date.
+      if number <= @bookmark.transaction { return }
+      changes = row_diff.changes(images)
+      if not changes.is_empty() { found.push(Transaction { number, changes }) }
+    })
+  }
+
+  if @progress.settled > @bookmark.position {
+    @bookmark = @layout.feed().publish(@bookmark, found, @progress.settled, @images.transaction)
+  }
+}

@@ -1,0 +1,125 @@
+// The feed on disk, and the bookmark that says how much of it counts.
+//
+// A batch is first synced to the feed file, and then published by saving the bookmark. Readers stop
+// at the bookmark, and the next batch is written there. So a kill between the two steps leaves
+// bytes that nobody has seen, and that the decoder replaces when it resumes.
+import bytes { Bytes }
+import io
+import json { Json }
+import ./change { Change }
+import ./frames
+import ./log { Position }
+
+pub data Transaction { number: Size, changes: List<Change> }
+
+// `previous` is the offset of the batch before, which lets a reader start from the end.
+data Batch { previous: Size, transactions: List<Transaction> }
+Batch is Bytes { is_saved = true }
+
+pub data Bookmark {
+  position: Position = Position {},  // the log has been decoded up to here
+  transaction: Size = 0,             // the last commit before that
+  feed_size: Size = 0,
+  last_batch: Size = 0,
+}
+
+pub Bookmark is Bytes { is_saved = true }
+
+pub data Feed { folder: Path }
+
+// A reader asked to resume from a transaction that the feed hasn't reached.
+pub data NotYetDecoded { asked: Size, decoded: Size }
+
+fn Feed.path(self) -> Path { "{@folder}/feed" }
+fn Feed.bookmark_path(self) -> Path { "{@folder}/bookmark" }
+
+// A decoder may have been killed before its bookmark's name was synced, so this syncs it.
+pub fn Feed.bookmark(self) -> Bookmark {
+  bookmark = frames.first_value<Bookmark>(@bookmark_path())
+  io.sync(@folder)
+  bookmark
+}
+
+// Adds the transactions that were found between the bookmark and `position`, and moves it there.
+pub fn Feed.publish(
+  self,
+  was: Bookmark,
+  take transactions: List<Transaction>,
+  position: Position,
+  transaction: Size,
+) -> Bookmark {
+  // The bookmark never passes a transaction that isn't safely in the feed.
+  claim before Feed.save_bookmark(_, saved) {
+    if (old transactions).is_empty() {
+      saved.feed_size == was.feed_size
+    } else {
+      last frames.append(offset: was.feed_size) returned end and saved.feed_size == end
+    }
+  }
+
+  var now = Bookmark { ..was, position, transaction }
+  if not transactions.is_empty() {
+    batch = bytes.encode(Batch { previous: was.last_batch, transactions })
+    now.feed_size = frames.append(@path(), frames.plain_label, was.feed_size, batch)
+    now.last_batch = was.feed_size
+  }
+
+  @save_bookmark(now)
+  now
+}
+
+fn Feed.save_bookmark(self, bookmark: Bookmark) {
+  io.save(@bookmark_path(), frames.of_value(0, bookmark))
+}
+
+// Passes on, in order, each published transaction whose number is above `after`.
+pub fn Feed.read<E>(self, after: Size, visit: fn(Transaction) fails E) {
+  bookmark = @bookmark()
+  if after > bookmark.transaction {
+    fail NotYetDecoded { asked: after, decoded: bookmark.transaction }
+  }
+
+  if bookmark.feed_size == 0 { return }
+
+  file = io.open(@path())
+  var offset = if after == 0 { Size(0) } else { batch_to_resume_from(file, bookmark, after) }
+  while offset < bookmark.feed_size {
+    for transaction in frames.read_value<Batch>(file, edit offset).transactions {
+      if transaction.number > after { visit(transaction) }
+    }
+  }
+}
+
+// Walks back from the end, so that a reader who is nearly up to date reads very little.
+fn batch_to_resume_from(file: io.File, bookmark: Bookmark, after: Size) -> Size {
+  var start = bookmark.last_batch
+  while start > 0 {
+    var offset = start
+    batch = frames.read_value<Batch>(file, edit offset)
+    if batch.transactions[0].number <= after { break }
+    start = batch.previous
+  }
+
+  start
+}
+
+type Kind = insert | update | delete
+data Event { op: Kind, key: Str, before: Str?, after: Str? }
+data Line { transaction: Size, changes: List<Event> }
+Event is Json { writes_null = true }
+Line is Json
+
+fn kind_of(change: Change) -> Kind {
+  if change.before is none { :insert } else if change.after is none { :delete } else { :update }
+}
+
+pub fn Transaction.json(self) -> Text {
+  changes = @changes.map(change => Event {
+    op: kind_of(change),
+    key: change.key,
+    before: change.before,
+    after: change.after,
+  })
+
+  json.encode(Line { transaction: @number, changes })
+}
