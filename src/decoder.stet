@@ -5,6 +5,7 @@ import ./images { Images }
 import ./layout { Layout }
 import ./log { Entry }
 import ./replay { Progress }
+import ./retention
 import ./row_diff
 import ./snapshot
 
@@ -22,6 +23,7 @@ pub fn open(layout: Layout) -> Decoder {
   lock = io.lock(layout.decoder_folder())
   bookmark = layout.feed().bookmark()
   (images, position) = snapshot.load(layout.decoder_pages(), layout.page_size)
+  retention.discard_old_log(layout)
   Decoder { layout, images, progress: Progress(position), bookmark, lock }
 }
 
@@ -49,4 +51,16 @@ fn Decoder.decode(edit self, entries: [Entry]) {
   if @progress.settled > @bookmark.position {
     @bookmark = @layout.feed().publish(@bookmark, found, @progress.settled, @images.transaction)
   }
+
+  @checkpoint_if_due()
+}
+
+fn Decoder.checkpoint_if_due(edit self) {
+  // The page file never passes the bookmark, so the log that's kept covers all that's undecoded.
+  proved require @progress.settled <= @bookmark.position
+  claim before snapshot.save(_, _, position) { position <= old @bookmark.position }
+
+  if not @progress.is_checkpoint_due(@layout.log, @images) { return }
+  @progress.checkpoint(@layout.decoder_pages(), @images)
+  retention.discard_old_log(@layout)
 }

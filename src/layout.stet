@@ -48,11 +48,13 @@ pub fn open(folder: Path) -> Layout {
     fail NotAStore {}
   }
 
-  log = PageLog { folder: "{folder}/log/", segment_size: settings.segment_size }
+  log = PageLog { folder: "{folder}/log", segment_size: settings.segment_size }
   Layout { folder, page_size: settings.page_size, log }
 }
 
-pub fn Layout.feed(self) -> Feed { Feed { folder: @decoder_folder() } }
+pub fn Layout.feed(self) -> Feed { Feed { folder: "{@folder}/decoder" } }
+pub fn Layout.root_folder(self) -> Path { "{@folder}/" }
+pub fn Layout.log_folder(self) -> Path { "{@folder}/log/" }
 pub fn Layout.store_folder(self) -> Path { "{@folder}/store/" }
 pub fn Layout.store_pages(self) -> Path { "{@folder}/store/pages" }
 pub fn Layout.decoder_folder(self) -> Path { "{@folder}/decoder/" }

@@ -22,6 +22,9 @@ pub fn PageLog.segments(self) -> List<Size> {
   io.list_names(@folder).filter_map(name => Size.of(try name.parse_digits(10))).sorted()
 }
 
+// A segment that comes back after a power cut does no harm, so this isn't synced.
+pub fn PageLog.remove(self, segment: Size) { io.remove(@path(segment), durable: false) }
+
 fn PageLog.position(self, segment: Size, offset: Size) -> Position {
   if offset >= @segment_size {
     Position { segment: segment + 1 }

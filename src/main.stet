@@ -4,23 +4,30 @@ import cli
 import error
 import io
 import system
+import ./change { Mismatch }
 import ./decoder
 import ./feed { NotYetDecoded }
 import ./frames { Damaged }
 import ./layout { NotAStore, Settings }
 import ./log { SegmentSize }
+import ./mirror { NotACopy }
 import ./page { PageSize }
+import ./retention
 import ./script { Mistake }
 import ./store
 
+// Log is only ever removed by the function that's proved to keep what's needed.
+claim never uses io.remove except [retention.discard_old_log]
+
 // Keeps a table of rows, and decodes its page log into a feed of row changes.
 type Command =
-  | init(store: cli.File, Init)      // make a store in a new or empty folder
-  | run(store: cli.File)             // run the statements on standard input
-  | get(store: cli.File, key: Text)  // print a row's committed value
-  | scan(store: cli.File)            // print the committed table
-  | decode(store: cli.File)          // decode new transactions into the feed
-  | feed(store: cli.File, Resume)    // print the feed, a line of JSON for each transaction
+  | init(store: cli.File, Init)              // make a store in a new or empty folder
+  | run(store: cli.File)                     // run the statements on standard input
+  | get(store: cli.File, key: Text)          // print a row's committed value
+  | scan(store: cli.File)                    // print the committed table
+  | decode(store: cli.File)                  // decode new transactions into the feed
+  | feed(store: cli.File, Resume)            // print the feed, a line of JSON for each transaction
+  | mirror(store: cli.File, file: cli.File)  // apply the feed to a plain copy of the table
 
 data Init {
   page_size: PageSize = 4096,             // bytes in a page, from 64 to 32768
@@ -68,6 +75,10 @@ fn perform(command: Command) {
       source = layout.open(folder.path()).feed()
       io.with_stdout(add => source.read(resume.after, transaction => add("{transaction.json()}\n")))
     }
+    :mirror(folder, file) => {
+      through = mirror.update(layout.open(folder.path()), file.path())
+      io.write_stdout("copied through {through}\n")
+    }
   }
 }
 
@@ -85,6 +96,8 @@ fn main() -> u8 {
         1,
         "can't resume after transaction {gap.asked}, since the feed only reaches {gap.decoded}",
       )
+      NotACopy(_) => report(1, "that file isn't a copy that `rowfeed mirror` made")
+      Mismatch(row) => report(1, "the copy's row {row.key} isn't what the feed says it was")
       NotAStore(_) => report(3, "that folder isn't a store, which `rowfeed init` makes")
       error.Error(reason) => report(3, "the store can't be made: {reason}")
       io.Error(reason) => report(3, "{reason}")

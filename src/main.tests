@@ -1,7 +1,7 @@
 // These tests run the real main on a simulated machine.
 import server/scenarios {
-  CommandResult, becomes_true, check_all_or_nothing, check_concurrent, read_file_bytes, run_command,
-  start_command, write_file,
+  CommandResult, becomes_true, check_all_or_nothing, check_concurrent, read_file, read_file_bytes,
+  run_command, start_command, write_file,
 }
 
 fn with_tool(scene: fn()) { scenarios.run(main, autostart: false, scene) }
@@ -70,7 +70,10 @@ test "whatever fails, a transaction happens completely or not at all" with scena
   with_store(() => {
     _ = output("run db", "put a 1\nput b 2\n")
     script = "begin\nput a {long}\ndelete b\nput c {long}\ncommit\n"
-    check_all_or_nothing("run db", input: script, reads: ["scan db"], ignored_files: ["db/log"])
+
+    // An interrupted try leaves a rollback in the log, which shifts the position in the page file.
+    varying: List<Text> = ["db/log/0000000001", "db/log/0000000002", "db/store/pages"]
+    check_all_or_nothing("run db", input: script, reads: ["scan db"], ignored_files: varying)
   })
 }
 
@@ -157,5 +160,64 @@ test "a transaction that's open is decoded only once it commits" with scenarios 
       == `{"transaction":1,"changes":[{"op":"insert","key":"a","before":null,"after":"`
         + long
         + "\"}]}\n"
+  })
+}
+
+fn has_segment(number: Int) -> Bool { read_file_bytes("db/log/{number.zero_pad(10)}") is not none }
+
+// Each of these transactions fills a segment, and leaves the table as small as it was.
+fn churn(from: Int, to: Int) -> Text {
+  List.filled_by(to - from, n => "put a {"{(from + n) % 10}".repeat(250)}\n").join("")
+}
+
+test "the log is kept until the decoder is past it, and no longer" with scenarios {
+  with_store(() => {
+    _ = output("run db", churn(0, 12))
+    expect has_segment(0) and has_segment(11)
+
+    expect output("decode db") == "decoded through 12\n"
+    expect not has_segment(0) and not has_segment(8)
+    _ = output("run db", churn(12, 24))
+    expect has_segment(12) and output("decode db") == "decoded through 24\n"
+    expect not has_segment(12)
+    expect output("feed db").lines().size == 24 and output("scan db") == "a {"3".repeat(250)}\n"
+  })
+}
+
+test "the log is kept while the store needs it, however far the decoder is" with scenarios {
+  with_store(() => {
+    first_pages = read_file_bytes("db/store/pages") else panic("init saves a page file")
+    _ = output("run db", churn(0, 12))
+    write_file("db/store/pages", first_pages)
+    expect output("decode db") == "decoded through 12\n"
+    expect has_segment(0) and output("scan db") == "a {"1".repeat(250)}\n"
+  })
+}
+
+test "a reader isn't upset by a checkpoint that discards log" with scenarios {
+  with_store(() => {
+    _ = output("run db", churn(0, 1))
+    first_pages = read_file_bytes("db/store/pages") else panic("init saves a page file")
+    _ = output("run db", churn(1, 6))
+    write_file("db/store/pages", first_pages)
+    _ = output("decode db")
+    check_concurrent("scan db", "run db", reads: ["scan db"], second_input: churn(6, 7))
+  })
+}
+
+test "mirror keeps a plain copy, and refuses one that it didn't write" with scenarios {
+  with_store(() => {
+    _ = output("run db", "put a 1\nput b {long}\n")
+    _ = output("decode db")
+    expect output("mirror db copy") == "copied through 2\n"
+    _ = output("run db", "delete a\nput b 2\n")
+    _ = output("decode db")
+    for _ in 0..2 { expect output("mirror db copy") == "copied through 4\n" }
+    expect read_file("copy") == "through 4\nb 2\n"
+
+    for other in ["through 2\na edited\n", "through 9\n", "my notes\n"] {
+      write_file("copy", other)
+      expect run_command("mirror db copy").exit_code == 1 and read_file("copy") == other
+    }
   })
 }

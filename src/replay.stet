@@ -1,10 +1,13 @@
-// How far a set of page images has followed the log.
+// How far a set of page images has followed the log, and when to save them.
 import ./images { Images }
 import ./log { Entry, PageLog, Position }
+import ./snapshot
 
 pub type Progress {
   pub readonly next: Position,     // where the next record is
   pub readonly settled: Position,  // just after the last commit or rollback
+  settled_bytes: Int = 0,          // of log, from the page file to `settled`
+  open_bytes: Int = 0,             // from there to `next`
 }
 
 pub fn Progress.new(start: Position) -> Progress { Progress { next: start, settled: start } }
@@ -16,7 +19,22 @@ pub fn Progress.advance(edit self, entry: Entry) {
   claim @settled == if entry.record.outcome is :unfinished { old @settled } else { entry.next }
 
   @next = entry.next
-  if entry.record.outcome is not :unfinished { @settled = entry.next }
+  @open_bytes += entry.size
+  if entry.record.outcome is not :unfinished {
+    @settled = entry.next
+    @settled_bytes += replace(edit @open_bytes, 0)
+  }
+}
+
+// A page file is rewritten once the log since then has grown as large as the pages. That bounds
+// the time to replay, and the cost of rewriting stays in proportion to the work.
+pub fn Progress.is_checkpoint_due(self, log: PageLog, images: Images) -> Bool {
+  @settled_bytes >= max(log.segment_size, images.committed.size * images.page_size)
+}
+
+pub fn Progress.checkpoint(edit self, pages: Path, images: Images) {
+  snapshot.save(pages, images, @settled)
+  @settled_bytes = 0
 }
 
 // Applies the log's next entry. At a commit, `inspect` first sees the pages before and after.

@@ -39,6 +39,8 @@ pub fn run(edit store: Store, take input: io.Reader) {
     run_line(edit store, edit is_open, line) catch Problem(problem) {
       fail Mistake { line_number, problem }
     }
+
+    store.checkpoint_if_due()
   })
 
   if is_open { fail Mistake { line_number, problem: :never_finished } }

@@ -4,6 +4,7 @@ import ./heap { Heap }
 import ./images { Images, Outcome }
 import ./layout { Layout }
 import ./replay { Progress }
+import ./retention
 import ./snapshot
 
 // The one writer. After any failure it's ahead of its log, and has to be dropped.
@@ -23,7 +24,10 @@ fn recover(layout: Layout) -> (Images, Progress) {
 }
 
 // Doesn't wait for the writer.
-pub fn committed_table(layout: Layout) -> Heap { Heap(recover(layout).0) }
+pub fn committed_table(layout: Layout) -> Heap {
+  _hold = retention.hold_log(layout)
+  Heap(recover(layout).0)
+}
 
 // Waits for any other writer to finish.
 pub fn open(layout: Layout) -> Store {
@@ -35,6 +39,7 @@ pub fn open(layout: Layout) -> Store {
 
   // An earlier writer stopped partway. Without this, the next commit would take its work along.
   if store.progress.is_in_transaction() { store.rollback() }
+  retention.discard_old_log(layout)
   store
 }
 
@@ -65,6 +70,12 @@ pub fn Store.commit(edit self) -> Size {
 }
 
 pub fn Store.rollback(edit self) { @write_record(:rollback) }
+
+pub fn Store.checkpoint_if_due(edit self) {
+  if not @progress.is_checkpoint_due(@layout.log, @heap.images) { return }
+  @progress.checkpoint(@layout.store_pages(), @heap.images)
+  retention.discard_old_log(@layout)
+}
 
 // A large transaction goes to the log as it runs, so that segments stay near their size.
 fn Store.spill_if_large(edit self) {

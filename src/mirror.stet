@@ -1,0 +1,61 @@
+// A consumer of the feed, which keeps a plain copy of the table in a text file. The first line is
+// its bookmark, so one atomic save moves both the rows and the place to resume from.
+//
+//     through 7
+//     KEY VALUE
+import io
+import ./change { Table }
+import ./layout { Layout }
+
+data PlainCopy { through: Size = 0, rows: Table = Map() }
+
+pub data NotACopy {}
+
+fn parse(contents: [u8]) -> PlainCopy? {
+  (header, rest) = (try contents.utf8()).cut('\n')
+  through = try Size.of(try (try header.strip_prefix("through ")).parse_digits(10))
+  var plain = PlainCopy { through }
+  lines = try rest
+  if lines.is_empty() { return plain }
+
+  // A value may end in a carriage return, which `lines()` would drop.
+  for line in (try lines.strip_suffix("\n")).split('\n') {
+    (key, value) = line.cut(' ')
+    if plain.rows.has(key) { return none }
+    plain.rows[key] = try value
+  }
+
+  plain
+}
+
+fn PlainCopy.text(self) -> Text {
+  var text = "through {@through}\n"
+  for key in @rows.keys().sorted() { text.add("{key} {@rows[key]}\n") }
+  text
+}
+
+fn load(path: Path) -> PlainCopy {
+  contents = io.read(path) catch io.Error { reason: :missing, .. } { return PlainCopy {} }
+  parse(contents) else fail NotACopy {}
+}
+
+// Applies what the copy hasn't seen, and returns the last transaction in it.
+pub fn update(layout: Layout, path: Path) -> Size {
+  _lock = io.lock(layout.root_folder())  // Or a slow run could save over a newer copy.
+  var plain = load(path)
+  layout.feed().read(copy plain.through, transaction => {
+    change.apply(edit plain.rows, transaction.changes)
+    plain.through = transaction.number
+  })
+
+  io.save(path, plain.text())
+  plain.through
+}
+
+test "a copy reads back, and other files don't" {
+  plain = PlainCopy { through: 3, rows: Map.of_pairs([("b", " x y\r"), ("a", "")]) }
+  expect plain.text() == "through 3\na \nb  x y\r\n" and parse(plain.text()) == plain
+  expect parse("through 0\n") == PlainCopy {}
+  expect parse(each("", "notes\n", "through 1\na\n", "through 1\na 1", "through 1\na 1\na 2\n"))
+    is none
+}

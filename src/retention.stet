@@ -1,0 +1,43 @@
+// Discards the log that nobody needs. After a restart, the store and the decoder each replay from
+// their own page file, so a segment can go only once both files on disk are past it.
+import io
+import ./frames
+import ./layout { Layout }
+import ./log { PageLog, Position }
+import ./snapshot
+
+// Where replay from a page file would begin. Whoever saved it may not have synced its name yet, and
+// a power cut would then bring back the older file, so this syncs it after reading.
+fn durable_start(pages: Path) -> Position {
+  claim if succeeds {
+    after frames.first_value<snapshot.Header>(_) returned _ { io.sync_parent returned _ }
+  }
+
+  header = frames.first_value<snapshot.Header>(pages)
+  io.sync_parent(pages)
+  header.position
+}
+
+fn store_start(layout: Layout) -> Position { durable_start(layout.store_pages()) }
+
+fn decoder_start(layout: Layout) -> Position { durable_start(layout.decoder_pages()) }
+
+// If a reader is loading the table, this leaves the log for next time rather than wait.
+pub fn discard_old_log(layout: Layout) {
+  claim before PageLog.remove(_, segment) {
+    last decoder_start returned start and segment < start.segment
+  }
+
+  claim before PageLog.remove(_, segment) {
+    last store_start returned start and segment < start.segment
+  }
+
+  _lock = io.lock(layout.log_folder(), wait: 0s) catch io.Error { reason: :busy, .. } { return }
+  first_needed = min(store_start(layout).segment, decoder_start(layout).segment)
+  for segment in layout.log.segments() {
+    if segment < first_needed { layout.log.remove(segment) }
+  }
+}
+
+// Nothing is discarded until the result is dropped. It's for readers, who have no page file.
+pub fn hold_log(layout: Layout) -> io.Lock { io.lock(layout.log_folder(), shared: true) }
