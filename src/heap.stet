@@ -34,6 +34,8 @@ pub fn Heap.new(take images: Images) -> Heap {
 
 pub fn Heap.get(self, key: Str) -> Text? { rows.reassemble(self, try @heads.get(key)).value }
 
+pub fn Heap.row_count(self) -> Int { @heads.size }
+
 pub fn Heap.sorted_keys(self) -> List<Text> { @heads.keys().sorted() }
 
 pub fn Heap.dirty_bytes(self) -> Int { @dirty.size * @images.page_size }

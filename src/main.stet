@@ -4,17 +4,20 @@ import cli
 import error
 import io
 import system
+import tasks
 import ./change { Mismatch }
 import ./decoder
 import ./feed { NotYetDecoded }
 import ./frames { Damaged }
-import ./layout { NotAStore, Settings }
+import ./layout { Layout, NotAStore, Settings }
 import ./log { SegmentSize }
 import ./mirror { NotACopy }
 import ./page { PageSize }
 import ./retention
 import ./script { Mistake }
 import ./store
+
+const poll_interval = 100ms
 
 // Log is only ever removed by the function that's proved to keep what's needed.
 claim never uses io.remove except [retention.discard_old_log]
@@ -25,13 +28,18 @@ type Command =
   | run(store: cli.File)                     // run the statements on standard input
   | get(store: cli.File, key: Text)          // print a row's committed value
   | scan(store: cli.File)                    // print the committed table
-  | decode(store: cli.File)                  // decode new transactions into the feed
+  | decode(store: cli.File, Decode)          // decode new transactions into the feed
   | feed(store: cli.File, Resume)            // print the feed, a line of JSON for each transaction
   | mirror(store: cli.File, file: cli.File)  // apply the feed to a plain copy of the table
+  | status(store: cli.File)                  // print how far the store and the decoder are
 
 data Init {
   page_size: PageSize = 4096,             // bytes in a page, from 64 to 32768
   segment_size: SegmentSize = 4_194_304,  // bytes of log in a file
+}
+
+data Decode {
+  follow: Bool,  // keep decoding as the log grows, until stopped
 }
 
 data Resume {
@@ -40,6 +48,7 @@ data Resume {
 
 Command is cli.Cli
 Init is cli.Cli
+Decode is cli.Cli
 Resume is cli.Cli
 
 data NoSuchRow {}
@@ -50,36 +59,63 @@ fn perform(command: Command) {
       page_size: sizes.page_size,
       segment_size: sizes.segment_size,
     })
-    :run(folder) => {
-      var writer = store.open(layout.open(folder.path()))
-      script.run(edit writer, io.stdin())
-    }
-    :get(folder, key) => {
-      value = store.committed_table(layout.open(folder.path())).get(key) else fail NoSuchRow {}
-      io.write_stdout("{value}\n")
-    }
-    :scan(folder) => {
-      rows = store.committed_table(layout.open(folder.path()))
-      io.with_stdout(
-        add => for key in rows.sorted_keys() {
-          add("{key} {rows.get(key) else panic("a listed key has a row")}\n")
-        }
-      )
-    }
-    :decode(folder) => {
-      var follower = decoder.open(layout.open(folder.path()))
-      follower.catch_up()
-      io.write_stdout("decoded through {follower.bookmark.transaction}\n")
-    }
-    :feed(folder, resume) => {
-      source = layout.open(folder.path()).feed()
-      io.with_stdout(add => source.read(resume.after, transaction => add("{transaction.json()}\n")))
-    }
+    :run(folder) => run(layout.open(folder.path()))
+    :get(folder, key) => print_value(layout.open(folder.path()), key)
+    :scan(folder) => print_table(layout.open(folder.path()))
+    :decode(folder, options) => decode(layout.open(folder.path()), options.follow)
+    :feed(folder, resume) => print_feed(layout.open(folder.path()), resume.after)
     :mirror(folder, file) => {
       through = mirror.update(layout.open(folder.path()), file.path())
       io.write_stdout("copied through {through}\n")
     }
+    :status(folder) => print_status(layout.open(folder.path()))
   }
+}
+
+fn run(files: Layout) {
+  var writer = store.open(files)
+  script.run(edit writer, io.stdin())
+}
+
+fn print_value(files: Layout, key: Str) {
+  value = store.committed_table(files).get(key) else fail NoSuchRow {}
+  io.write_stdout("{value}\n")
+}
+
+fn print_table(files: Layout) {
+  rows = store.committed_table(files)
+  io.with_stdout(
+    add => for key in rows.sorted_keys() {
+      add("{key} {rows.get(key) else panic("a listed key has a row")}\n")
+    }
+  )
+}
+
+fn decode(files: Layout, keeps_following: Bool) {
+  var follower = decoder.open(files), reported: Size? = none
+  loop {
+    follower.catch_up()
+    through = follower.bookmark.transaction
+    if reported != through { io.write_stdout("decoded through {through}\n") }
+    reported = through
+    if not keeps_following or tasks.sleep(poll_interval) is not :woke { return }
+  }
+}
+
+fn print_feed(files: Layout, after: Size) {
+  io.with_stdout(add => files.feed().read(after, transaction => add("{transaction.json()}\n")))
+}
+
+fn print_status(files: Layout) {
+  decoded = files.feed().bookmark().transaction  // Read first, so that it's never the larger.
+  rows = store.committed_table(files)
+  io.with_stdout(add => {
+    add("committed through {rows.images.transaction}\n")
+    add("decoded through {decoded}\n")
+    add("rows {rows.row_count()}\n")
+    add("pages {rows.page_count()}\n")
+    add("log segments {files.log.segments().size}\n")
+  })
 }
 
 fn report(exit_code: u8, message: Str) -> u8 {

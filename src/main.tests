@@ -221,3 +221,22 @@ test "mirror keeps a plain copy, and refuses one that it didn't write" with scen
     }
   })
 }
+
+test "a following decoder keeps up with the writer, and status shows it" with scenarios {
+  with_store(() => {
+    _ = output("run db", "put a 1\nput b 2\n")
+    expect output("status db")
+      == "committed through 2\ndecoded through 0\nrows 2\npages 1\nlog segments 1\n"
+
+    follower = start_command("decode db --follow")
+    writer = start_command("run db")
+    for round in 3..9 {
+      writer.type_text(churn(round, round + 1))
+      expect becomes_true(1s, () => follower.stdout().ends_with("decoded through {round}\n"))
+    }
+
+    follower.signal(:kill)
+    expect output("status db").starts_with("committed through 8\ndecoded through 8\n")
+    expect output("feed db").lines().size == 8 and not has_segment(0)
+  })
+}
