@@ -122,7 +122,7 @@ fn report(exit_code: u8, message: Str) -> u8 {
   io.report(exit_code, "rowfeed: {system.unquoted_line(message)}")
 }
 
-fn main() -> u8 {
+pub fn main() -> u8 {
   command = cli.read<Command>("rowfeed") catch e { return cli.report(e) }
   perform(command) catch failure {
     return match failure {

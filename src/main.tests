@@ -3,25 +3,7 @@ import server/scenarios {
   CommandResult, becomes_true, check_all_or_nothing, check_concurrent, read_file, read_file_bytes,
   run_command, start_command, write_file,
 }
-
-fn with_tool(scene: fn()) { scenarios.run(main, autostart: false, scene) }
-
-// Pages and segments are tiny, so that a few rows span pages and a few commits span segments.
-fn with_store(scene: fn()) {
-  with_tool(() => {
-    _ = output("init db --page-size 64 --segment-size 256")
-    scene()
-  })
-}
-
-// Runs a command that has to succeed, and returns what it printed.
-fn output(command: Str, input: Str = "") -> Text {
-  finished = run_command(command, input: input)
-  expect finished.exit_code == 0 and finished.stderr == ""
-  finished.stdout
-}
-
-const long = "0123456789".repeat(15)
+import ./scene { churn, has_segment, long, output, with_store, with_tool }
 
 test "init makes a store, but never over anything" with scenarios {
   with_tool(() => {
@@ -161,13 +143,6 @@ test "a transaction that's open is decoded only once it commits" with scenarios 
         + long
         + "\"}]}\n"
   })
-}
-
-fn has_segment(number: Int) -> Bool { read_file_bytes("db/log/{number.zero_pad(10)}") is not none }
-
-// Each of these transactions fills a segment, and leaves the table as small as it was.
-fn churn(from: Int, to: Int) -> Text {
-  List.filled_by(to - from, n => "put a {"{(from + n) % 10}".repeat(250)}\n").join("")
 }
 
 test "the log is kept until the decoder is past it, and no longer" with scenarios {

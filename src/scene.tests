@@ -1,0 +1,31 @@
+// Helpers for the tests that run the real main on a simulated machine.
+import server/scenarios { read_file_bytes, run_command }
+import ./main
+
+pub fn with_tool(scene: fn()) { scenarios.run(main.main, autostart: false, scene) }
+
+// Pages and segments are tiny, so that a few rows span pages and a few commits span segments.
+pub fn with_store(scene: fn()) {
+  with_tool(() => {
+    _ = output("init db --page-size 64 --segment-size 256")
+    scene()
+  })
+}
+
+// Runs a command that has to succeed, and returns what it printed.
+pub fn output(command: Str, input: Str = "") -> Text {
+  finished = run_command(command, input: input)
+  expect finished.exit_code == 0 and finished.stderr == ""
+  finished.stdout
+}
+
+pub const long = "0123456789".repeat(15)
+
+pub fn has_segment(number: Int) -> Bool {
+  read_file_bytes("db/log/{number.zero_pad(10)}") is not none
+}
+
+// Each of these transactions fills a segment, and leaves the table as small as it was.
+pub fn churn(from: Int, to: Int) -> Text {
+  List.filled_by(to - from, n => "put a {"{(from + n) % 10}".repeat(250)}\n").join("")
+}
