@@ -11,6 +11,7 @@ import ./snapshot
 pub type Store { layout: Layout, heap: Heap, progress: Progress, lock: io.Lock }
 
 fn recover(layout: Layout) -> (Images, Progress) {
+  decoded = layout.feed().bookmark().position  // Read first, as the log may grow meanwhile.
   (saved, position) = snapshot.load(layout.store_pages(), layout.page_size)
   var images = saved, progress = Progress(position)
   layout.log.read(
@@ -20,6 +21,7 @@ fn recover(layout: Layout) -> (Images, Progress) {
     },
   )
 
+  layout.log.check_reaches(progress.settled, decoded)
   (images, progress)
 }
 
@@ -32,9 +34,7 @@ pub fn committed_table(layout: Layout) -> Heap {
 // Waits for any other writer to finish.
 pub fn open(layout: Layout) -> Store {
   lock = io.lock(layout.store_folder())
-  decoded = layout.feed().bookmark().position
   (images, progress) = recover(layout)
-  layout.log.check_reaches(progress.settled, decoded)
   var store = Store { layout, heap: Heap(images), progress, lock }
 
   // An earlier writer stopped partway. Without this, the next commit would take its work along.
