@@ -1,0 +1,41 @@
+#!/bin/sh
+# Takes 200,000 members and one 30 MB row through every command, and compares with awk's table.
+set -eu
+export LC_ALL=C
+
+awk 'BEGIN {
+  srand(1)
+  padding = sprintf("%400s", ""); gsub(/ /, "x", padding)
+  print "begin"
+  for (i = 0; i < 200000; i++) print "put m" i, i substr(padding, 1, 100 + i % 100)
+  print "commit"
+  for (batch = 0; batch < 100; batch++) {
+    print "begin"
+    for (i = 0; i < 1000; i++) {
+      key = "m" int(rand() * 200000)
+      if (i % 3 == 0) print "put", key, batch substr(padding, 1, int(rand() * 400))
+      else print (i % 3 == 1 ? "move" : "delete"), key
+    }
+    print "commit"
+  }
+}' > script
+{ printf 'put big '; head -c 30000000 /dev/zero | tr '\0' z; echo; } > big
+
+"$PROGRAM" init db
+cat script big | "$PROGRAM" run db > /dev/null
+printf 'move big\ntidy\n' | "$PROGRAM" run db > /dev/null
+[ "$("$PROGRAM" decode db)" = "decoded through 104" ]
+[ "$("$PROGRAM" feed db | wc -l)" -eq 102 ]
+[ "$("$PROGRAM" feed db --after 102 | wc -c)" -eq 0 ]
+
+awk '$1 == "put" { rows[$2] = $3 } $1 == "delete" { delete rows[$2] }
+  END { for (key in rows) print key, rows[key] }' script | sort > members
+cut -c 5- big | cat - members > expected
+"$PROGRAM" scan db | cmp - expected
+"$PROGRAM" mirror db copy > /dev/null
+tail -n +2 copy | cmp - expected
+[ "$("$PROGRAM" get db big | wc -c)" -eq 30000001 ]
+
+# The log that's left is no more than about the size of the pages.
+"$PROGRAM" status db > /dev/null
+[ "$(cat db/log/* | wc -c)" -le "$(($(wc -c < db/store/pages) * 2))" ]
