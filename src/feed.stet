@@ -35,6 +35,10 @@ fn Feed.bookmark_path(self) -> Path { "{@folder}/bookmark" }
 
 // A decoder may have been killed before its bookmark's name was synced, so this syncs it.
 pub fn Feed.bookmark(self) -> Bookmark {
+  claim if succeeds {
+    after frames.first_value<Bookmark>(_) returned _ { io.sync returned _ }
+  }
+
   bookmark = frames.first_value<Bookmark>(@bookmark_path())
   io.sync(@folder)
   bookmark

@@ -10,7 +10,7 @@ import ./decoder
 import ./feed { NotYetDecoded }
 import ./frames { Damaged }
 import ./layout { Layout, NotAStore, Settings }
-import ./log { SegmentSize }
+import ./log { PageLog, SegmentSize }
 import ./mirror { NotACopy }
 import ./page { PageSize }
 import ./retention
@@ -20,7 +20,8 @@ import ./store
 const poll_interval = 100ms
 
 // Log is only ever removed by the function that's proved to keep what's needed.
-claim never uses io.remove except [retention.discard_old_log]
+claim never uses io.remove except [PageLog.remove]
+claim never uses PageLog.remove except [retention.discard_old_log]
 
 // Keeps a table of rows, and decodes its page log into a feed of row changes.
 type Command =
