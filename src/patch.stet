@@ -17,11 +17,7 @@ pub spec fn patched_byte(patches: [Patch], at: Int, original: u8) -> u8 {
 pub fn apply(edit page: [u8], patches: [Patch]) {
   claim every at in 0..page.size { page[at] == patched_byte(patches, at, (old page)[at]) }
 
-  for done, patch in patches {
-    invariant every at in 0..page.size {
-      page[at] == patched_byte(patches[..done], at, (old page)[at])
-    }
-
+  for patch in patches {
     page[patch.offset..patch.offset + patch.bytes.size].copy_from(patch.bytes)
   }
 }
@@ -34,8 +30,9 @@ pub fn between(was: [u8], now: [u8]) -> List<Patch> {
 
   var patches = List<Patch>(), done = 0
   while done < now.size {
-    invariant 0 <= done <= now.size
     invariant every patch in patches { patch.fits(done) }
+
+    // The patches so far bring the page up to date as far as `done`, and leave the rest alone.
     invariant every at in 0..now.size {
       patched_byte(patches, at, was[at]) == if at < done { now[at] } else { was[at] }
     }

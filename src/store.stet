@@ -3,10 +3,10 @@ import io
 import ./heap { Heap }
 import ./images { Images, Outcome }
 import ./layout { Layout }
+import ./log { PageLog }
 import ./replay { Progress }
 import ./retention
 import ./snapshot
-import ./log
 
 // The one writer. After any failure it's ahead of its log, and has to be dropped.
 pub type Store { layout: Layout, heap: Heap, progress: Progress, lock: io.Lock }
@@ -84,7 +84,7 @@ fn Store.spill_if_large(edit self) {
 }
 
 fn Store.write_record(edit self, outcome: Outcome) {
-  claim if succeeds { log.PageLog.append returned _ }
+  claim if succeeds { PageLog.append returned _ }
 
   @progress.advance(@layout.log.append(@progress.next, @heap.next_record(outcome)))
 }
