@@ -57,3 +57,9 @@ test "damage before the last record isn't taken for the end of the log" {
 
   expect entries_from(log, Position {}) fails Damaged { .. }
 }
+
+test "a segment that no longer reaches a known position is reported" {
+  (log, end) = written(5)
+  if each(true, false) { io.remove("log/0000000001") } else { _ = Fs.files["log/0000000001"].pop() }
+  expect entries_from(log, end) fails Damaged { .. }
+}

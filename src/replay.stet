@@ -1,5 +1,5 @@
 // How far a set of page images has followed the log, and when to save them.
-import ./images { Images }
+import ./images { Images, Record }
 import ./log { Entry, PageLog, Position }
 import ./snapshot
 
@@ -54,4 +54,17 @@ pub fn Progress.follow(
   if record.outcome is :commit(transaction) { inspect(transaction, images) }
   images.conclude(record.outcome)
   @advance(entry)
+}
+
+test "a commit that's out of sequence is reported as damage" {
+  var progress = Progress(Position {}), pages = Images(64)
+  entry = Entry {
+    record: Record { changes: [], outcome: :commit(2) },
+    size: 30,
+    next: Position { offset: 30 },
+  }
+
+  log = PageLog { folder: "log", segment_size: 100 }
+  expect progress.follow(log, edit pages, entry, (_, _) => {}) fails _
+  expect pages.transaction == 0 and progress.next == Position {}
 }
