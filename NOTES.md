@@ -13,3 +13,24 @@
 5. Log that the decoder or the store still needs is never discarded.
 6. A transaction that was reported as committed is never lost.
 7. A damaged file is reported, and never turned into wrong rows.
+
+## Other rules
+- Damage to the very end of the log can't be told from a write that a crash tore. If the decoder
+  hasn't reached that record, it's dropped as uncommitted. If it has, the damage is reported.
+- One double fault isn't covered: a writer is killed before its sync, and the next sync of those
+  bytes fails. The system may then lose them, though they still read back.
+- There's no repair command. A damaged store has to be restored from a backup of its whole folder.
+- A writer that's killed or fails may have committed one more transaction than it reported.
+  `status` tells.
+- Every commit takes the next number, even if it changed no row, so the feed's numbers have gaps.
+- A transaction's events, and the rows of `scan` and `mirror`, are in the byte order of their keys.
+- Deleting or moving a row that doesn't exist does nothing.
+- Blank lines in a script, and those that begin with `#`, are skipped. A line may end in CR LF.
+- A mistake stops a script. Earlier commits stay, and an open transaction is never committed. The
+  same goes for input that ends inside a transaction.
+- A second writer, decoder or mirror waits for the first. Readers don't wait for them to finish.
+- The log grows for as long as the decoder isn't run.
+- Resuming the feed after a transaction that hasn't been decoded is an error.
+- `mirror` leaves its file alone if it isn't a copy, or if a row isn't as an event says it was. It
+  doesn't notice an edit to a row that no event touches.
+- Freed space is used again, but page files never shrink.
