@@ -15,9 +15,13 @@
 7. A damaged file is reported, and never turned into wrong rows.
 
 ## Other rules
-- Damage to the very end of the log can't be told from a write that a crash tore. If the decoder
-  hasn't reached that record, it's dropped as uncommitted. If it has, the damage is reported.
-- One double fault isn't covered: a writer is killed before its sync, and the next sync of those
+- A log that has lost a reported or decoded commit is damaged, and every command that needs that
+  part of it says so. A torn record after those is dropped as uncommitted.
+- That rests on `store/last_commit`, which is written at each commit but only synced when the
+  script ends. If it's missing or can't be read, that's no error, and the next writer mends it. So
+  if a power cut or damage sets it back, *and* the end of the log is damaged before the next `run`
+  or `decode`, the commits there that it no longer covers are dropped unnoticed.
+- Another double fault isn't covered: a writer is killed before its sync, and the next sync of those
   bytes fails. The system may then lose them, though they still read back.
 - There's no repair command. A damaged store has to be restored from a backup of its whole folder.
 - A writer that's killed or fails may have committed one more transaction than it reported.

@@ -1,6 +1,8 @@
 // Damaged files have to be reported, and never turned into wrong rows.
-import server/scenarios { read_file_bytes, remove_file, run_command, write_file }
-import ./scene { churn, output, with_store }
+import server/scenarios {
+  becomes_true, power_loss, read_file_bytes, start_command, remove_file, run_command, write_file,
+}
+import ./scene { churn, output, with_store, with_tool }
 
 with scenarios
 
@@ -64,5 +66,107 @@ test "a commit that's in the feed can't quietly vanish from the log" {
     }
 
     for command in ["run db", "decode db", "scan db"] { expect run_command(command).exit_code == 4 }
+  })
+}
+
+const first_segment = "db/log/0000000000"
+const note = "db/store/last_commit"
+const four_commits = "put a 1\nput b 2\nput c 3\nput d 4\n"
+
+fn contents_of(path: Str) -> List<u8> {
+  read_file_bytes(path) else panic("the store has that file")
+}
+
+// Every command that reads the log has to name the segment, and none may write over what's left.
+fn expect_reported(segment: Str) {
+  left = read_file_bytes(segment)
+  for command in ["scan db", "get db a", "status db", "decode db", "run db"] {
+    finished = run_command(command, input: "put e 5\n")
+    expect finished.exit_code == 4 and finished.stdout == "" and finished.stderr.contains(segment)
+  }
+
+  expect read_file_bytes(segment) == left
+}
+
+type WriterEnd = finished | mistake | killed
+
+test "commits that aren't decoded yet can't quietly vanish, however their writer ended" {
+  with_tool(() => {
+    _ = output("init db")
+    match each(WriterEnd.all) {
+      :finished => {
+        _ = output("run db", four_commits)
+        power_loss()
+      }
+      :mistake => {
+        expect run_command("run db", input: "{four_commits}oops\n").exit_code == 1
+        power_loss()
+      }
+      :killed => {
+        writer = start_command("run db")
+        writer.type_text(four_commits)
+        expect becomes_true(1s, () => writer.stdout().ends_with("committed 4\n"))
+        writer.signal(:kill)
+      }
+    }
+
+    whole = contents_of(first_segment)
+    kept: Int? = each(none, 0, 100, whole.size - 1)
+    if kept is some(size) {
+      write_file(first_segment, whole[..size])
+    } else {
+      remove_file(first_segment)
+    }
+
+    expect_reported(first_segment)
+  })
+}
+
+type Harm = changed | cut | zeroed
+
+test "damage anywhere in a log that isn't decoded is reported" (harm: Harm, place: u16) {
+  with_tool(() => {
+    _ = output("init db")
+    _ = output("run db", four_commits)
+    var contents = contents_of(first_segment)
+    at = Int(place) % contents.size
+    match harm {
+      :changed => contents[at] ^= 0x10
+      :cut => contents.truncate(at)
+      :zeroed => contents[at..].fill(0)
+    }
+
+    write_file(first_segment, contents)
+    expect_reported(first_segment)
+  })
+}
+
+test "the decoder misses the last segments, though the store no longer needs them" {
+  with_store(() => {
+    _ = output("run db", churn(0, 6))
+
+    // Transaction n's work fills one segment, and its commit begins segment n.
+    first_lost = each(1..=6)
+    for segment in first_lost..=6 { remove_file("db/log/{segment.zero_pad(10)}") }
+    expect run_command("decode db").exit_code == 4
+    expect output("feed db").lines().size == first_lost - 1
+  })
+}
+
+// A store that was made before there were notes has none either.
+test "a note of the last commit that's torn or missing changes no row, and the next writer mends it" {
+  with_tool(() => {
+    _ = output("init db")
+    _ = output("run db", four_commits)
+    whole = contents_of(note)
+    match each(0..3) {
+      0 => remove_file(note)
+      1 => write_file(note, whole[..10])
+      else => write_file(note, whole[..20].list() + List.filled(8, u8(9)))
+    }
+
+    expect output("scan db") == "a 1\nb 2\nc 3\nd 4\n"
+    expect output("decode db") == "decoded through 4\n"
+    expect output("run db") == "" and contents_of(note) == whole
   })
 }

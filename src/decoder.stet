@@ -2,6 +2,7 @@
 import io
 import ./feed { Bookmark, Feed, Transaction }
 import ./images { Images }
+import ./last_commit
 import ./layout { Layout }
 import ./log { Entry }
 import ./replay { Progress }
@@ -29,9 +30,11 @@ pub fn open(layout: Layout) -> Decoder {
 
 // Publishes every transaction that has been committed so far.
 pub fn Decoder.catch_up(edit self) {
+  committed = last_commit.read(@layout.last_commit())  // Read first, as the log may grow meanwhile.
   log = copy @layout.log
   log.read(copy @progress.next, entries => @decode(entries))
   log.check_reaches(@progress.settled, @bookmark.position)
+  log.check_has_commit(@progress.next, @images.transaction, committed)
 }
 
 fn Decoder.decode(edit self, entries: [Entry]) {

@@ -3,6 +3,7 @@
 //     settings           the sizes that were chosen when it was made
 //     log/NUMBER         the page log
 //     store/pages        the store's page file
+//     store/last_commit  how far the log has to reach, which the first writer adds
 //     decoder/pages      the decoder's own page file
 //     decoder/feed       the row changes
 //     decoder/bookmark   how far the log has been decoded, and where the feed ends
@@ -57,5 +58,6 @@ pub fn Layout.root_folder(self) -> Path { "{@folder}/" }
 pub fn Layout.log_folder(self) -> Path { "{@folder}/log/" }
 pub fn Layout.store_folder(self) -> Path { "{@folder}/store/" }
 pub fn Layout.store_pages(self) -> Path { "{@folder}/store/pages" }
+pub fn Layout.last_commit(self) -> Path { "{@folder}/store/last_commit" }
 pub fn Layout.decoder_folder(self) -> Path { "{@folder}/decoder/" }
 pub fn Layout.decoder_pages(self) -> Path { "{@folder}/decoder/pages" }

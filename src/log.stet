@@ -61,10 +61,16 @@ pub fn PageLog.read<E>(self, from: Position, visit: fn([Entry]) fails E) {
   }
 }
 
-// A damaged last record looks just like a torn one, unless the decoder has already been past it.
+// A log that has lost its end looks just like a torn one, so these two compare it with other files.
 pub fn PageLog.check_reaches(self, end: Position, decoded: Position) {
   if end < decoded {
     fail @damaged(end, "has been decoded, but is now missing or damaged")
+  }
+}
+
+pub fn PageLog.check_has_commit(self, end: Position, found: Size, committed: Size) {
+  if found < committed {
+    fail @damaged(end, "is missing or damaged, though transaction {committed} was committed")
   }
 }
 

@@ -75,7 +75,12 @@ fn perform(command: Command) {
 
 fn run(files: Layout) {
   var writer = store.open(files)
-  script.run(edit writer, io.stdin())
+  script.run(edit writer, io.stdin()) catch Mistake(mistake) {
+    writer.close()
+    fail mistake
+  }
+
+  writer.close()
 }
 
 fn print_value(files: Layout, key: Str) {

@@ -2,6 +2,7 @@
 import io
 import ./heap { Heap }
 import ./images { Images, Outcome }
+import ./last_commit
 import ./layout { Layout }
 import ./log { PageLog }
 import ./replay { Progress }
@@ -9,10 +10,19 @@ import ./retention
 import ./snapshot
 
 // The one writer. After any failure it's ahead of its log, and has to be dropped.
-pub type Store { layout: Layout, heap: Heap, progress: Progress, lock: io.Lock }
+pub type Store {
+  layout: Layout,
+  heap: Heap,
+  progress: Progress,
+  note: last_commit.Note,
+  lock: io.Lock,
+}
 
 fn recover(layout: Layout) -> (Images, Progress) {
-  decoded = layout.feed().bookmark().position  // Read first, as the log may grow meanwhile.
+  // These two are read first, as the log may grow meanwhile.
+  decoded = layout.feed().bookmark().position
+  committed = last_commit.read(layout.last_commit())
+
   (saved, position) = snapshot.load(layout.store_pages(), layout.page_size)
   var images = saved, progress = Progress(position)
   layout.log.read(
@@ -23,6 +33,7 @@ fn recover(layout: Layout) -> (Images, Progress) {
   )
 
   layout.log.check_reaches(progress.settled, decoded)
+  layout.log.check_has_commit(progress.next, images.transaction, committed)
   (images, progress)
 }
 
@@ -36,13 +47,17 @@ pub fn committed_table(layout: Layout) -> Heap {
 pub fn open(layout: Layout) -> Store {
   lock = io.lock(layout.store_folder())
   (images, progress) = recover(layout)
-  var store = Store { layout, heap: Heap(images), progress, lock }
+  note = last_commit.open(layout.last_commit())
+  note.write(images.transaction)
+  var store = Store { layout, heap: Heap(images), progress, note, lock }
 
   // An earlier writer stopped partway. Without this, the next commit would take its work along.
   if store.progress.is_in_transaction() { store.rollback() }
   retention.discard_old_log(layout)
   store
 }
+
+pub fn Store.close(take self) { @note.sync() }
 
 pub type Operation = put(key: Text, value: Text) | delete(key: Text) | relocate(key: Text) | tidy
 
@@ -67,6 +82,7 @@ pub fn Store.commit(edit self) -> Size {
 
   transaction = Size(@heap.images.transaction + 1)
   @write_record(:commit(transaction))
+  @note.write(transaction)
   transaction
 }
 

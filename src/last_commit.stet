@@ -1,0 +1,31 @@
+// The number of the last commit, noted outside the log. Without it, a log that has lost its end
+// would look like one whose writer was stopped there.
+//
+// It's written after the commit is durable, so it may be behind the log but is never ahead. It's
+// overwritten in place and only synced when the writer finishes, which spares each commit a sync.
+// So a power cut can tear it, and a note that can't be read just vouches for nothing.
+import io
+import ./frames
+
+// Sets its frame apart from those of the other small files, whose freed blocks it may be given.
+const label: u32 = 0xffff_ffff
+const frame_size = frames.header_size + 8
+
+pub type Note { file: io.File }
+
+pub fn open(path: Path) -> Note { Note { file: io.open_to_write(path) } }
+
+pub fn Note.write(self, transaction: Size) {
+  @file.write_at(0, frames.encode(label, 0, u64(transaction).le_bytes()))
+}
+
+pub fn Note.sync(self) { @file.sync() }
+
+// A commit that the log has to reach, if it's read after this.
+pub fn read(path: Path) -> Size {
+  file = io.open(path) catch io.Error { reason: :missing, .. } { return 0 }
+  frame = file.read_exact(0, frame_size) else return 0
+  parse(frame) else 0
+}
+
+fn parse(frame: [u8]) -> Size? { Size.of(try (try frames.parse(label, 0, frame)).le64(0)) }
