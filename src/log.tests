@@ -1,4 +1,5 @@
 import system { FakeDisk }
+import tasks
 
 with Fs, Disk, FileInfo, FileControl = FakeDisk.new()
 
@@ -62,4 +63,26 @@ test "a segment that no longer reaches a known position is reported" {
   (log, end) = written(5)
   if each(true, false) { io.remove("log/0000000001") } else { _ = Fs.files["log/0000000001"].pop() }
   expect entries_from(log, end) fails Damaged { .. }
+}
+
+// Adds a record as `append` does, but slowly, and with a sync that fails and so takes it back.
+fn append_in_vain(log: PageLog, at: Position, record: Record) {
+  var turn = io.open_appender(log.path(at.segment))
+  turn.add(frames.encode(u32(at.segment), at.offset, bytes.encode(record)))
+  _ = tasks.sleep(1s)
+  Fs.failing_syncs = 1
+  expect turn.sync() fails _
+}
+
+test "a reader never sees a record that its writer may still take back" {
+  (log, end) = written(1)
+  (_, seen) = tasks.all(
+    () => append_in_vain(log, end, commit(2)),
+    () => {
+      _ = tasks.sleep(500ms)
+      entries_from(log, Position {})
+    },
+  )
+
+  expect seen.map(entry => entry.record) == [commit(1)]
 }

@@ -1,0 +1,81 @@
+// One command is held up at each of its file operations in turn, while others overtake it.
+import sim
+import server/scenarios { becomes_true, read_file, start_command }
+import ./scene { churn, output, with_store }
+
+with scenarios
+
+const most_operations = 120
+
+// The others may need a lock that's held, and after 10 s of waiting they'd say so.
+const longest_pause = 5s
+
+// While `command` is held up, `work` is done and the same command is started again. Returns what
+// that second run printed.
+fn overtake(command: Str, work: concurrent fn()) -> Text {
+  operation = each(1..=most_operations)
+  (_, overtaker) = sim.pause_at_file_operation(
+    operation,
+    longest_pause,
+    () => output(command),
+    _ => {
+      work()
+      second = start_command(command)
+
+      // It may have to wait its turn.
+      _ = becomes_true(300ms, () => not second.stdout().is_empty())
+      second
+    },
+  )
+
+  if operation == most_operations { expect overtaker is none }  // So none was left out.
+  second = overtaker else {
+    work()
+    return output(command)
+  }
+
+  expect second.wait_for_exit(5s) == 0
+  second.stdout()
+}
+
+test "a slow mirror never saves over a newer copy" {
+  with_store(() => {
+    _ = output("run db", "put a 1\n")
+    _ = output("decode db")
+    printed = overtake("mirror db copy", () => {
+      _ = output("run db", "put a 2\n")
+      _ = output("decode db")
+    })
+
+    expect printed == "copied through 2\n" and read_file("copy") == "through 2\na 2\n"
+  })
+}
+
+test "a slow decoder never moves the bookmark back" {
+  with_store(() => {
+    _ = output("run db", churn(0, 1))
+    printed = overtake("decode db", () => { _ = output("run db", "put b 2\n") })
+    expect printed == "decoded through 2\n" and output("feed db").lines().size == 2
+  })
+}
+
+test "a slow reader doesn't take a log that has grown for one that's damaged" {
+  with_store(() => {
+    _ = output("run db", "put a 1\n")
+    operation = each(1..=most_operations)
+    (status, overtaken) = sim.pause_at_file_operation(
+      operation,
+      longest_pause,
+      () => output("status db"),
+      _ => {
+        _ = output("run db", "put a 2\n")
+        output("decode db")
+      },
+    )
+
+    if operation == most_operations { expect overtaken is none }
+    expect [(1, 0), (2, 0), (2, 2)].any(((committed, decoded)) => {
+      status.starts_with("committed through {committed}\ndecoded through {decoded}\n")
+    })
+  })
+}
