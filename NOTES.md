@@ -23,6 +23,7 @@
   or `decode`, the commits there that it no longer covers are dropped unnoticed.
 - Another double fault isn't covered: a writer is killed before its sync, and the next sync of those
   bytes fails. The system may then lose them, though they still read back.
+- `decode` reports a bookmark that's older than the decoder's page file as damage.
 - There's no repair command. A damaged store has to be restored from a backup of its whole folder.
 - A writer that's killed or fails may have committed one more transaction than it reported.
   `status` tells.

@@ -170,3 +170,19 @@ test "a note of the last commit that's torn or missing changes no row, and the n
     expect output("run db") == "" and contents_of(note) == whole
   })
 }
+
+test "a bookmark that's been put back behind the decoder's page file can't make the feed skip" {
+  with_store(() => {
+    _ = output("run db", churn(0, 1))
+    _ = output("decode db")
+    earlier = contents_of(File.bookmark.path)
+    _ = output("run db", churn(1, 6))
+    _ = output("decode db")
+    _ = output("run db", "put b 1\n")
+
+    write_file(File.bookmark.path, earlier)
+    finished = run_command("decode db")
+    expect finished.exit_code == 4 and finished.stderr.contains(File.bookmark.path)
+    expect output("feed db").lines().size == 1
+  })
+}

@@ -1,6 +1,7 @@
 // Follows the page log with page images of its own, and publishes each commit's net effect.
 import io
 import ./feed { Bookmark, Feed, Transaction }
+import ./frames { Damaged }
 import ./images { Images }
 import ./last_commit
 import ./layout { Layout }
@@ -21,9 +22,19 @@ pub type Decoder {
 
 // Waits for any other decoder to finish.
 pub fn open(layout: Layout) -> Decoder {
+  // Reading never starts beyond the bookmark, which would skip what's between them.
+  claim if succeeds { result.progress.next <= result.bookmark.position }
+
   lock = io.lock(layout.decoder_folder())
   bookmark = layout.feed().bookmark()
   (images, position) = snapshot.load(layout.decoder_pages(), layout.page_size)
+  if position > bookmark.position {
+    fail Damaged {
+      file: "{layout.feed().bookmark_path()}",
+      problem: "it's older than the decoder's page file",
+    }
+  }
+
   retention.discard_old_log(layout)
   Decoder { layout, images, progress: Progress(position), bookmark, lock }
 }

@@ -31,7 +31,7 @@ pub data Feed { folder: Path }
 pub data NotYetDecoded { asked: Size, decoded: Size }
 
 fn Feed.path(self) -> Path { "{@folder}/feed" }
-fn Feed.bookmark_path(self) -> Path { "{@folder}/bookmark" }
+pub fn Feed.bookmark_path(self) -> Path { "{@folder}/bookmark" }
 
 // A decoder may have been killed before its bookmark's name was synced, so this syncs it.
 pub fn Feed.bookmark(self) -> Bookmark {
