@@ -35,6 +35,11 @@ pub fn parse(label: u32, offset: Size, data: [u8]) -> [u8]? {
   data[header_size..size]
 }
 
+// A frame gives back its body, whatever follows it.
+pub proof fn reads_back(label: u32, offset: Size, body: [u8], data: [u8]) {
+  claim if data.starts_with(encode(label, offset, body)) { parse(label, offset, data) == body }
+}
+
 // Whether a whole frame begins anywhere in `data`, which was read from `offset`.
 pub fn has_any(label: u32, offset: Size, data: [u8]) -> Bool {
   for at in 0..data.size {
@@ -59,7 +64,17 @@ pub fn read_at(file: io.File, file_size: Size, label: u32, offset: Size) -> List
 // Durably adds a frame at `offset`, in place of whatever a crash left there, and returns its end.
 // The file is locked meanwhile, so a reader that takes its lock never sees a write in progress.
 pub fn append(path: Path, label: u32, offset: Size, body: [u8]) -> Size {
-  claim if succeeds { io.Appender.add returned _ }
+  // It adds just this frame, to this file, at this offset.
+  claim before io.open_appender(opened, _, _, _) { opened == path }
+  claim before io.Appender.add(log, data) {
+    log.size == offset and data == encode(label, offset, body)
+  }
+
+  claim before io.Appender.cut_to(_, size) { size == offset }
+  claim if succeeds {
+    io.Appender.add returned _ and result == offset + header_size + body.size
+  }
+
   claim if succeeds {
     after io.Appender.add(_, _) returned _ { io.Appender.sync returned _ }
   }

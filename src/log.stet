@@ -37,6 +37,16 @@ fn PageLog.position(self, segment: Size, offset: Size) -> Position {
 pub fn PageLog.append(self, at: Position, take record: Record) -> Entry {
   claim if succeeds { frames.append returned _ }
 
+  // What's written reads back as this record, and goes where a reader will look for it.
+  claim before frames.append(path, label, offset, body) {
+    bytes.spells(body, old record)
+      and path == @path(at.segment)
+      and label == u32.wrap(at.segment)
+      and offset == at.offset
+  }
+
+  claim if succeeds { result.record == old record and result.next > at }
+
   end = frames.append(@path(at.segment), u32.wrap(at.segment), at.offset, bytes.encode(record))
   Entry { record, size: end - at.offset, next: @position(at.segment, end) }
 }

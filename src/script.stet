@@ -1,6 +1,6 @@
 // The statements that `run` reads, one on each line.
 import io
-import ./store { Operation, Store }
+import ./store { Operation, Store, has_logged }
 
 type Statement = begin | commit | rollback | work(Operation)
 
@@ -47,8 +47,10 @@ pub fn run(edit store: Store, take input: io.Reader) {
 }
 
 fn run_line(edit store: Store, edit is_open: Bool, line: [u8]) {
-  // Nothing is reported as committed until the store says that it is.
-  claim before report_commit(transaction) { last Store.commit returned transaction }
+  // Nothing is reported as committed until the store says that it is, and has logged that commit.
+  claim before report_commit(transaction) {
+    last Store.commit returned transaction and has_logged(:commit(transaction))
+  }
 
   text = line.utf8() else fail Problem.not_utf8
   if text.is_blank() or text.starts_with("#") { return }
@@ -72,7 +74,11 @@ fn run_line(edit store: Store, edit is_open: Bool, line: [u8]) {
   }
 }
 
-fn report_commit(transaction: Size) { io.write_stdout("committed {transaction}\n") }
+fn report_commit(transaction: Size) {
+  claim before io.write_stdout(line) { line == "committed {transaction}\n".bytes }
+
+  io.write_stdout("committed {transaction}\n")
+}
 
 test parse {
   "put k two  words " => :work(:put("k", "two  words "))

@@ -45,6 +45,10 @@ pub fn committed_table(layout: Layout) -> Heap {
 
 // Waits for any other writer to finish.
 pub fn open(layout: Layout) -> Store {
+  // No work that an earlier writer left open can become part of the next commit.
+  claim if succeeds { not result.progress.is_in_transaction() }
+  claim before PageLog.append(_, _, record) { record.outcome is :rollback }
+
   lock = io.lock(layout.store_folder())
   (images, progress) = recover(layout)
   note = last_commit.open(layout.last_commit())
@@ -63,6 +67,8 @@ pub type Operation = put(key: Text, value: Text) | delete(key: Text) | relocate(
 
 // Adds to the open transaction, which is everything since the last commit or rollback.
 pub fn Store.perform(edit self, operation: Operation) {
+  claim before PageLog.append(_, _, record) { record.outcome is :unfinished }
+
   match operation {
     :put(key, value) => @heap.put(key, value)
     :delete(key) => @heap.delete(key)
@@ -76,9 +82,23 @@ pub fn Store.perform(edit self, operation: Operation) {
   @spill_if_large()
 }
 
+// A record with this outcome has been written to the log and synced.
+pub spec fn has_logged(outcome: Outcome) -> Bool {
+  any PageLog.append(_, _, record) returned _ { record.outcome == outcome }
+}
+
 // Returns the transaction's number, once it's durable.
 pub fn Store.commit(edit self) -> Size {
-  claim if succeeds { Store.write_record(outcome: :commit(result)) returned _ }
+  claim if succeeds {
+    result == old @heap.images.transaction + 1 and result == @heap.images.transaction
+  }
+
+  claim if succeeds {
+    has_logged(:commit(result)) and last_commit.Note.write(transaction: result) returned _
+  }
+
+  // The note is never ahead of the log, or a kill would leave a sound store looking damaged.
+  claim before last_commit.Note.write(_, noted) { has_logged(:commit(noted)) }
 
   transaction = Size(@heap.images.transaction + 1)
   @write_record(:commit(transaction))
@@ -86,7 +106,12 @@ pub fn Store.commit(edit self) -> Size {
   transaction
 }
 
-pub fn Store.rollback(edit self) { @write_record(:rollback) }
+pub fn Store.rollback(edit self) {
+  claim before PageLog.append(_, _, record) { record.outcome is :rollback }
+  claim if succeeds { has_logged(:rollback) }
+
+  @write_record(:rollback)
+}
 
 pub fn Store.checkpoint_if_due(edit self) {
   if not @progress.is_checkpoint_due(@layout.log, @heap.images) { return }
@@ -100,7 +125,16 @@ fn Store.spill_if_large(edit self) {
 }
 
 fn Store.write_record(edit self, outcome: Outcome) {
-  claim if succeeds { PageLog.append returned _ }
+  claim if succeeds { has_logged(outcome) }
+
+  // It goes at the end of the log, and so never over an earlier record.
+  claim before PageLog.append(log, at, record) {
+    identical(log, old @layout.log) and at == old @progress.next and record.outcome == outcome
+  }
+
+  claim if succeeds {
+    last PageLog.append returned entry and @progress.next == entry.next
+  }
 
   @progress.advance(@layout.log.append(@progress.next, @heap.next_record(outcome)))
 }
