@@ -186,3 +186,17 @@ test "a bookmark that's been put back behind the decoder's page file can't make 
     expect output("feed db").lines().size == 1
   })
 }
+
+test "another store's log can't take the bookmark back to an earlier transaction" {
+  with_tool(() => {
+    for store in ["db", "other"] { _ = output("init {store}") }
+    _ = output("run db", four_commits)
+    _ = output("decode db")
+    _ = output("run other", churn(0, 2))
+    bookmark = contents_of(File.bookmark.path)
+
+    write_file(first_segment, contents_of("other/log/0000000000"))
+    expect_reported(first_segment)
+    expect contents_of(File.bookmark.path) == bookmark
+  })
+}

@@ -19,9 +19,16 @@ pub type Decoder {
   pub readonly bookmark: Bookmark,
   lock: io.Lock,
 }
+  claim every method {
+    @bookmark == old @bookmark or @bookmark.is_past(old @bookmark)
+  }
 
 // Waits for any other decoder to finish.
 pub fn open(layout: Layout) -> Decoder {
+  claim if succeeds {
+    last Feed.bookmark returned saved and result.bookmark == saved
+  }
+
   // Reading never starts beyond the bookmark, which would skip what's between them.
   claim if succeeds { result.progress.next <= result.bookmark.position }
 
@@ -50,10 +57,23 @@ pub fn Decoder.catch_up(edit self) {
 
 fn Decoder.decode(edit self, entries: [Entry]) {
   // The bookmark only moves forward.
-  claim before Feed.publish(_, was, _, position, _) { position > was.position }
+  claim before Feed.publish(_, was, _, position, _) {
+    was == old @bookmark and position > was.position
+  }
+
+  claim before Feed.save_bookmark(_, saved) { saved.is_past(old @bookmark) }
+
+  // The decoder goes on from the bookmark that it saved.
+  claim if succeeds {
+    every Feed.save_bookmark(_, saved) returned _ { saved == @bookmark }
+  }
+
+  claim @bookmark == old @bookmark or Feed.save_bookmark(bookmark: @bookmark) returned _
 
   var found = List<Transaction>()
   for entry in entries {
+    invariant feed.are_in_order(found, @bookmark.transaction, @images.transaction)
+
     @progress.follow(@layout.log, edit @images, entry, (number, images) => {
       // The page file is older than the bookmark. Up to there, the log only brings it up to date.
       if number <= @bookmark.transaction { return }
@@ -63,6 +83,10 @@ fn Decoder.decode(edit self, entries: [Entry]) {
   }
 
   if @progress.settled > @bookmark.position {
+    if @images.transaction < @bookmark.transaction {
+      fail @layout.log.damaged(@bookmark.position, "follows fewer commits than have been decoded")
+    }
+
     @bookmark = @layout.feed().publish(@bookmark, found, @progress.settled, @images.transaction)
   }
 

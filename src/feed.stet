@@ -25,6 +25,20 @@ pub data Bookmark {
 
 pub Bookmark is Bytes { is_saved = true }
 
+pub spec fn Bookmark.is_past(self, earlier: Bookmark) -> Bool {
+  @position > earlier.position
+    and @transaction >= earlier.transaction
+    and @feed_size >= earlier.feed_size
+}
+
+// Each is after transaction `after` and no later than `through`, and they're in order.
+pub spec fn are_in_order(transactions: [Transaction], after: Int, through: Int) -> Bool {
+  every i in 0..transactions.size {
+    after < transactions[i].number <= through
+      and every j in 0..i { transactions[j].number < transactions[i].number }
+  }
+}
+
 pub data Feed { folder: Path }
 
 // A reader asked to resume from a transaction that the feed hasn't reached.
@@ -52,12 +66,34 @@ pub fn Feed.publish(
   position: Position,
   transaction: Size,
 ) -> Bookmark {
+  // Nothing is published that the old bookmark covered, or that the new one doesn't.
+  proved require are_in_order(transactions, was.transaction, transaction)
+
+  // The bookmark that's saved is the one that was asked for, and the one that's returned.
+  claim before Feed.save_bookmark(feed, saved) {
+    identical(feed, self) and saved.position == position and saved.transaction == transaction
+  }
+
+  claim if succeeds {
+    last Feed.save_bookmark(_, saved) returned _ and saved == result
+  }
+
+  // The batch has these transactions, and goes just after all that's been published.
+  claim before frames.append(path, label, offset, body) {
+    path == @path()
+      and label == frames.plain_label
+      and offset == was.feed_size
+      and bytes.spells(body, Batch { previous: was.last_batch, transactions: old transactions })
+  }
+
   // The bookmark never passes a transaction that isn't safely in the feed.
   claim before Feed.save_bookmark(_, saved) {
     if (old transactions).is_empty() {
-      saved.feed_size == was.feed_size
+      saved.feed_size == was.feed_size and saved.last_batch == was.last_batch
     } else {
-      last frames.append(offset: was.feed_size) returned end and saved.feed_size == end
+      last frames.append(offset: was.feed_size) returned end
+        and saved.feed_size == end
+        and saved.last_batch == was.feed_size
     }
   }
 
@@ -73,6 +109,11 @@ pub fn Feed.publish(
 }
 
 fn Feed.save_bookmark(self, bookmark: Bookmark) {
+  claim if succeeds { io.save returned _ }
+  claim before io.save(path, data, is_durable) {
+    path == @bookmark_path() and data == frames.of_value(0, bookmark) and is_durable
+  }
+
   io.save(@bookmark_path(), frames.of_value(0, bookmark))
 }
 

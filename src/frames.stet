@@ -99,6 +99,8 @@ pub const plain_label: u32 = 0
 
 // A frame that holds one value.
 pub fn of_value<T: Bytes<Anywhere>>(offset: Size, value: T) -> List<u8> {
+  claim parse(plain_label, offset, result) is some(body) and body == bytes.encode(value)
+
   encode(plain_label, offset, bytes.encode(value))
 }
 

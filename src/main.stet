@@ -7,7 +7,7 @@ import system
 import tasks
 import ./change { Mismatch }
 import ./decoder
-import ./feed { NotYetDecoded }
+import ./feed { Feed, NotYetDecoded }
 import ./frames { Damaged }
 import ./layout { Layout, NotAStore, Settings }
 import ./log { PageLog, SegmentSize }
@@ -22,6 +22,14 @@ const poll_interval = 100ms
 // Log is only ever removed by the function that's proved to keep what's needed.
 claim never uses io.remove except [PageLog.remove]
 claim never uses PageLog.remove except [retention.discard_old_log]
+
+// And the same goes for writing to the log, the feed and the bookmark, and reporting a commit.
+claim never uses frames.append except [PageLog.append, Feed.publish]
+claim never uses PageLog.append except [store.Store.write_record]
+claim never uses script.report_commit except [script.run_line]
+claim never uses io.save except [Feed.save_bookmark, mirror.update]
+claim never uses Feed.save_bookmark except [Feed.publish]
+claim never uses Feed.publish except [decoder.Decoder.decode]
 
 // Keeps a table of rows, and decodes its page log into a feed of row changes.
 type Command =
