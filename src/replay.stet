@@ -45,6 +45,17 @@ pub fn Progress.follow(
   entry: Entry,
   inspect: fn(Size, Images),
 ) {
+  // Each record is taken in whole, and commits are followed one by one.
+  claim fails == not (old images).accepts(entry.record)
+  claim if succeeds { @next == entry.next }
+  claim images.transaction
+    == old images.transaction + if succeeds and entry.record.outcome is :commit(_) { 1 } else { 0 }
+  claim if entry.record.outcome is not :commit(_) { images.committed == old images.committed }
+  claim if succeeds and entry.record.outcome is not :unfinished { images.working.is_empty() }
+  claim if succeeds and entry.record.outcome is not :rollback {
+    images.is_changed_from(old images, entry.record.changes)
+  }
+
   record = entry.record
   if not images.accepts(record) {
     fail log.damaged(@next, "doesn't follow from those before it")
