@@ -1,6 +1,6 @@
 // The store's table in memory. It turns work on rows into log records that hold only byte changes.
 import ./free_space { FreeSpace }
-import ./images { Images, Outcome, PageChange, Record }
+import ./images { Images, Outcome, PageChange, Record, changed_byte, empty_changes_do_nothing }
 import ./page
 import ./patch
 import ./rows { Address, Fragment, Pages }
@@ -71,17 +71,59 @@ pub fn Heap.tidy(edit self, number: u32) {
 
 // Returns the log record for all the edits since the last one, and acts on its outcome.
 pub fn Heap.next_record(edit self, outcome: Outcome) -> Record {
-  var changes = List<PageChange>()
-  for number, edited in @dirty {
-    patches = patch.between(@images.page(:working, number), edited)
-    changes.push(PageChange { page: number, patches })
+  claim result.outcome == outcome
+
+  // Replaying the record gives exactly the pages that the table was reading.
+  claim (old self).is_described_by(result.changes)
+
+  // A rollback goes back to the committed pages, and nothing else changes what the table reads.
+  claim every number: u32 {
+    @page(number)
+      == if outcome is :rollback {
+        (old @images).page(:committed, number)
+      } else {
+        (old self).page(number)
+      }
   }
 
+  // The next record starts from there.
+  claim every number: u32 { @images.page(:working, number) == @page(number) }
+
+  changes = @unlogged_changes()
+  proof empty_changes_do_nothing(changes)
   @dirty = Map()
   @images.stage(changes)
   if outcome is :rollback { @roll_back() } else { @images.conclude(outcome) }
   if outcome is not :unfinished { @heads_to_restore = Map() }
   Record { changes: changes.filter(change => not change.patches.is_empty()), outcome }
+}
+
+spec fn Heap.is_described_by(self, changes: [PageChange]) -> Bool {
+  every number: u32 {
+    @page(number).size == @images.page_size and every at in 0..@images.page_size {
+      @page(number)[at] == changed_byte(changes, number, at, @images.page(:working, number)[at])
+    }
+  }
+}
+
+fn Heap.unlogged_changes(self) -> List<PageChange> {
+  claim @is_described_by(result)
+
+  var changes = List<PageChange>()
+  for number, edited in @dirty {
+    invariant every other: u32 { _rest.has(other) or @page(other).size == @images.page_size }
+    invariant every other: u32 {
+      every at in 0..@images.page_size {
+        changed_byte(changes, other, at, @images.page(:working, other)[at])
+          == if _rest.has(other) { @images.page(:working, other)[at] } else { @page(other)[at] }
+      }
+    }
+
+    patches = patch.between(@images.page(:working, number), edited)
+    changes.push(PageChange { page: number, patches })
+  }
+
+  changes
 }
 
 fn Heap.roll_back(edit self) {

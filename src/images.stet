@@ -68,6 +68,19 @@ pub spec fn changed_byte(changes: [PageChange], number: u32, at: Int, original: 
   if last.page == number { patch.patched_byte(last.patches, at, earlier) } else { earlier }
 }
 
+pub proof fn empty_changes_do_nothing(changes: [PageChange]) {
+  claim every number: u32 {
+    every at: Int {
+      every original: u8 {
+        changed_byte(changes.filter(change => not change.patches.is_empty()), number, at, original)
+          == changed_byte(changes, number, at, original)
+      }
+    }
+  }
+
+  if not changes.is_empty() { empty_changes_do_nothing(changes[..changes.size - 1]) }
+}
+
 // The working pages are the earlier ones with just these changes.
 pub spec fn Images.is_changed_from(self, earlier: Images, changes: [PageChange]) -> Bool {
   @page_size == earlier.page_size and every number: u32 {

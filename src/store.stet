@@ -127,6 +127,10 @@ fn Store.spill_if_large(edit self) {
 fn Store.write_record(edit self, outcome: Outcome) {
   claim if succeeds { has_logged(outcome) }
 
+  claim before PageLog.append(_, _, record) {
+    last Heap.next_record returned made and record == made
+  }
+
   // It goes at the end of the log, and so never over an earlier record.
   claim before PageLog.append(log, at, record) {
     identical(log, old @layout.log) and at == old @progress.next and record.outcome == outcome
