@@ -14,6 +14,21 @@ pub spec fn has_each_key_once(changes: [Change]) -> Bool {
   }
 }
 
+// There's one true event for each row that differs, and no other.
+pub spec fn is_difference(changes: [Change], before: Table, after: Table) -> Bool {
+  has_each_key_once(changes)
+    and (every change in changes {
+      change.before == before.get(change.key)
+        and change.after == after.get(change.key)
+        and change.before != change.after
+    })
+    and every key: Text {
+      if before.get(key) != after.get(key) {
+        any change in changes { change.key == key }
+      }
+    }
+}
+
 // Compares the rows that a transaction touched, as they were and as they are. Sorted by key.
 pub fn net_effect(before: Table, after: Table) -> List<Change> {
   // Every event is true, and none is about a row that's the same as it was.
@@ -31,6 +46,8 @@ pub fn net_effect(before: Table, after: Table) -> List<Change> {
   }
 
   claim has_each_key_once(result)
+
+  claim every i in 1..result.size { result[i - 1].key <= result[i].key }
 
   var keys = differing_keys(before, after).keys()
   spec differing = keys
@@ -80,6 +97,10 @@ pub fn apply(edit rows: Table, changes: [Change]) {
 
   claim every key: Text {
     if every change in changes { change.key != key } { rows.get(key) == (old rows).get(key) }
+  }
+
+  claim every after: Table {
+    if is_difference(changes, old rows, after) { succeeds and rows == after }
   }
 
   for done, change in changes {
