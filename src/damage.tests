@@ -200,3 +200,16 @@ test "another store's log can't take the bookmark back to an earlier transaction
     expect contents_of(File.bookmark.path) == bookmark
   })
 }
+
+test "nor can it slip commits in behind the bookmark" {
+  with_tool(() => {
+    for store in ["db", "other"] { _ = output("init {store}") }
+    _ = output("run db", churn(0, 2))
+    _ = output("decode db")
+    _ = output("run other", four_commits)
+
+    write_file(first_segment, contents_of("other/log/0000000000"))
+    finished = run_command("decode db")
+    expect finished.exit_code == 4 and finished.stderr.contains("follows more commits")
+  })
+}

@@ -23,6 +23,10 @@ pub type Decoder {
     @bookmark == old @bookmark or @bookmark.is_past(old @bookmark)
   }
 
+pub spec fn Decoder.has_published_all_it_read(self) -> Bool {
+  @images.transaction <= @bookmark.transaction
+}
+
 // Waits for any other decoder to finish.
 pub fn open(layout: Layout) -> Decoder {
   claim if succeeds {
@@ -31,11 +35,12 @@ pub fn open(layout: Layout) -> Decoder {
 
   // Reading never starts beyond the bookmark, which would skip what's between them.
   claim if succeeds { result.progress.next <= result.bookmark.position }
+  claim if succeeds { result.has_published_all_it_read() }
 
   lock = io.lock(layout.decoder_folder())
   bookmark = layout.feed().bookmark()
   (images, position) = snapshot.load(layout.decoder_pages(), layout.page_size)
-  if position > bookmark.position {
+  if position > bookmark.position or images.transaction > bookmark.transaction {
     fail Damaged {
       file: "{layout.feed().bookmark_path()}",
       problem: "it's older than the decoder's page file",
@@ -48,6 +53,12 @@ pub fn open(layout: Layout) -> Decoder {
 
 // Publishes every transaction that has been committed so far.
 pub fn Decoder.catch_up(edit self) {
+  proved require @has_published_all_it_read()
+  claim if succeeds { @has_published_all_it_read() }
+  claim if succeeds {
+    last last_commit.read returned noted and @bookmark.transaction >= noted
+  }
+
   committed = last_commit.read(@layout.last_commit())  // Read first, as the log may grow meanwhile.
   log = copy @layout.log
   log.read(copy @progress.next, entries => @decode(entries))
@@ -56,6 +67,9 @@ pub fn Decoder.catch_up(edit self) {
 }
 
 fn Decoder.decode(edit self, entries: [Entry]) {
+  proved require @has_published_all_it_read()
+  claim if succeeds { @has_published_all_it_read() }
+
   // The bookmark only moves forward.
   claim before Feed.publish(_, was, _, position, _) {
     was == old @bookmark and position > was.position
@@ -70,9 +84,16 @@ fn Decoder.decode(edit self, entries: [Entry]) {
 
   claim @bookmark == old @bookmark or Feed.save_bookmark(bookmark: @bookmark) returned _
 
+  // No commit is skipped: each one that the bookmark passes is compared, and published as found.
+  claim before Feed.publish(_, was, batch, _, through) {
+    row_diff.changes.calls.size == through - was.transaction and has_all_found(batch)
+  }
+
   var found = List<Transaction>()
   for entry in entries {
     invariant feed.are_in_order(found, @bookmark.transaction, @images.transaction)
+    invariant row_diff.changes.calls.size == max(@images.transaction - @bookmark.transaction, 0)
+    invariant has_all_found(found)
 
     @progress.follow(@layout.log, edit @images, entry, (number, images) => {
       // The page file is older than the bookmark. Up to there, the log only brings it up to date.
@@ -88,9 +109,25 @@ fn Decoder.decode(edit self, entries: [Entry]) {
     }
 
     @bookmark = @layout.feed().publish(@bookmark, found, @progress.settled, @images.transaction)
+  } else if @images.transaction > @bookmark.transaction {
+    fail @layout.log.damaged(@bookmark.position, "follows more commits than have been decoded")
   }
 
   @checkpoint_if_due()
+}
+
+// The batch has just the commits that were found to change a row, each under its own number.
+spec fn has_all_found(batch: [Transaction]) -> Bool {
+  (every row_diff.changes(images) returned changes {
+    changes.is_empty() or any each in batch {
+      each.number == images.transaction + 1 and each.changes == changes
+    }
+  })
+    and every each in batch {
+      any row_diff.changes(images) returned changes {
+        each.number == images.transaction + 1 and each.changes == changes
+      }
+    }
 }
 
 fn Decoder.checkpoint_if_due(edit self) {
