@@ -16,6 +16,12 @@ pub type Note { file: io.File }
 pub fn open(path: Path) -> Note { Note { file: io.open_to_write(path) } }
 
 pub fn Note.write(self, transaction: Size) {
+  // A note that didn't read back would be ignored without a word.
+  claim if succeeds { io.File.write_at returned _ }
+  claim before io.File.write_at(_, at, frame) {
+    at == 0 and frame.size == frame_size and parse(frame) == transaction
+  }
+
   @file.write_at(0, frames.encode(label, 0, u64(transaction).le_bytes()))
 }
 

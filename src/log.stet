@@ -23,7 +23,11 @@ pub fn PageLog.segments(self) -> List<Size> {
 }
 
 // A segment that comes back after a power cut does no harm, so this isn't synced.
-pub fn PageLog.remove(self, segment: Size) { io.remove(@path(segment), durable: false) }
+pub fn PageLog.remove(self, segment: Size) {
+  claim before io.remove(removed, _) { removed == @path(segment) }
+
+  io.remove(@path(segment), durable: false)
+}
 
 fn PageLog.position(self, segment: Size, offset: Size) -> Position {
   if offset >= @segment_size {
@@ -114,6 +118,9 @@ fn PageLog.read_segment(self, from: Position) -> List<Entry> {
 // feed.
 fn PageLog.durable_bytes(self, from: Position) -> List<u8> {
   claim if succeeds and not result.is_empty() { io.File.sync returned _ and io.sync returned _ }
+
+  // A writer whose sync fails takes its record back, so this waits for its turn to end.
+  claim before io.File.read_exact(_, _, _) { io.File.lock returned _ }
 
   file = io.open(@path(from.segment)) catch io.Error { reason: :missing, .. } {
     if from.offset > 0 { fail @damaged(from, "is in a segment that's missing") }

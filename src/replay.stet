@@ -33,6 +33,8 @@ pub fn Progress.is_checkpoint_due(self, log: PageLog, images: Images) -> Bool {
 }
 
 pub fn Progress.checkpoint(edit self, pages: Path, images: Images) {
+  claim before snapshot.save(path, _, position) { path == pages and position == old @settled }
+
   snapshot.save(pages, images, @settled)
   @settled_bytes = 0
 }

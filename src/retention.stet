@@ -13,14 +13,28 @@ fn durable_start(pages: Path) -> Position {
     after frames.first_value<snapshot.Header>(_) returned _ { io.sync_parent returned _ }
   }
 
+  claim if succeeds {
+    last frames.first_value<snapshot.Header>(pages) returned found and result == found.position
+  }
+
+  claim before io.sync_parent(synced) { synced == pages }
+
   header = frames.first_value<snapshot.Header>(pages)
   io.sync_parent(pages)
   header.position
 }
 
-fn store_start(layout: Layout) -> Position { durable_start(layout.store_pages()) }
+fn store_start(layout: Layout) -> Position {
+  claim if succeeds { durable_start(layout.store_pages()) returned result }
 
-fn decoder_start(layout: Layout) -> Position { durable_start(layout.decoder_pages()) }
+  durable_start(layout.store_pages())
+}
+
+fn decoder_start(layout: Layout) -> Position {
+  claim if succeeds { durable_start(layout.decoder_pages()) returned result }
+
+  durable_start(layout.decoder_pages())
+}
 
 // If a reader is loading the table, this leaves the log for next time rather than wait.
 pub fn discard_old_log(layout: Layout) {

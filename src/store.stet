@@ -1,5 +1,6 @@
 // The store: the table in memory, and the log that makes it durable.
 import io
+import ./feed { Feed }
 import ./heap { Heap }
 import ./images { Images, Outcome }
 import ./last_commit
@@ -19,6 +20,15 @@ pub type Store {
 }
 
 fn recover(layout: Layout) -> (Images, Progress) {
+  // It never gives a table that's older than the last commit noted, or than the feed.
+  claim if succeeds {
+    last last_commit.read returned noted and result.0.transaction >= noted
+  }
+
+  claim if succeeds {
+    last Feed.bookmark returned saved and result.1.settled >= saved.position
+  }
+
   // These two are read first, as the log may grow meanwhile.
   decoded = layout.feed().bookmark().position
   committed = last_commit.read(layout.last_commit())
