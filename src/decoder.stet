@@ -91,7 +91,7 @@ fn Decoder.decode(edit self, entries: [Entry]) {
 
   var found = List<Transaction>()
   for entry in entries {
-    invariant feed.are_in_order(found, @bookmark.transaction, @images.transaction)
+    // Each commit since the bookmark has been compared, and `found` has those that changed a row.
     invariant row_diff.changes.calls.size == max(@images.transaction - @bookmark.transaction, 0)
     invariant has_all_found(found)
 

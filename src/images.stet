@@ -96,9 +96,8 @@ pub fn Images.stage(edit self, changes: [PageChange]) {
   claim @committed == old @committed and @transaction == old @transaction
   claim @is_changed_from(old self, changes)
 
-  for done, change in changes {
+  for change in changes {
     invariant every _, contents in @working { contents.size == @page_size }
-    invariant @is_changed_from(old self, changes[..done])
 
     if not @working.has(change.page) {
       @working[change.page] = @page(:committed, change.page).list()

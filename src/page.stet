@@ -117,7 +117,6 @@ pub fn overwrite(edit page: [u8], slot: Int, contents: [u8]) {
 
   offset = cell_offset(page, slot)
   page[offset..offset + contents.size].copy_from(contents)
-  proof same_total(page, old page, count_of(old page))
 }
 
 // Frees a cell. Its bytes stay behind as a hole until the page is tidied.

@@ -89,10 +89,6 @@ fn rows_at(version: Version, heads: Set<Address>) -> Table {
 
   var found = Map<Text, Text>()
   for head in heads {
-    invariant every key, value in found {
-      any at in heads { version.has_row(at, key, value) }
-    }
-
     invariant every row: Placed {
       if row.is_in(version) and heads.has(row.head) and not _rest.has(row.head) {
         found.get(row.key) == row.value

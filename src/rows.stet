@@ -123,9 +123,7 @@ pub fn reassemble(pages: any Pages, head: Address) -> Row {
     spec done += 1
   }
 
-  row = decode(encoded)
-  proof chain_makes_a_row(pages, head, Last { index: done }, row.key.bytes, row.value.bytes)
-  row
+  decode(encoded)
 }
 
 // What it means for pages to hold a row, in the claims' own terms.

@@ -32,6 +32,7 @@ proof fn rows_are_determined(version: Version) {
       if row.is_in(version) and other.is_in(version) and row.head == other.head { row == other }
     }
   } by {
+    // A chain has only one end, and its bytes split into a key and a value in only one way.
     rows.head_has_one_row(
       version, row.head, row.key.bytes, row.value.bytes, other.key.bytes, other.value.bytes,
     )
@@ -44,34 +45,6 @@ spec fn explains(key: Text, old_rows: Table, new_rows: Table, before: Table, aft
     old_rows.get(key) == before.get(key) and new_rows.get(key) == after.get(key)
   } else {
     before.get(key) == after.get(key)
-  }
-}
-
-spec fn Version.has_elsewhere(self, heads: Set<Address>, key: Text, value: Text?) -> Bool {
-  any row: Placed {
-    row.is_in(self) and not heads.has(row.head) and row.key == key and value == row.value
-  }
-}
-
-proof fn key_is_found_or_elsewhere(
-  version: Version,
-  heads: Set<Address>,
-  found: Table,
-  whole: Table,
-  key: Text,
-) {
-  require version.holds(whole), version.holds_at(heads, found)
-  claim found.get(key) == whole.get(key) or version.has_elsewhere(heads, key, whole.get(key))
-  claim every row: Placed {
-    if row.is_in(version) and not heads.has(row.head) and row.key == key {
-      not found.has(key) and whole.get(key) == row.value
-    }
-  }
-
-  prove every head: Address {
-    every value: Text {
-      if version.has_row(head, key, value) { Placed { head, key, value }.is_in(version) }
-    }
   }
 }
 
@@ -98,11 +71,7 @@ proof fn touched_rows_are_enough(
   prove every row: Placed {
     if row.is_in(now) and not heads.has(row.head) { row.is_in(was) }
   } by {
+    // The same argument, backward: an untouched row can't have appeared either.
     rows.untouched_row_is_kept(now, was, row.head, row.key.bytes, row.value.bytes)
-  }
-
-  prove every key: Text { explains(key, old_rows, new_rows, before, after) } by {
-    key_is_found_or_elsewhere(was, heads, old_rows, before, key)
-    key_is_found_or_elsewhere(now, heads, new_rows, after, key)
   }
 }

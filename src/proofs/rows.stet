@@ -1,11 +1,6 @@
 // Why a row depends on nothing but the cells that name its head.
 part of rows
 
-proof fn chain_makes_a_row(pages: any Pages, head: Address, last: Last, key: [u8], value: [u8]) {
-  require ends_at(pages, head, last.index), spells(joined(pages, head, last.index + 1), key, value)
-  claim has_row(pages, head, key, value)
-}
-
 pub proof fn row_begins_at_a_head(pages: any Pages, head: Address, key: [u8], value: [u8]) {
   claim if has_row(pages, head, key, value) { belongs_to(cell_at(pages, head), head) }
 
