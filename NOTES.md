@@ -4,6 +4,8 @@
 - SPEC.md gives no schema for a member record. A row here is a key and a value, both text, so a
   row that's given another key is a deletion and an insert.
 - SPEC.md doesn't say when the feed may be trimmed, so it never is. Only the page log is discarded.
+- Should `store/last_commit` be synced at every commit? It isn't, to keep commits as fast as they
+  are. A sync would close the power-cut case below, and make a small commit about half again as slow.
 
 ## Rules that must always hold
 1. Applying the feed to a plain copy gives exactly the committed table.
@@ -23,7 +25,8 @@
   or `decode`, the commits there that it no longer covers are dropped unnoticed.
 - Another double fault isn't covered: a writer is killed before its sync, and the next sync of those
   bytes fails. The system may then lose them, though they still read back.
-- `decode` reports a bookmark that's older than the decoder's page file as damage.
+- `decode` reports it as damage if the bookmark is older than the decoder's page file, or if the log
+  has too many or too few commits to fit the bookmark.
 - There's no repair command. A damaged store has to be restored from a backup of its whole folder.
 - A writer that's killed or fails may have committed one more transaction than it reported.
   `status` tells.

@@ -59,6 +59,8 @@ file can't be used, and 4 if one is damaged.
   reassembles the rows whose cells differ, before and after, and compares them by key.
 - **The feed** (`feed`) is synced first, and then published by saving the bookmark. Readers stop at
   the bookmark, so a kill between the two steps shows nothing twice.
+- **The last commit** (`last_commit`) is also noted outside the log, so that a log that has lost its
+  end is reported, and isn't taken for one that a crash tore.
 - **Log is discarded** (`retention`) once the store's and the decoder's page files are both past it.
 
 Both keep their pages in memory, and load them at each start. A transaction has to fit in memory
@@ -67,24 +69,50 @@ and 800 MB, and opening the store takes about 0.4 s.
 
 ## What's proved
 
-- Replaying the byte changes that were worked out for a page gives exactly that page.
-- Following a record that isn't a commit leaves the committed pages alone, and a rollback leaves
-  nothing behind for a later commit.
-- Given the touched rows before and after a transaction, there's exactly one event for each row that
-  differs and none for any other, and applying the events to the old rows gives the new ones.
-  Finding and reassembling those rows is only tested.
-- `committed N` is printed only after a log record has been written and synced for that commit.
-- A batch is synced to the feed before the bookmark that covers it is saved, and the decoder only
-  moves the bookmark forward. That the batch holds the right transactions is only tested.
-- The decoder never saves its page file ahead of its bookmark, and a log segment is removed only if
-  it's before the positions just read for the store and the decoder. That those come from the right
-  files is only tested.
+Each of these is about one step, and none says that the step can't panic. That they add up across
+restarts, crashes and other processes is only tested.
+
+**Commits**
+- `committed N` is printed only after a record that says "commit N" has been written at the
+  writer's place in the log, and synced. N is one more than the commit before.
+- That record reads back as it was written, and replaying it gives exactly the pages that the table
+  was reading. Finding the records in the log's files, and where they end, is only tested.
+- A commit makes the working pages the committed ones. No other record changes those, and a
+  rollback leaves nothing behind. A writer never starts inside an earlier writer's transaction.
+
+**Rows**
+- Tidying a page keeps every cell in its slot with the same bytes. Making, filling or freeing a cell
+  leaves the others alone. That's for a well-formed page, which a blank one is and each of those
+  edits keeps. That `put`, `delete` and `move` make the right edits is only tested.
+- If the pages hold one table before a transaction and another after it, there's exactly one event,
+  with the right values, for each row that differs, and none for any other. So a row that only moved
+  makes no event. That the store's pages hold the table that they should, with no key twice, is
+  only tested.
+- Applying those events to the old table succeeds, and gives exactly the new one.
+
+**The feed**
+- For every commit that the bookmark passes, the decoder compares the rows. The batch that it writes
+  has just the commits that changed one, each once, in order and under its own number.
+- A batch goes where the published feed ends, and is synced before its bookmark is saved.
+- The decoder starts from the bookmark that it read, and goes on from the one that it saved. Each
+  one that it saves is further on in the log, and its transaction and feed size are no lower.
+- Reading the feed back, `--after`, the JSON and `mirror`'s file are only tested.
+
+**Discarding log**
+- The decoder never saves its page file ahead of its bookmark. A segment is removed only if it's
+  before the positions just read from both the store's and the decoder's page file.
 
 ## What's only tested
 
 - The table, the feed and the plain copy agree with a simple model, on generated work.
 - No transaction is lost, repeated or skipped. That's tried with a simulated kill, power cut or disk
   error at each file operation, with several commands at once, and with real kills.
-- A changed byte or a cut file is either reported or makes no difference. NOTES.md has the exception.
+- The locks. A writer, a decoder, a mirror and a reader are each held up at every file operation
+  while others overtake them, and a reader meets a record whose sync then fails.
+- A changed byte, a cut file or a lost segment is either reported or makes no difference, whether or
+  not the log has been decoded. NOTES.md has the two double faults that aren't covered.
 
-Checksums, the order of commits and the shape of each row are checked at run time.
+## What's checked at run time
+
+Checksums, the order of commits and the shape of each row. Also that the log reaches the last commit
+that was noted, and that the log and the decoder's page file agree with the bookmark.
