@@ -89,6 +89,13 @@ fn Decoder.decode(edit self, entries: [Entry]) {
     row_diff.changes.calls.size == through - was.transaction and has_all_found(batch)
   }
 
+  // The pages that are compared are the very ones that are then committed.
+  claim before Images.conclude(images, outcome) {
+    if outcome is :commit(number) and number > old @bookmark.transaction {
+      last row_diff.changes(compared) returned _ and identical(compared, images)
+    }
+  }
+
   var found = List<Transaction>()
   for entry in entries {
     // Each commit since the bookmark has been compared, and `found` has those that changed a row.
