@@ -3,6 +3,7 @@ import server/scenarios {
   CommandResult, becomes_true, check_all_or_nothing, check_concurrent, read_file, read_file_bytes,
   run_command, start_command, write_file,
 }
+import ./frames
 import ./scene { churn, has_segment, long, output, with_store, with_tool }
 
 test "init makes a store, but never over anything" with scenarios {
@@ -213,5 +214,23 @@ test "a following decoder keeps up with the writer, and status shows it" with sc
     follower.signal(:kill)
     expect output("status db").starts_with("committed through 8\ndecoded through 8\n")
     expect output("feed db").lines().size == 8 and not has_segment(0)
+  })
+}
+
+// A batch is what the decoder and every reader of the feed have to hold in memory at once.
+test "small edits to a long row don't pile up in one batch of the feed" with scenarios {
+  with_store(() => {
+    _ = output("run db", List.filled_by(20, n => "put a {long}{n % 10}\n").join(""))
+    expect output("decode db") == "decoded through 20\n" and output("feed db").lines().size == 20
+
+    // That's a segment's size, and one more transaction with its two values.
+    largest = 256 + 2 * long.size + 64
+    feed = read_file_bytes("db/decoder/feed") else panic("the decoder made a feed")
+    var at = 0
+    while at < feed.size {
+      batch_size = Int(feed.load_le64(at + 12))
+      expect batch_size <= largest
+      at += frames.header_size + batch_size
+    }
   })
 }
