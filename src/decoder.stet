@@ -89,6 +89,12 @@ fn Decoder.decode(edit self, entries: [Entry]) {
     row_diff.changes.calls.size == through - was.transaction and has_all_found(batch)
   }
 
+  // However little log its rows took, a batch is no larger than a segment and one transaction.
+  claim before Feed.publish(_, _, batch, _, _) {
+    batch.is_empty()
+      or batch[..batch.size - 1].sum(each => each.size()) < old @layout.log.segment_size
+  }
+
   // The pages that are compared are the very ones that are then committed.
   claim before Images.conclude(images, outcome) {
     if outcome is :commit(number) and number > old @bookmark.transaction {

@@ -12,6 +12,13 @@ import ./log { Position }
 
 pub data Transaction { number: Size, changes: List<Change> }
 
+// The bytes of its keys and values.
+pub fn Transaction.size(self) -> Int {
+  @changes.sum(
+    change => change.key.size + (change.before?.size else 0) + (change.after?.size else 0)
+  )
+}
+
 // `previous` is the offset of the batch before, which lets a reader start from the end.
 data Batch { previous: Size, transactions: List<Transaction> }
 Batch is Bytes { is_saved = true }
