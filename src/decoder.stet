@@ -61,14 +61,22 @@ pub fn Decoder.catch_up(edit self) {
 
   committed = last_commit.read(@layout.last_commit())  // Read first, as the log may grow meanwhile.
   log = copy @layout.log
-  log.read(copy @progress.next, entries => @decode(entries))
+  log.read(copy @progress.next, entries => {
+    var done = 0
+    while done < entries.size { done += @decode(entries[done..]) }
+  })
+
   log.check_reaches(@progress.settled, @bookmark.position)
   log.check_has_commit(@progress.next, @images.transaction, committed)
 }
 
-fn Decoder.decode(edit self, entries: [Entry]) {
+// Publishes one batch, from the first of these entries, and returns how many of them it took.
+fn Decoder.decode(edit self, entries: [Entry]) -> Int {
   proved require @has_published_all_it_read()
   claim if succeeds { @has_published_all_it_read() }
+  claim if succeeds and not entries.is_empty() {
+    0 < result <= entries.size and @progress.next == entries[result - 1].next
+  }
 
   // The bookmark only moves forward.
   claim before Feed.publish(_, was, _, position, _) {
@@ -102,18 +110,26 @@ fn Decoder.decode(edit self, entries: [Entry]) {
     }
   }
 
-  var found = List<Transaction>()
-  for entry in entries {
+  var found = List<Transaction>(), found_size = 0, taken = 0
+  while taken < entries.size and found_size < @layout.log.segment_size {
     // Each commit since the bookmark has been compared, and `found` has those that changed a row.
     invariant row_diff.changes.calls.size == max(@images.transaction - @bookmark.transaction, 0)
     invariant has_all_found(found)
+    invariant found_size == found.sum(each => each.size())
+    invariant found.is_empty()
+      or found[..found.size - 1].sum(each => each.size()) < @layout.log.segment_size
 
-    @progress.follow(@layout.log, edit @images, entry, (number, images) => {
+    @progress.follow(@layout.log, edit @images, entries[taken], (number, images) => {
       // The page file is older than the bookmark. Up to there, the log only brings it up to date.
       if number <= @bookmark.transaction { return }
       changes = row_diff.changes(images)
-      if not changes.is_empty() { found.push(Transaction { number, changes }) }
+      if changes.is_empty() { return }
+      transaction = Transaction { number, changes }
+      found_size += transaction.size()
+      found.push(transaction)
     })
+
+    taken += 1
   }
 
   if @progress.settled > @bookmark.position {
@@ -127,6 +143,7 @@ fn Decoder.decode(edit self, entries: [Entry]) {
   }
 
   @checkpoint_if_due()
+  taken
 }
 
 // The batch has just the commits that were found to change a row, each under its own number.
