@@ -2,6 +2,7 @@
 import server/scenarios {
   becomes_true, power_loss, read_file_bytes, start_command, remove_file, run_command, write_file,
 }
+import ./frames
 import ./scene { churn, output, with_store, with_tool }
 
 with scenarios
@@ -211,5 +212,37 @@ test "nor can it slip commits in behind the bookmark" {
     write_file(first_segment, contents_of("other/log/0000000000"))
     finished = run_command("decode db")
     expect finished.exit_code == 4 and finished.stderr.contains("follows more commits")
+  })
+}
+
+test "nor can it be taken up where the commits happen to fit the bookmark" {
+  with_tool(() => {
+    for store in ["db", "other"] { _ = output("init {store}") }
+    _ = output("run db", "put a 1\n")
+    _ = output("decode db")
+    _ = output("run other", "put b 1\nput c 2\n")
+
+    write_file(first_segment, contents_of("other/log/0000000000"))
+    expect_reported(first_segment)
+  })
+}
+
+test "a value that looks like a record can't make a torn log look damaged" {
+  with_tool(() => {
+    // Its author finds out from a store of their own where in the log the value will be.
+    for store in ["db", "other"] { _ = output("init {store}") }
+    _ = output("run other", "put a {"?".repeat(frames.header_size + 3)} end\n")
+    offset = contents_of("other/log/0000000000").find_bytes("???") else panic("it's in the log")
+    tries = List.filled_by(900, n => frames.encode(0, offset, "{100 + n}"))
+    forged = tries.first_where(frame => frame.is_ascii() and not frame.has('\n'))
+      else panic("one checksum in 16 is text")
+    expect run_command("run db", input: concat(["put a ", forged, " end\n"])).exit_code == 0
+
+    // This is what a writer leaves if it's killed just before the record's last byte.
+    whole = contents_of(first_segment)
+    expect whole[offset..].starts_with(forged)
+    write_file(first_segment, whole[..whole.size - 1])
+    remove_file(note)
+    expect output("run db", "put b 2\n") == "committed 1\n" and output("scan db") == "b 2\n"
   })
 }
