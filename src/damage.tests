@@ -18,12 +18,34 @@ table File      | path: Str {
 
 const readers: List<Text> = ["scan db", "decode db", "feed db", "feed db --after 5", "run db"]
 
-// Leaves the last segment past both page files, so that every byte of it is needed.
-fn fill_store() {
-  _ = output("run db", churn(0, 4))
-  _ = output("decode db")
-  _ = output("run db", List.filled_by(7, n => "put b {n}\n").join(""))
-  _ = output("decode db")
+// Leaves the last segment past both page files, so that every byte of it is needed. Stores that are
+// filled with different keys of one letter have files of the same sizes.
+fn fill_store(store: Str = "db", key: Str = "b") {
+  _ = output("run {store}", churn(0, 4).replace("put a", "put {key.upper_ascii()}"))
+  _ = output("decode {store}")
+  _ = output("run {store}", List.filled_by(7, n => "put {key} {n}\n").join(""))
+  _ = output("decode {store}")
+}
+
+// Gives the file these contents. Then each command has to be as right as before, or to report
+// damage in `blamed`, and at least one has to report it.
+fn expect_right_or_reported(file: File, contents: [u8], blamed: Str) {
+  right = readers.map(command => output(command))
+  write_file(file.path, contents)
+
+  var reports = 0
+  for index, command in readers {
+    finished = run_command(command)
+    if finished.exit_code == 0 {
+      expect finished.stdout == right[index]
+    } else {
+      expect finished.exit_code == 4 and finished.stderr.contains(blamed)
+      expect right[index].starts_with(finished.stdout)
+      reports += 1
+    }
+  }
+
+  expect reports > 0
 }
 
 test "after any one byte is changed or a file is cut, each command is right or reports it" (
@@ -33,25 +55,23 @@ test "after any one byte is changed or a file is cut, each command is right or r
 ) {
   with_store(() => {
     fill_store()
-    right = readers.map(command => output(command))
-    var contents = read_file_bytes(file.path) else panic("the store has that file")
+    var contents = contents_of(file.path)
     at = Int(place) % contents.size
     if is_cut { contents.truncate(at) } else { contents[at] ^= 0x10 }
-    write_file(file.path, contents)
+    expect_right_or_reported(file, contents, file.path)
+  })
+}
 
-    var reports = 0
-    for index, command in readers {
-      finished = run_command(command)
-      if finished.exit_code == 0 {
-        expect finished.stdout == right[index]
-      } else {
-        expect finished.exit_code == 4 and finished.stderr.contains(file.path)
-        expect right[index].starts_with(finished.stdout)
-        reports += 1
-      }
-    }
+test "and so it is after any file is replaced by another store's, however alike they are" {
+  file = each(File.all)
+  with_store(() => {
+    _ = output("init other --page-size 64 --segment-size 256")
+    fill_store()
+    fill_store("other", "c")
 
-    expect reports > 0
+    // With the wrong settings, it's the other files that don't belong.
+    blamed = if file is :settings { "db/" } else { file.path }
+    expect_right_or_reported(file, contents_of(file.path.replace("db/", "other/")), blamed)
   })
 }
 
