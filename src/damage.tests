@@ -208,9 +208,17 @@ test "a bookmark that's been put back behind the decoder's page file can't make 
   })
 }
 
-test "another store's log can't take the bookmark back to an earlier transaction" {
+// Makes a store and a copy of it, which has the same id.
+fn init_with_clone() {
+  for store in ["db", "other"] { _ = output("init {store}") }
+  for name in ["settings", "store/pages", "decoder/pages", "decoder/bookmark"] {
+    write_file("other/{name}", contents_of("db/{name}"))
+  }
+}
+
+test "a clone's log can't take the bookmark back to an earlier transaction" {
   with_tool(() => {
-    for store in ["db", "other"] { _ = output("init {store}") }
+    init_with_clone()
     _ = output("run db", four_commits)
     _ = output("decode db")
     _ = output("run other", churn(0, 2))
@@ -224,7 +232,7 @@ test "another store's log can't take the bookmark back to an earlier transaction
 
 test "nor can it slip commits in behind the bookmark" {
   with_tool(() => {
-    for store in ["db", "other"] { _ = output("init {store}") }
+    init_with_clone()
     _ = output("run db", churn(0, 2))
     _ = output("decode db")
     _ = output("run other", four_commits)
@@ -235,7 +243,7 @@ test "nor can it slip commits in behind the bookmark" {
   })
 }
 
-test "nor can it be taken up where the commits happen to fit the bookmark" {
+test "another store's log is refused even where its commits fit the bookmark" {
   with_tool(() => {
     for store in ["db", "other"] { _ = output("init {store}") }
     _ = output("run db", "put a 1\n")

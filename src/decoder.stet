@@ -39,7 +39,7 @@ pub fn open(layout: Layout) -> Decoder {
 
   lock = io.lock(layout.decoder_folder())
   bookmark = layout.feed().bookmark()
-  (images, position) = snapshot.load(layout.decoder_pages(), layout.page_size)
+  (images, position) = snapshot.load(layout.decoder_pages(), layout.id, layout.page_size)
   if position > bookmark.position or images.transaction > bookmark.transaction {
     fail Damaged {
       file: "{layout.feed().bookmark_path()}",
@@ -59,7 +59,7 @@ pub fn Decoder.catch_up(edit self) {
     last last_commit.read returned noted and @bookmark.transaction >= noted
   }
 
-  committed = last_commit.read(@layout.last_commit())  // Read first, as the log may grow meanwhile.
+  committed = last_commit.read(@layout)  // Read first, as the log may grow meanwhile.
   log = copy @layout.log
   log.read(copy @progress.next, entries => {
     var done = 0
@@ -163,9 +163,9 @@ spec fn has_all_found(batch: [Transaction]) -> Bool {
 fn Decoder.checkpoint_if_due(edit self) {
   // The page file never passes the bookmark, so the log that's kept covers all that's undecoded.
   proved require @progress.settled <= @bookmark.position
-  claim before snapshot.save(_, _, position) { position <= old @bookmark.position }
+  claim before snapshot.save(_, _, _, position) { position <= old @bookmark.position }
 
   if not @progress.is_checkpoint_due(@layout.log, @images) { return }
-  @progress.checkpoint(@layout.decoder_pages(), @images)
+  @progress.checkpoint(@layout.decoder_pages(), @layout.id, @images)
   retention.discard_old_log(@layout)
 }

@@ -46,7 +46,7 @@ pub spec fn are_in_order(transactions: [Transaction], after: Int, through: Int) 
   }
 }
 
-pub data Feed { folder: Path }
+pub data Feed { folder: Path, label: u32 }
 
 // A reader asked to resume from a transaction that the feed hasn't reached.
 pub data NotYetDecoded { asked: Size, decoded: Size }
@@ -57,10 +57,10 @@ pub fn Feed.bookmark_path(self) -> Path { "{@folder}/bookmark" }
 // A decoder may have been killed before its bookmark's name was synced, so this syncs it.
 pub fn Feed.bookmark(self) -> Bookmark {
   claim if succeeds {
-    after frames.first_value<Bookmark>(_) returned _ { io.sync returned _ }
+    after frames.first_value<Bookmark>(_, _) returned _ { io.sync returned _ }
   }
 
-  bookmark = frames.first_value<Bookmark>(@bookmark_path())
+  bookmark = frames.first_value<Bookmark>(@bookmark_path(), @label)
   io.sync(@folder)
   bookmark
 }
@@ -88,7 +88,7 @@ pub fn Feed.publish(
   // The batch has these transactions, and goes just after all that's been published.
   claim before frames.append(path, label, offset, body) {
     path == @path()
-      and label == frames.plain_label
+      and label == @label
       and offset == was.feed_size
       and bytes.spells(body, Batch { previous: was.last_batch, transactions: old transactions })
   }
@@ -107,7 +107,7 @@ pub fn Feed.publish(
   var now = Bookmark { ..was, position, transaction }
   if not transactions.is_empty() {
     batch = bytes.encode(Batch { previous: was.last_batch, transactions })
-    now.feed_size = frames.append(@path(), frames.plain_label, was.feed_size, batch)
+    now.feed_size = frames.append(@path(), @label, was.feed_size, batch)
     now.last_batch = was.feed_size
   }
 
@@ -118,10 +118,10 @@ pub fn Feed.publish(
 fn Feed.save_bookmark(self, bookmark: Bookmark) {
   claim if succeeds { io.save returned _ }
   claim before io.save(path, data, is_durable) {
-    path == @bookmark_path() and data == frames.of_value(0, bookmark) and is_durable
+    path == @bookmark_path() and data == frames.of_value(@label, 0, bookmark) and is_durable
   }
 
-  io.save(@bookmark_path(), frames.of_value(0, bookmark))
+  io.save(@bookmark_path(), frames.of_value(@label, 0, bookmark))
 }
 
 // Passes on, in order, each published transaction whose number is above `after`.
@@ -134,20 +134,20 @@ pub fn Feed.read<E>(self, after: Size, visit: fn(Transaction) fails E) {
   if bookmark.feed_size == 0 { return }
 
   file = io.open(@path())
-  var offset = if after == 0 { Size(0) } else { batch_to_resume_from(file, bookmark, after) }
+  var offset = if after == 0 { Size(0) } else { @batch_to_resume_from(file, bookmark, after) }
   while offset < bookmark.feed_size {
-    for transaction in frames.read_value<Batch>(file, edit offset).transactions {
+    for transaction in frames.read_value<Batch>(file, @label, edit offset).transactions {
       if transaction.number > after { visit(transaction) }
     }
   }
 }
 
 // Walks back from the end, so that a reader who is nearly up to date reads very little.
-fn batch_to_resume_from(file: io.File, bookmark: Bookmark, after: Size) -> Size {
+fn Feed.batch_to_resume_from(self, file: io.File, bookmark: Bookmark, after: Size) -> Size {
   var start = bookmark.last_batch
   while start > 0 {
     var offset = start
-    batch = frames.read_value<Batch>(file, edit offset)
+    batch = frames.read_value<Batch>(file, @label, edit offset)
     if batch.transactions[0].number <= after { break }
     start = batch.previous
   }

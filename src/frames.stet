@@ -2,8 +2,9 @@
 //
 //     CRC-32C of the rest | the frame's own offset | size of the body | body
 //
-// The checksum starts from the file's label. With the offset, that keeps a frame from passing
-// anywhere but where it was written, as stale blocks might after a power cut.
+// The checksum starts from the file's label, which is made from the store's random id. With the
+// offset, that keeps a frame from passing anywhere but where it was written: not in a stale block,
+// nor in another store, nor inside a value that was made to look like one.
 import bytes { Anywhere, Bytes }
 import crc
 import io
@@ -94,19 +95,16 @@ pub fn append(path: Path, label: u32, offset: Size, body: [u8]) -> Size {
   log.size
 }
 
-// The label of every file that isn't a segment of the log.
-pub const plain_label: u32 = 0
-
 // A frame that holds one value.
-pub fn of_value<T: Bytes<Anywhere>>(offset: Size, value: T) -> List<u8> {
-  claim parse(plain_label, offset, result) is some(body) and body == bytes.encode(value)
+pub fn of_value<T: Bytes<Anywhere>>(label: u32, offset: Size, value: T) -> List<u8> {
+  claim parse(label, offset, result) is some(body) and body == bytes.encode(value)
 
-  encode(plain_label, offset, bytes.encode(value))
+  encode(label, offset, bytes.encode(value))
 }
 
 // Reads such a frame, and moves `offset` past it.
-pub fn read_value<T: Bytes<Anywhere> + Owned>(file: io.File, edit offset: Size) -> T {
-  body = read_at(file, file.size(), plain_label, offset)
+pub fn read_value<T: Bytes<Anywhere> + Owned>(file: io.File, label: u32, edit offset: Size) -> T {
+  body = read_at(file, file.size(), label, offset)
   value = bytes.try_decode<T>(body) else fail Damaged {
     file: file.name,
     problem: "the record at byte {offset} has an unknown format",
@@ -116,7 +114,7 @@ pub fn read_value<T: Bytes<Anywhere> + Owned>(file: io.File, edit offset: Size) 
   value
 }
 
-pub fn first_value<T: Bytes<Anywhere> + Owned>(path: Path) -> T {
+pub fn first_value<T: Bytes<Anywhere> + Owned>(path: Path, label: u32) -> T {
   var offset: Size = 0
-  read_value<T>(io.open(path), edit offset)
+  read_value<T>(io.open(path), label, edit offset)
 }

@@ -6,32 +6,38 @@
 // So a power cut can tear it, and a note that can't be read just vouches for nothing.
 import io
 import ./frames
+import ./layout { Layout }
 
-// Sets its frame apart from those of the other small files, whose freed blocks it may be given.
-const label: u32 = 0xffff_ffff
 const frame_size = frames.header_size + 8
 
-pub type Note { file: io.File }
+// Sets its frame apart from those of the other small files, whose freed blocks it may be given.
+fn label_in(layout: Layout) -> u32 { ~layout.id }
 
-pub fn open(path: Path) -> Note { Note { file: io.open_to_write(path) } }
+pub type Note { file: io.File, label: u32 }
+
+pub fn open(layout: Layout) -> Note {
+  Note { file: io.open_to_write(layout.last_commit()), label: label_in(layout) }
+}
 
 pub fn Note.write(self, transaction: Size) {
   // A note that didn't read back would be ignored without a word.
   claim if succeeds { io.File.write_at returned _ }
   claim before io.File.write_at(_, at, frame) {
-    at == 0 and frame.size == frame_size and parse(frame) == transaction
+    at == 0 and frame.size == frame_size and parse(@label, frame) == transaction
   }
 
-  @file.write_at(0, frames.encode(label, 0, u64(transaction).le_bytes()))
+  @file.write_at(0, frames.encode(@label, 0, u64(transaction).le_bytes()))
 }
 
 pub fn Note.sync(self) { @file.sync() }
 
 // A commit that the log has to reach, if it's read after this.
-pub fn read(path: Path) -> Size {
-  file = io.open(path) catch io.Error { reason: :missing, .. } { return 0 }
+pub fn read(layout: Layout) -> Size {
+  file = io.open(layout.last_commit()) catch io.Error { reason: :missing, .. } { return 0 }
   frame = file.read_exact(0, frame_size) else return 0
-  parse(frame) else 0
+  parse(label_in(layout), frame) else 0
 }
 
-fn parse(frame: [u8]) -> Size? { Size.of(try (try frames.parse(label, 0, frame)).le64(0)) }
+fn parse(label: u32, frame: [u8]) -> Size? {
+  Size.of(try (try frames.parse(label, 0, frame)).le64(0))
+}

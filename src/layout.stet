@@ -1,6 +1,6 @@
 // A store's folder:
 //
-//     settings           the sizes that were chosen when it was made
+//     settings           its id, and the sizes that were chosen when it was made
 //     log/NUMBER         the page log
 //     store/pages        the store's page file
 //     store/last_commit  how far the log has to reach, which the first writer adds
@@ -17,16 +17,27 @@ import ./log { PageLog, SegmentSize }
 import ./page { PageSize }
 import ./snapshot
 
-pub data Settings { page_size: PageSize, segment_size: SegmentSize }
-pub Settings is Bytes { is_saved = true }
+// Stores that were made before there were ids have none saved.
+data Settings { page_size: PageSize, segment_size: SegmentSize, id: u32 = 0 }
+Settings is Bytes { is_saved = true }
 
-pub type Layout { folder: Path, pub readonly page_size: PageSize, pub readonly log: PageLog }
+// The other files' labels come from the id, so this one's can't.
+const settings_label: u32 = 0
+
+pub type Layout {
+  folder: Path,
+  pub readonly id: u32,
+  pub readonly page_size: PageSize,
+  pub readonly log: PageLog,
+}
 
 pub data NotAStore {}
 
 // The folder appears whole or not at all, and never replaces one that has anything in it.
-pub fn create(folder: Path, settings: Settings) {
-  no_pages = frames.of_value(0, snapshot.Header {})
+pub fn create(folder: Path, page_size: PageSize, segment_size: SegmentSize) {
+  id = u32(Random.below(1 << 32))
+  settings = Settings { page_size, segment_size, id }
+  no_pages = frames.of_value(id, 0, snapshot.Header {})
   options = system.TreeOptions {
     max_total_bytes: Size.largest(),
     mode: 0o666,
@@ -35,25 +46,26 @@ pub fn create(folder: Path, settings: Settings) {
 
   file_trees.save_tree_with(folder, options, (edit tree) => {
     for name in ["log", "store", "decoder"] { tree.add_folder(name) }
-    tree.add_file("settings", add => add(frames.of_value(0, settings)))
+    tree.add_file("settings", add => add(frames.of_value(settings_label, 0, settings)))
     tree.add_file("store/pages", add => add(no_pages))
     tree.add_file("decoder/pages", add => add(no_pages))
-    tree.add_file("decoder/bookmark", add => add(frames.of_value(0, Bookmark {})))
+    tree.add_file("decoder/bookmark", add => add(frames.of_value(id, 0, Bookmark {})))
   })
 }
 
 pub fn open(folder: Path) -> Layout {
   settings = frames.first_value<Settings>(
-    "{folder}/settings"
+    "{folder}/settings",
+    settings_label,
   ) catch io.Error { reason: :missing, .. } {
     fail NotAStore {}
   }
 
-  log = PageLog { folder: "{folder}/log", segment_size: settings.segment_size }
-  Layout { folder, page_size: settings.page_size, log }
+  log = PageLog { folder: "{folder}/log", segment_size: settings.segment_size, id: settings.id }
+  Layout { folder, id: settings.id, page_size: settings.page_size, log }
 }
 
-pub fn Layout.feed(self) -> Feed { Feed { folder: "{@folder}/decoder" } }
+pub fn Layout.feed(self) -> Feed { Feed { folder: "{@folder}/decoder", label: @id } }
 pub fn Layout.root_folder(self) -> Path { "{@folder}/" }
 pub fn Layout.log_folder(self) -> Path { "{@folder}/log/" }
 pub fn Layout.store_folder(self) -> Path { "{@folder}/store/" }

@@ -10,12 +10,14 @@ pub Position is Ordered
 // A segment ends with the record that takes it to this size or beyond.
 pub type SegmentSize = Size where it > 0
 
-pub data PageLog { folder: Path, segment_size: SegmentSize }
+pub data PageLog { folder: Path, segment_size: SegmentSize, id: u32 }
 
 // A record, the bytes that it takes up, and where the next one goes.
 pub data Entry { record: Record, size: Int, next: Position }
 
 pub fn PageLog.path(self, segment: Size) -> Path { "{@folder}/{segment.zero_pad(10)}" }
+
+fn PageLog.label(self, segment: Size) -> u32 { @id ^ u32.wrap(segment) }
 
 // The numbers of the segments that are on the disk, in order.
 pub fn PageLog.segments(self) -> List<Size> {
@@ -45,13 +47,13 @@ pub fn PageLog.append(self, at: Position, take record: Record) -> Entry {
   claim before frames.append(path, label, offset, body) {
     bytes.spells(body, old record)
       and path == @path(at.segment)
-      and label == u32.wrap(at.segment)
+      and label == @label(at.segment)
       and offset == at.offset
   }
 
   claim if succeeds { result.record == old record and result.next > at }
 
-  end = frames.append(@path(at.segment), u32.wrap(at.segment), at.offset, bytes.encode(record))
+  end = frames.append(@path(at.segment), @label(at.segment), at.offset, bytes.encode(record))
   Entry { record, size: end - at.offset, next: @position(at.segment, end) }
 }
 
@@ -94,7 +96,7 @@ pub fn PageLog.damaged(self, at: Position, problem: Str) -> Damaged {
 
 fn PageLog.read_segment(self, from: Position) -> List<Entry> {
   data = @durable_bytes(from)
-  label = u32.wrap(from.segment)
+  label = @label(from.segment)
   var entries = List<Entry>(), at = from
   while at.segment == from.segment {
     rest = data[at.offset - from.offset..]

@@ -11,6 +11,7 @@ fn written(count: Int) -> (PageLog, Position) {
   log = PageLog {
     folder: "log",
     segment_size: 3 * (frames.header_size + bytes.encode(commit(1)).size),
+    id: 7,
   }
 
   var end = Position {}
@@ -68,7 +69,7 @@ test "a segment that no longer reaches a known position is reported" {
 // Adds a record as `append` does, but slowly, and with a sync that fails and so takes it back.
 fn append_in_vain(log: PageLog, at: Position, record: Record) {
   var turn = io.open_appender(log.path(at.segment))
-  turn.add(frames.encode(u32(at.segment), at.offset, bytes.encode(record)))
+  turn.add(frames.encode(log.label(at.segment), at.offset, bytes.encode(record)))
   _ = tasks.sleep(1s)
   Fs.failing_syncs = 1
   expect turn.sync() fails _

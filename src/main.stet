@@ -9,7 +9,7 @@ import ./change { Mismatch }
 import ./decoder
 import ./feed { Feed, NotYetDecoded }
 import ./frames { Damaged }
-import ./layout { Layout, NotAStore, Settings }
+import ./layout { Layout, NotAStore }
 import ./log { PageLog, SegmentSize }
 import ./mirror { NotACopy }
 import ./page { PageSize }
@@ -64,10 +64,7 @@ data NoSuchRow {}
 
 fn perform(command: Command) {
   match command {
-    :init(folder, sizes) => layout.create(folder.path(), Settings {
-      page_size: sizes.page_size,
-      segment_size: sizes.segment_size,
-    })
+    :init(folder, sizes) => layout.create(folder.path(), sizes.page_size, sizes.segment_size)
     :run(folder) => run(layout.open(folder.path()))
     :get(folder, key) => print_value(layout.open(folder.path()), key)
     :scan(folder) => print_table(layout.open(folder.path()))

@@ -32,10 +32,10 @@ pub fn Progress.is_checkpoint_due(self, log: PageLog, images: Images) -> Bool {
   @settled_bytes >= max(log.segment_size, images.committed.size * images.page_size)
 }
 
-pub fn Progress.checkpoint(edit self, pages: Path, images: Images) {
-  claim before snapshot.save(path, _, position) { path == pages and position == old @settled }
+pub fn Progress.checkpoint(edit self, pages: Path, id: u32, images: Images) {
+  claim before snapshot.save(path, _, _, position) { path == pages and position == old @settled }
 
-  snapshot.save(pages, images, @settled)
+  snapshot.save(pages, id, images, @settled)
   @settled_bytes = 0
 }
 
@@ -77,7 +77,7 @@ test "a commit that's out of sequence is reported as damage" {
     next: Position { offset: 30 },
   }
 
-  log = PageLog { folder: "log", segment_size: 100 }
+  log = PageLog { folder: "log", segment_size: 100, id: 7 }
   expect progress.follow(log, edit pages, entry, (_, _) => {}) fails _
   expect pages.transaction == 0 and progress.next == Position {}
 }

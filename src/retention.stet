@@ -8,32 +8,36 @@ import ./snapshot
 
 // Where replay from a page file would begin. Whoever saved it may not have synced its name yet, and
 // a power cut would then bring back the older file, so this syncs it after reading.
-fn durable_start(pages: Path) -> Position {
+fn durable_start(pages: Path, id: u32) -> Position {
   claim if succeeds {
-    after frames.first_value<snapshot.Header>(_) returned _ { io.sync_parent returned _ }
+    after frames.first_value<snapshot.Header>(_, _) returned _ { io.sync_parent returned _ }
   }
 
   claim if succeeds {
-    last frames.first_value<snapshot.Header>(pages) returned found and result == found.position
+    last frames.first_value<snapshot.Header>(pages, id) returned found and result == found.position
   }
 
   claim before io.sync_parent(synced) { synced == pages }
 
-  header = frames.first_value<snapshot.Header>(pages)
+  header = frames.first_value<snapshot.Header>(pages, id)
   io.sync_parent(pages)
   header.position
 }
 
 fn store_start(layout: Layout) -> Position {
-  claim if succeeds { durable_start(layout.store_pages()) returned result }
+  claim if succeeds {
+    durable_start(layout.store_pages(), layout.id) returned result
+  }
 
-  durable_start(layout.store_pages())
+  durable_start(layout.store_pages(), layout.id)
 }
 
 fn decoder_start(layout: Layout) -> Position {
-  claim if succeeds { durable_start(layout.decoder_pages()) returned result }
+  claim if succeeds {
+    durable_start(layout.decoder_pages(), layout.id) returned result
+  }
 
-  durable_start(layout.decoder_pages())
+  durable_start(layout.decoder_pages(), layout.id)
 }
 
 // If a reader is loading the table, this leaves the log for next time rather than wait.

@@ -11,26 +11,26 @@ import ./page { PageSize }
 pub data Header { position: Position = Position {}, transaction: Size = 0, page_count: Size = 0 }
 pub Header is Bytes { is_saved = true }
 
-pub fn save(path: Path, images: Images, position: Position) {
+pub fn save(path: Path, id: u32, images: Images, position: Position) {
   header = Header { position, transaction: images.transaction, page_count: images.committed.size }
   io.save_with(path, add => {
-    first = frames.of_value(0, header)
+    first = frames.of_value(id, 0, header)
     add(first)
     var offset = first.size
     for contents in images.committed {
-      add(frames.encode(frames.plain_label, offset, contents))
+      add(frames.encode(id, offset, contents))
       offset += frames.header_size + contents.size
     }
   })
 }
 
-pub fn load(path: Path, page_size: PageSize) -> (Images, Position) {
+pub fn load(path: Path, id: u32, page_size: PageSize) -> (Images, Position) {
   file = io.open(path)
   file_size = file.size()
   var offset: Size = 0, pages = List<List<u8>>()
-  header = frames.read_value<Header>(file, edit offset)
+  header = frames.read_value<Header>(file, id, edit offset)
   for _ in 0..header.page_count {
-    contents = frames.read_at(file, file_size, frames.plain_label, offset)
+    contents = frames.read_at(file, file_size, id, offset)
     if contents.size != page_size {
       fail Damaged { file: file.name, problem: "its pages are the wrong size" }
     }

@@ -31,9 +31,9 @@ fn recover(layout: Layout) -> (Images, Progress) {
 
   // These two are read first, as the log may grow meanwhile.
   decoded = layout.feed().bookmark().position
-  committed = last_commit.read(layout.last_commit())
+  committed = last_commit.read(layout)
 
-  (saved, position) = snapshot.load(layout.store_pages(), layout.page_size)
+  (saved, position) = snapshot.load(layout.store_pages(), layout.id, layout.page_size)
   var images = saved, progress = Progress(position)
   layout.log.read(
     position,
@@ -61,7 +61,7 @@ pub fn open(layout: Layout) -> Store {
 
   lock = io.lock(layout.store_folder())
   (images, progress) = recover(layout)
-  note = last_commit.open(layout.last_commit())
+  note = last_commit.open(layout)
   note.write(images.transaction)
   var store = Store { layout, heap: Heap(images), progress, note, lock }
 
@@ -125,7 +125,7 @@ pub fn Store.rollback(edit self) {
 
 pub fn Store.checkpoint_if_due(edit self) {
   if not @progress.is_checkpoint_due(@layout.log, @heap.images) { return }
-  @progress.checkpoint(@layout.store_pages(), @heap.images)
+  @progress.checkpoint(@layout.store_pages(), @layout.id, @heap.images)
   retention.discard_old_log(@layout)
 }
 
