@@ -24,3 +24,21 @@ test "a page file with any byte changed or missing is refused" (place: u8, is_cu
   if is_cut { Fs.files["pages"].truncate(at) } else { Fs.files["pages"][at] ^= 4 }
   expect load("pages", 7, 64) fails Damaged { .. }
 }
+
+// Two saves of the same two pages, in which a few bytes of each have changed.
+fn two_saves() -> (List<u8>, List<u8>) {
+  [earlier, later] = [1, 2].map(transaction => {
+    pages = List.filled(2, List.filled_by(64, at => u8(if at < 4 { transaction } else { 0 })))
+    save("pages", 7, Images(64, Size(transaction), pages), Position { offset: Size(transaction) })
+    io.read("pages")
+  }) else panic("there are two")
+
+  (earlier, later)
+}
+
+test "a page that's left over from an earlier save is refused" {
+  (earlier, later) = two_saves()
+  last_page = later.size - frames.header_size - 64
+  Fs.files["pages"] = concat([later[..last_page], earlier[last_page..]])
+  expect load("pages", 7, 64) fails Damaged { .. }
+}
