@@ -42,3 +42,19 @@ test "a page that's left over from an earlier save is refused" {
   Fs.files["pages"] = concat([later[..last_page], earlier[last_page..]])
   expect load("pages", 7, 64) fails Damaged { .. }
 }
+
+test "wherever two saves are joined, the file is refused unless it's just one of them" {
+  (earlier, later) = two_saves()
+  at = each(0..later.size)
+  (start, rest) = each((earlier, later), (later, earlier))
+  joined = concat([start[..at], rest[at..]])
+  Fs.files["pages"] = joined
+  is_refused = {
+    _ = load("pages", 7, 64)
+    false
+  } catch Damaged(_) {
+    true
+  }
+
+  expect is_refused == (joined != earlier and joined != later)
+}
