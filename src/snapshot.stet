@@ -1,24 +1,36 @@
 // A page file: the committed page images as of a point in the log, from which replay can go on.
 // It's a header and then a frame for each page, and is only ever replaced whole.
 import bytes { Bytes }
+import crc
 import io
 import ./frames { Damaged }
 import ./images { Images }
 import ./log { Position }
 import ./page { PageSize }
 
-// `position` is always between two transactions.
-pub data Header { position: Position = Position {}, transaction: Size = 0, page_count: Size = 0 }
+pub data Header {
+  position: Position = Position {},  // always between two transactions
+  transaction: Size = 0,
+  page_count: Size = 0,
+  page_label: u32 = 0,  // differs from save to save, so a page from another one doesn't pass
+}
+
 pub Header is Bytes { is_saved = true }
 
 pub fn save(path: Path, id: u32, images: Images, position: Position) {
-  header = Header { position, transaction: images.transaction, page_count: images.committed.size }
+  header = Header {
+    position,
+    transaction: images.transaction,
+    page_count: images.committed.size,
+    page_label: crc.crc32c(id, bytes.encode(Header { position })),
+  }
+
   io.save_with(path, add => {
     first = frames.of_value(id, 0, header)
     add(first)
     var offset = first.size
     for contents in images.committed {
-      add(frames.encode(id, offset, contents))
+      add(frames.encode(header.page_label, offset, contents))
       offset += frames.header_size + contents.size
     }
   })
@@ -30,7 +42,7 @@ pub fn load(path: Path, id: u32, page_size: PageSize) -> (Images, Position) {
   var offset: Size = 0, pages = List<List<u8>>()
   header = frames.read_value<Header>(file, id, edit offset)
   for _ in 0..header.page_count {
-    contents = frames.read_at(file, file_size, id, offset)
+    contents = frames.read_at(file, file_size, header.page_label, offset)
     if contents.size != page_size {
       fail Damaged { file: file.name, problem: "its pages are the wrong size" }
     }
