@@ -113,3 +113,17 @@ test "whatever fails, the plain copy is the old one or the new one" {
     check_all_or_nothing("mirror db copy")
   })
 }
+
+test "a commit isn't built on a record that the disk failed to sync, and then to take back" {
+  with_store(() => {
+    _ = output("run db", "put a 1\nput b 2\n")
+    check_all_or_nothing(
+      "run db",
+      input: "begin\nput a {long}\ndelete b\nput c {long}\ncommit\n",
+      reads: ["scan db"],
+      replay: "error(Disk.sync_yielding, 11, failed(other)), "
+        + "error(Disk.truncate_and_reopen, 1, failed(other)), late_power_loss(after_failed_sync, 1)",
+      ignored_files: ["db/log/0000000001", "db/log/0000000002", "db/store/pages"],
+    )
+  })
+}
