@@ -1,10 +1,12 @@
 // The promises that have to hold through kills, power cuts, failing disks and other processes.
 import sim
 import tasks
-import server/scenarios { check_all_or_nothing, power_loss, read_file, run_command }
+import server/scenarios { check_all_or_nothing, power_loss, read_file, run_command, set_disk_fault }
 import ./scene { has_segment, long, output, with_store, with_tool }
 
 with scenarios
+
+const most_operations = 200
 
 // Transaction n sets the row "n" to a value that fills a segment. Before it comes rolled-back work.
 fn transactions(from: Int, to: Int) -> Text {
@@ -125,5 +127,40 @@ test "a commit isn't built on a record that the disk failed to sync, and then to
         + "error(Disk.truncate_and_reopen, 1, failed(other)), late_power_loss(after_failed_sync, 1)",
       ignored_files: ["db/log/0000000001", "db/log/0000000002", "db/store/pages"],
     )
+  })
+}
+
+// What a failed sync has lost still reads back, and no later sync saves it.
+test "wherever a writer is killed, and the next sync fails, what's reported later is kept" {
+  with_store(() => {
+    _ = output("run db", transactions(1, 1))
+    _ = output("decode db")
+    operation = each(1..=most_operations)
+    (killed, was_reached) = sim.pause_at_file_operation(
+      operation,
+      5s,
+      () => run_command("run db", input: transactions(2, 2)),
+      caller => {
+        sim.kill(caller)
+        true
+      },
+    )
+
+    if operation == most_operations { expect was_reached is none }  // So none was left out.
+
+    // Its first sync is the bookmark's.
+    set_disk_fault(:error_after(1), optional: true, checks_next_run: false)
+    _ = run_command("scan db")
+    set_disk_fault(:ok)
+
+    var acknowledged = 1 + killed.stdout.count("committed")
+    if each(true, false) {
+      _ = output("decode db")
+    } else {
+      acknowledged = last_committed() + 1
+      _ = output("run db", transactions(acknowledged, acknowledged))
+    }
+
+    check_recovery(acknowledged, output("feed db"))
   })
 }
