@@ -85,6 +85,11 @@ fn Decoder.decode(edit self, entries: [Entry]) -> Int {
 
   claim before Feed.save_bookmark(_, saved) { saved.is_past(old @bookmark) }
 
+  // It never passes a record that a power cut could take back.
+  claim before Feed.publish(_, _, _, position, _) {
+    last_commit.secure_log(end: position) returned _
+  }
+
   // The decoder goes on from the bookmark that it saved.
   claim if succeeds {
     every Feed.save_bookmark(_, saved) returned _ { saved == @bookmark }
@@ -137,6 +142,7 @@ fn Decoder.decode(edit self, entries: [Entry]) -> Int {
       fail @layout.log.damaged(@bookmark.position, "follows fewer commits than have been decoded")
     }
 
+    last_commit.secure_log(@layout, @progress.settled)
     @bookmark = @layout.feed().publish(@bookmark, found, @progress.settled, @images.transaction)
   } else if @images.transaction > @bookmark.transaction {
     fail @layout.log.damaged(@bookmark.position, "follows more commits than have been decoded")

@@ -3,7 +3,7 @@
 //     settings           its id, and the sizes that were chosen when it was made
 //     log/NUMBER         the page log
 //     store/pages        the store's page file
-//     store/last_commit  how far the log has to reach, which the first writer adds
+//     store/last_commit  how far the log has been synced, which the first writer adds
 //     decoder/pages      the decoder's own page file
 //     decoder/feed       the row changes
 //     decoder/bookmark   how far the log has been decoded, and where the feed ends

@@ -57,8 +57,24 @@ pub fn PageLog.append(self, at: Position, take record: Record) -> Entry {
   Entry { record, size: end - at.offset, next: @position(at.segment, end) }
 }
 
-// Passes on the records from `from` to the end of the log, a segment at a time. They're all
-// durable by then. It's safe to call while the writer is at work.
+// Replaces the segment of the record that ends at `end` with a fresh copy, which is durable
+// whatever became of earlier syncs. Appends wait meanwhile, and then go to the copy.
+pub fn PageLog.save_again(self, end: Position) {
+  claim before io.save(path, contents, is_durable) {
+    is_durable
+      and io.open_appender(path: path) returned _
+      and last io.File.read_all returned had
+      and contents == had
+  }
+
+  path = @path(if end.offset > 0 { end.segment } else { end.segment - 1 })
+  if not io.exists(path) { return }  // It's been discarded, so both page files are past it.
+  turn = io.open_appender(path)
+  io.save(path, turn.file.read_all())
+}
+
+// Passes on the records from `from` to the end of the log, a segment at a time. They've all
+// been synced by then. It's safe to call while the writer is at work.
 pub fn PageLog.read<E>(self, from: Position, visit: fn([Entry]) fails E) {
   // This is looked up first, since a segment is only sure to be whole once a later one exists.
   newest = @segments().last() else 0

@@ -27,7 +27,7 @@ claim never uses PageLog.remove except [retention.discard_old_log]
 claim never uses frames.append except [PageLog.append, Feed.publish]
 claim never uses PageLog.append except [store.Store.write_record]
 claim never uses script.report_commit except [script.run_line]
-claim never uses io.save except [Feed.save_bookmark, mirror.update]
+claim never uses io.save except [Feed.save_bookmark, PageLog.save_again, mirror.update]
 claim never uses Feed.save_bookmark except [Feed.publish]
 claim never uses Feed.publish except [decoder.Decoder.decode]
 

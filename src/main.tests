@@ -54,8 +54,11 @@ test "whatever fails, a transaction happens completely or not at all" with scena
     _ = output("run db", "put a 1\nput b 2\n")
     script = "begin\nput a {long}\ndelete b\nput c {long}\ncommit\n"
 
-    // An interrupted try leaves a rollback in the log, which shifts the position in the page file.
-    varying: List<Text> = ["db/log/0000000001", "db/log/0000000002", "db/store/pages"]
+    // An interrupted try leaves a rollback in the log, which shifts the positions in the other
+    // files.
+    varying: List<Text> = [
+      "db/log/0000000001", "db/log/0000000002", "db/store/pages", "db/store/last_commit",
+    ]
     check_all_or_nothing("run db", input: script, reads: ["scan db"], ignored_files: varying)
   })
 }

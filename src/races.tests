@@ -1,6 +1,6 @@
 // One command is held up at each of its file operations in turn, while others overtake it.
 import sim
-import server/scenarios { becomes_true, read_file, start_command }
+import server/scenarios { becomes_true, read_file, remove_file, start_command }
 import ./scene { churn, output, with_store }
 
 with scenarios
@@ -56,6 +56,15 @@ test "a slow decoder never moves the bookmark back" {
     _ = output("run db", churn(0, 1))
     printed = overtake("decode db", () => { _ = output("run db", "put b 2\n") })
     expect printed == "decoded through 2\n" and output("feed db").lines().size == 2
+  })
+}
+
+test "a slow decoder that saves a segment again loses none of a writer's commits" {
+  with_store(() => {
+    _ = output("run db", "put a 1\n")
+    remove_file("db/store/last_commit")  // So that nothing vouches for that record.
+    printed = overtake("decode db", () => { _ = output("run db", "put b 2\n") })
+    expect printed == "decoded through 2\n" and output("scan db") == "a 1\nb 2\n"
   })
 }
 

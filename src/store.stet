@@ -59,10 +59,16 @@ pub fn open(layout: Layout) -> Store {
   claim if succeeds { not result.progress.is_in_transaction() }
   claim before PageLog.append(_, _, record) { record.outcome is :rollback }
 
+  // Nor is a record that it left taken to be on the disk.
+  claim before last_commit.Note.write(_, _, _) {
+    last recover returned found and last_commit.secure_log(end: found.1.next) returned _
+  }
+
   lock = io.lock(layout.store_folder())
   (images, progress) = recover(layout)
+  last_commit.secure_log(layout, progress.next)
   note = last_commit.open(layout)
-  note.write(images.transaction)
+  note.write(images.transaction, progress.next)
   var store = Store { layout, heap: Heap(images), progress, note, lock }
 
   // An earlier writer stopped partway. Without this, the next commit would take its work along.
@@ -108,11 +114,10 @@ pub fn Store.commit(edit self) -> Size {
   }
 
   // The note is never ahead of the log, or a kill would leave a sound store looking damaged.
-  claim before last_commit.Note.write(_, noted) { has_logged(:commit(noted)) }
+  claim before last_commit.Note.write(_, noted, _) { has_logged(:commit(noted)) }
 
   transaction = Size(@heap.images.transaction + 1)
   @write_record(:commit(transaction))
-  @note.write(transaction)
   transaction
 }
 
@@ -150,5 +155,10 @@ fn Store.write_record(edit self, outcome: Outcome) {
     last PageLog.append returned entry and @progress.next == entry.next
   }
 
+  claim before last_commit.Note.write(_, _, end) {
+    last PageLog.append returned entry and end == entry.next
+  }
+
   @progress.advance(@layout.log.append(@progress.next, @heap.next_record(outcome)))
+  @note.write(@heap.images.transaction, @progress.next)
 }
