@@ -237,3 +237,22 @@ test "small edits to a long row don't pile up in one batch of the feed" with sce
     }
   })
 }
+
+test "mirror refuses a copy that has work which the store lost when it was restored"
+    with scenarios {
+  with_store(() => {
+    _ = output("run db", "put a 1\n")
+    _ = output("decode db")
+    names: List<Text> = ["log/0000000000", "store/last_commit", "decoder/feed", "decoder/bookmark"]
+    backup = names.map(name => read_file_bytes("db/{name}") else panic("the store has that file"))
+    _ = output("run db", "put lost 1\n")
+    _ = output("decode db")
+    _ = output("mirror db copy")
+
+    for index, name in names { write_file("db/{name}", backup[index]) }
+    expect output("run db", "put b 1\nput c 1\n") == "committed 2\ncommitted 3\n"
+    _ = output("decode db")
+    expect run_command("mirror db copy").exit_code == 1
+    expect read_file("copy") == "through 2\na 1\nlost 1\n"
+  })
+}
