@@ -1,4 +1,5 @@
 // Row changes: finding a transaction's net effect, and applying it to a plain copy.
+import xxh
 
 pub type Table = Map<Text, Text>
 
@@ -123,6 +124,25 @@ pub fn apply(edit rows: Table, changes: [Change]) {
     }
   }
 }
+
+// A checksum of a whole table. It's a sum over the rows, so it can be kept up from changes alone.
+pub fn digest(rows: Table) -> u64 {
+  var sum: u64 = 0
+  for key, value in rows { sum = sum +% row_hash(key, value) }
+  sum
+}
+
+pub fn digest_after(earlier: u64, changes: [Change]) -> u64 {
+  var sum = earlier
+  for change in changes {
+    if change.before is some(value) { sum = sum -% row_hash(change.key, value) }
+    if change.after is some(value) { sum = sum +% row_hash(change.key, value) }
+  }
+
+  sum
+}
+
+fn row_hash(key: Str, value: Str) -> u64 { xxh.xxh64(value.bytes, xxh.xxh64(key.bytes)) }
 
 // Applying the net effect to a copy of the old rows gives exactly the new ones.
 pub fn copy_catches_up(before: Table, after: Table) -> Bool {

@@ -28,6 +28,7 @@ pub data Bookmark {
   transaction: Size = 0,             // the last commit before that
   feed_size: Size = 0,
   last_batch: Size = 0,
+  digest: u64? = none,  // of the table at this point, unless it's still to be worked out
 }
 
 pub Bookmark is Bytes { is_saved = true }
@@ -104,7 +105,10 @@ pub fn Feed.publish(
     }
   }
 
-  var now = Bookmark { ..was, position, transaction }
+  var digest = @digest_at(was)
+  for each in transactions { digest = change.digest_after(digest, each.changes) }
+
+  var now = Bookmark { ..was, position, transaction, digest }
   if not transactions.is_empty() {
     batch = bytes.encode(Batch { previous: was.last_batch, transactions })
     now.feed_size = frames.append(@path(), @label, was.feed_size, batch)
@@ -124,9 +128,17 @@ fn Feed.save_bookmark(self, bookmark: Bookmark) {
   io.save(@bookmark_path(), frames.of_value(@label, 0, bookmark))
 }
 
-// Passes on, in order, each published transaction whose number is above `after`.
-pub fn Feed.read<E>(self, after: Size, visit: fn(Transaction) fails E) {
-  bookmark = @bookmark()
+// The digest of the table that the feed leads to. The first builds didn't save it.
+pub fn Feed.digest_at(self, bookmark: Bookmark) -> u64 {
+  if bookmark.digest is some(saved) { return saved }
+
+  var digest: u64 = 0
+  @read(bookmark, 0, transaction => { digest = change.digest_after(digest, transaction.changes) })
+  digest
+}
+
+// Passes on, in order, each transaction that's after `after` and that the bookmark has published.
+pub fn Feed.read<E>(self, bookmark: Bookmark, after: Size, visit: fn(Transaction) fails E) {
   if after > bookmark.transaction {
     fail NotYetDecoded { asked: after, decoded: bookmark.transaction }
   }

@@ -1,5 +1,5 @@
 // Stores that earlier builds wrote have to go on working.
-import server/scenarios { read_file, write_file }
+import server/scenarios { read_file, run_command, write_file }
 import ./scene { churn, output, with_tool }
 
 // It has been decoded through transaction 4 of 5, and its first segment has been discarded.
@@ -12,6 +12,8 @@ test "a store that the first build wrote can be read, added to and copied" with 
     expect output("scan db") == "ann 2\n{bo}cy 3\n"
     expect output("mirror db copy") == "copied through 4\n"
     expect read_file("copy") == "through 4\nann 2\n{bo}"
+    write_file("cut", "through 4\nann 2\n")
+    expect run_command("mirror db cut").exit_code == 1
 
     // That's enough log for both page files to be saved again.
     _ = output("run db", churn(0, 6) + "delete a\ndelete ann\n")

@@ -11,7 +11,7 @@ import ./feed { Feed, NotYetDecoded }
 import ./frames { Damaged }
 import ./layout { Layout, NotAStore }
 import ./log { PageLog, SegmentSize }
-import ./mirror { NotACopy }
+import ./mirror { NotACopy, WrongRows }
 import ./page { PageSize }
 import ./retention
 import ./script { Mistake }
@@ -114,7 +114,10 @@ fn decode(files: Layout, keeps_following: Bool) {
 }
 
 fn print_feed(files: Layout, after: Size) {
-  io.with_stdout(add => files.feed().read(after, transaction => add("{transaction.json()}\n")))
+  bookmark = files.feed().bookmark()
+  io.with_stdout(
+    add => files.feed().read(bookmark, after, transaction => add("{transaction.json()}\n"))
+  )
 }
 
 fn print_status(files: Layout) {
@@ -145,6 +148,7 @@ pub fn main() -> u8 {
       )
       NotACopy(_) => report(1, "that file isn't a copy that `rowfeed mirror` made")
       Mismatch(row) => report(1, "the copy's row {row.key} isn't what the feed says it was")
+      WrongRows(_) => report(1, "the copy's rows aren't this table's, so remove it to start afresh")
       NotAStore(_) => report(3, "that folder isn't a store, which `rowfeed init` makes")
       error.Error(reason) => report(3, "the store can't be made: {reason}")
       io.Error(reason) => report(3, "{reason}")

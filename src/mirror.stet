@@ -11,6 +11,9 @@ data PlainCopy { through: Size = 0, rows: Table = Map() }
 
 pub data NotACopy {}
 
+// It was edited or cut, or is from another store, or from before this one was restored.
+pub data WrongRows {}
+
 fn parse(contents: [u8]) -> PlainCopy? {
   (header, rest) = (try contents.utf8()).cut('\n')
   through = try Size.of(try (try header.strip_prefix("through ")).parse_digits(10))
@@ -43,11 +46,13 @@ fn load(path: Path) -> PlainCopy {
 pub fn update(layout: Layout, path: Path) -> Size {
   _lock = io.lock(layout.root_folder())  // Or a slow run could save over a newer copy.
   var plain = load(path)
-  layout.feed().read(copy plain.through, transaction => {
+  bookmark = layout.feed().bookmark()
+  layout.feed().read(bookmark, copy plain.through, transaction => {
     change.apply(edit plain.rows, transaction.changes)
     plain.through = transaction.number
   })
 
+  if change.digest(plain.rows) != layout.feed().digest_at(bookmark) { fail WrongRows {} }
   io.save(path, plain.text())
   plain.through
 }
