@@ -31,3 +31,12 @@ test "whatever a copy holds, it ends up as exactly the table, or is refused and 
     }
   })
 }
+
+test "a copy can't be put among the store's own files" with scenarios {
+  name = each("log/0000000001", "log/20270109", "store/last_commit", "decoder/feed", "log/../log/7")
+  with_store(() => {
+    expect run_command("mirror db db/{name}").exit_code == 1 and read_file("db/{name}") is none
+    expect output("mirror db db/copy") == "copied through 0\n"
+    expect output("run db", "put a 1\n") == "committed 1\n"
+  })
+}
