@@ -65,6 +65,13 @@ pub fn open(folder: Path) -> Layout {
   Layout { folder, id: settings.id, page_size: settings.page_size, log }
 }
 
+// Whether a file at `path` might be taken for one of the store's own.
+pub fn Layout.is_reserved(self, path: Path) -> Bool {
+  io.is_within(path, @log_folder())
+    or io.is_within(path, @store_folder())
+    or io.is_within(path, @decoder_folder())
+}
+
 pub fn Layout.feed(self) -> Feed { Feed { folder: "{@folder}/decoder", label: @id } }
 pub fn Layout.root_folder(self) -> Path { "{@folder}/" }
 pub fn Layout.log_folder(self) -> Path { "{@folder}/log/" }

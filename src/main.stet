@@ -11,7 +11,7 @@ import ./feed { Feed, NotYetDecoded }
 import ./frames { Damaged }
 import ./layout { Layout, NotAStore }
 import ./log { PageLog, SegmentSize }
-import ./mirror { NotACopy, WrongRows }
+import ./mirror { InsideStore, NotACopy, WrongRows }
 import ./page { PageSize }
 import ./retention
 import ./script { Mistake }
@@ -146,6 +146,7 @@ pub fn main() -> u8 {
         1,
         "can't resume after transaction {gap.asked}, since the feed only reaches {gap.decoded}",
       )
+      InsideStore(_) => report(1, "a copy can't go in the store's log, store or decoder folder")
       NotACopy(_) => report(1, "that file isn't a copy that `rowfeed mirror` made")
       Mismatch(row) => report(1, "the copy's row {row.key} isn't what the feed says it was")
       WrongRows(_) => report(1, "the copy's rows aren't this table's, so remove it to start afresh")

@@ -10,6 +10,7 @@ import ./layout { Layout }
 data PlainCopy { through: Size = 0, rows: Table = Map() }
 
 pub data NotACopy {}
+pub data InsideStore {}
 
 // It was edited or cut, or is from another store, or from before this one was restored.
 pub data WrongRows {}
@@ -44,6 +45,8 @@ fn load(path: Path) -> PlainCopy {
 
 // Applies what the copy hasn't seen, and returns the last transaction in it.
 pub fn update(layout: Layout, path: Path) -> Size {
+  if layout.is_reserved(path) { fail InsideStore {} }
+
   _lock = io.lock(layout.root_folder())  // Or a slow run could save over a newer copy.
   var plain = load(path)
   bookmark = layout.feed().bookmark()
