@@ -21,6 +21,8 @@ Heap is Pages {
 
 // Takes up the committed pages, and abandons any transaction that's open in them.
 pub fn Heap.new(take images: Images) -> Heap {
+  claim result.images.committed == old images.committed and result.images.working.is_empty()
+
   images.conclude(:rollback)
   var heap = Heap { images }
   for index in 0..heap.images.committed.size {
@@ -84,6 +86,13 @@ pub fn Heap.next_record(edit self, outcome: Outcome) -> Record {
       } else {
         (old self).page(number)
       }
+  }
+
+  // Only a commit changes the committed pages, and then to those that the table was reading.
+  claim if outcome is :commit(_) {
+    every number: u32 { @images.page(:committed, number) == (old self).page(number) }
+  } else {
+    @images.committed == old @images.committed
   }
 
   // The next record starts from there.

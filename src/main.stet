@@ -26,6 +26,7 @@ claim never uses PageLog.remove except [retention.discard_old_log]
 // And the same goes for writing to the log, the feed and the bookmark, and reporting a commit.
 claim never uses frames.append except [PageLog.append, Feed.publish]
 claim never uses PageLog.append except [store.Store.write_record]
+claim never uses store.Store.commit except [script.run_line]
 claim never uses script.report_commit except [script.run_line]
 claim never uses io.save except [Feed.save_bookmark, PageLog.save_again, mirror.update]
 claim never uses Feed.save_bookmark except [Feed.publish]

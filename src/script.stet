@@ -52,6 +52,19 @@ fn run_line(edit store: Store, edit is_open: Bool, line: [u8]) {
     last Store.commit returned transaction and has_logged(:commit(transaction))
   }
 
+  // It only commits when it's told to, or for work that's outside a transaction.
+  claim before Store.commit(_) {
+    last parse returned some(statement)
+      and if old is_open { statement is :commit } else { statement is :work(_) }
+  }
+
+  // And a transaction stays open from its `begin` until it's been committed or rolled back.
+  claim if succeeds {
+    is_open
+      == (parse returned some(:begin)
+        or (old is_open and Store.commit never called and Store.rollback never called))
+  }
+
   text = line.utf8() else fail Problem.not_utf8
   if text.is_blank() or text.starts_with("#") { return }
   match parse(text) else fail Problem.unknown {

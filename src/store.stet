@@ -56,7 +56,7 @@ pub fn committed_table(layout: Layout) -> Heap {
 // Waits for any other writer to finish.
 pub fn open(layout: Layout) -> Store {
   // No work that an earlier writer left open can become part of the next commit.
-  claim if succeeds { not result.progress.is_in_transaction() }
+  claim if succeeds { result.progress.next == result.progress.settled }
   claim before PageLog.append(_, _, record) { record.outcome is :rollback }
 
   // Nor is a record that it left taken to be on the disk.
