@@ -169,7 +169,9 @@ spec fn has_all_found(batch: [Transaction]) -> Bool {
 fn Decoder.checkpoint_if_due(edit self) {
   // The page file never passes the bookmark, so the log that's kept covers all that's undecoded.
   proved require @progress.settled <= @bookmark.position
-  claim before snapshot.save(_, _, _, position) { position <= old @bookmark.position }
+  claim before snapshot.save(path, _, _, position) {
+    path == (old @layout).decoder_pages() and position <= old @bookmark.position
+  }
 
   if not @progress.is_checkpoint_due(@layout.log, @images) { return }
   @progress.checkpoint(@layout.decoder_pages(), @layout.id, @images)

@@ -9,19 +9,48 @@ import ./change { Mismatch }
 import ./decoder
 import ./feed { Feed, NotYetDecoded }
 import ./frames { Damaged }
+import ./last_commit
 import ./layout { Layout, NotAStore }
 import ./log { PageLog, SegmentSize }
 import ./mirror { InsideStore, NotACopy, WrongRows }
 import ./page { PageSize }
+import ./replay { Progress }
 import ./retention
 import ./script { Mistake }
+import ./snapshot
 import ./store
 
 const poll_interval = 100ms
 
+// These are the only ways in which any file is changed.
+claim never uses files except [
+  files.read,
+  io.lock,
+  io.File.lock,
+  io.sync,
+  io.sync_parent,
+  io.File.sync,
+  layout.create,
+  frames.append,
+  io.save,
+  io.remove,
+  io.open_appender,
+  snapshot.save,
+  last_commit.open,
+  last_commit.Note.write,
+]
+
 // Log is only ever removed by the function that's proved to keep what's needed.
 claim never uses io.remove except [PageLog.remove]
 claim never uses PageLog.remove except [retention.discard_old_log]
+
+// The page files say what that is, and each is only saved by its owner.
+claim never uses snapshot.save except [Progress.checkpoint]
+
+claim never uses Progress.checkpoint except [
+  store.Store.checkpoint_if_due,
+  decoder.Decoder.checkpoint_if_due,
+]
 
 // And the same goes for writing to the log, the feed and the bookmark, and reporting a commit.
 claim never uses frames.append except [PageLog.append, Feed.publish]

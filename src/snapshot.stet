@@ -18,6 +18,10 @@ pub data Header {
 pub Header is Bytes { is_saved = true }
 
 pub fn save(path: Path, id: u32, images: Images, position: Position) {
+  claim before frames.of_value<Header>(_, _, saved) {
+    saved.position == position and saved.transaction == images.transaction
+  }
+
   header = Header {
     position,
     transaction: images.transaction,

@@ -129,6 +129,8 @@ pub fn Store.rollback(edit self) {
 }
 
 pub fn Store.checkpoint_if_due(edit self) {
+  claim before snapshot.save(path, _, _, _) { path == (old @layout).store_pages() }
+
   if not @progress.is_checkpoint_due(@layout.log, @heap.images) { return }
   @progress.checkpoint(@layout.store_pages(), @layout.id, @heap.images)
   retention.discard_old_log(@layout)
