@@ -41,10 +41,10 @@ pub fn Note.sync(self) { @file.sync() }
 pub fn read(layout: Layout) -> Size { load(layout).transaction }
 
 fn load(layout: Layout) -> Reached {
-  contents = io.read(layout.last_commit()) catch io.Error { reason: :missing, .. } {
-    return Reached {}
-  }
+  file = io.open(layout.last_commit()) catch io.Error { reason: :missing, .. } { return Reached {} }
 
+  // `io.read` would give up while a busy writer keeps changing the file.
+  contents = file.read_exact(0, file.size()) else return Reached {}
   parse(label_in(layout), contents) else Reached {}
 }
 
