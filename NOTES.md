@@ -6,6 +6,13 @@
 - SPEC.md doesn't say when the feed may be trimmed, so it never is. Only the page log is discarded.
 - Should `store/last_commit` be synced at every commit? It isn't, to keep commits as fast as they
   are. A sync would close the power-cut case below, and make a small commit about half again as slow.
+- Should a script's last line need its newline? It doesn't, so if a pipe's writer dies partway
+  through `put m1 Ann,41000`, then `Ann,4` is committed. Work inside `begin` is safe from that.
+- Should the feed say when a store has been restored from a backup? It doesn't, and the numbers since
+  the backup are used again. `mirror` notices, but any other consumer has to be rebuilt by hand.
+- Should files from two copies of one store be told apart, once both have gone on? They have the same
+  id, so one's log is taken for the other's if its commits fit the bookmark, and the feed is then
+  wrong. Catching that would take a checksum that's chained through the log.
 
 ## Rules that must always hold
 1. Applying the feed to a plain copy gives exactly the committed table.
@@ -23,8 +30,13 @@
   script ends. If it's missing or can't be read, that's no error, and the next writer mends it. So
   if a power cut or damage sets it back, *and* the end of the log is damaged before the next `run`
   or `decode`, the commits there that it no longer covers are dropped unnoticed.
-- Another double fault isn't covered: a writer is killed before its sync, and the next sync of those
-  bytes fails. The system may then lose them, though they still read back.
+- After a crash or a disk error, `run` or `decode` may first have to copy one segment, and needs room
+  for it. If a sync has failed, a power cut before then can take back a commit that `get`, `scan` or
+  `status` showed, but never one that was reported or is in the feed.
+- A file from another store is damage. Stores that were made before there were ids all have the same
+  one, so they can't be told apart, and a value that's made to look like a record can make their torn
+  log look damaged.
+- A store that an earlier build made can be used as it is, but that build can't use it afterward.
 - `decode` reports it as damage if the bookmark is older than the decoder's page file, or if the log
   has too many or too few commits to fit the bookmark.
 - There's no repair command. A damaged store has to be restored from a backup of its whole folder.
@@ -39,6 +51,8 @@
 - A second writer, decoder or mirror waits for the first. Readers don't wait for them to finish.
 - The log grows for as long as the decoder isn't run.
 - Resuming the feed after a transaction that hasn't been decoded is an error.
-- `mirror` leaves its file alone if it isn't a copy, or if a row isn't as an event says it was. It
-  doesn't notice an edit to a row that no event touches.
+- `mirror` leaves its file alone if it isn't a copy, or wouldn't end up as the decoded table. Remove
+  the file to start afresh. It can't be in the store's log/, store/ or decoder/.
+- `init` replaces an empty folder with a new one, which keeps its mode but not its group or ACL. So
+  it can't be given `.`, a link or a mount point.
 - Freed space is used again, but page files never shrink.

@@ -60,12 +60,14 @@ file can't be used, and 4 if one is damaged.
 - **The feed** (`feed`) is synced first, and then published by saving the bookmark. Readers stop at
   the bookmark, so a kill between the two steps shows nothing twice.
 - **The last commit** (`last_commit`) is also noted outside the log, so that a log that has lost its
-  end is reported, and isn't taken for one that a crash tore.
+  end is reported, and isn't taken for one that a crash tore. If the log goes beyond that note, its
+  last segment is saved again before anything is built on it, in case a sync of it failed.
 - **Log is discarded** (`retention`) once the store's and the decoder's page files are both past it.
 
 Both keep their pages in memory, and load them at each start. A transaction has to fit in memory
-too. With a million rows (180 MB), loading them takes about 1.5 s, decoding that takes about 1 s
-and 800 MB, and opening the store takes about 0.4 s.
+too, along with a segment of log and as much again of the feed. With a million rows (180 MB),
+loading them takes about 1.5 s, decoding that takes about 1 s and 800 MB, and opening the store
+takes about 0.4 s.
 
 ## What's proved
 
@@ -78,7 +80,12 @@ restarts, crashes and other processes is only tested.
 - That record reads back as it was written, and replaying it gives exactly the pages that the table
   was reading. Finding the records in the log's files, and where they end, is only tested.
 - A commit makes the working pages the committed ones. No other record changes those, and a
-  rollback leaves nothing behind. A writer never starts inside an earlier writer's transaction.
+  rollback leaves nothing behind in the pages. A writer never starts inside an earlier writer's
+  transaction.
+- The store only commits at `commit`, or after a statement that's outside a transaction. Reading the
+  statements is only tested.
+- Before a writer starts, or the bookmark moves, the note has been read and covers the log that far,
+  or else a segment has been saved again. That it's the right segment is only tested.
 
 **Rows**
 - Tidying a page keeps every cell in its slot with the same bytes. Making, filling or freeing a cell
@@ -93,26 +100,32 @@ restarts, crashes and other processes is only tested.
 **The feed**
 - For every commit that the bookmark passes, the decoder compares the rows. The batch that it writes
   has just the commits that changed one, each once, in order and under its own number.
-- A batch goes where the published feed ends, and is synced before its bookmark is saved.
+- A batch goes where the published feed ends, and is synced before its bookmark is saved. Its rows
+  come to less than a segment, apart from its last transaction's. Measuring them is only tested.
 - The decoder starts from the bookmark that it read, and goes on from the one that it saved. Each
   one that it saves is further on in the log, and its transaction and feed size are no lower.
 - Reading the feed back, `--after`, the JSON and `mirror`'s file are only tested.
 
 **Discarding log**
-- The decoder never saves its page file ahead of its bookmark. A segment is removed only if it's
-  before the positions just read from both the store's and the decoder's page file.
+- Only the decoder saves the decoder's page file, and never with a position beyond its bookmark. A
+  segment is removed only if it's before the positions just read from both the store's and the
+  decoder's page file. The files' names, and the pages in them, are only tested.
 
 ## What's only tested
 
 - The table, the feed and the plain copy agree with a simple model, on generated work.
 - No transaction is lost, repeated or skipped. That's tried with a simulated kill, power cut or disk
-  error at each file operation, with several commands at once, and with real kills.
+  error at each file operation, with a kill and then a failed sync, with several commands at once,
+  and with real kills.
 - The locks. A writer, a decoder, a mirror and a reader are each held up at every file operation
   while others overtake them, and a reader meets a record whose sync then fails.
 - A changed byte, a cut file or a lost segment is either reported or makes no difference, whether or
-  not the log has been decoded. NOTES.md has the two double faults that aren't covered.
+  not the log has been decoded. So is a file from another store, or a page from an earlier save.
+  NOTES.md has the cases that aren't covered.
+- A store that the first build wrote still works.
 
 ## What's checked at run time
 
 Checksums, the order of commits and the shape of each row. Also that the log reaches the last commit
-that was noted, and that the log and the decoder's page file agree with the bookmark.
+that was noted, and that the log and the decoder's page file agree with the bookmark. `mirror`
+checks its whole copy against a checksum of the table, which the bookmark carries.

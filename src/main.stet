@@ -52,7 +52,7 @@ claim never uses Progress.checkpoint except [
   decoder.Decoder.checkpoint_if_due,
 ]
 
-// And the same goes for writing to the log, the feed and the bookmark, and reporting a commit.
+// There is one way each to write the log, the feed and the bookmark, to commit and to report it.
 claim never uses frames.append except [PageLog.append, Feed.publish]
 claim never uses PageLog.append except [store.Store.write_record]
 claim never uses store.Store.commit except [script.run_line]
