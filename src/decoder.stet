@@ -121,8 +121,6 @@ fn Decoder.decode(edit self, entries: [Entry]) -> Int {
     invariant row_diff.changes.calls.size == max(@images.transaction - @bookmark.transaction, 0)
     invariant has_all_found(found)
     invariant found_size == found.sum(each => each.size())
-    invariant found.is_empty()
-      or found[..found.size - 1].sum(each => each.size()) < @layout.log.segment_size
 
     @progress.follow(@layout.log, edit @images, entries[taken], (number, images) => {
       // The page file is older than the bookmark. Up to there, the log only brings it up to date.

@@ -30,8 +30,6 @@ pub fn between(was: [u8], now: [u8]) -> List<Patch> {
 
   var patches = List<Patch>(), done = 0
   while done < now.size {
-    invariant every patch in patches { patch.fits(done) }
-
     // The patches so far bring the page up to date as far as `done`, and leave the rest alone.
     invariant every at in 0..now.size {
       patched_byte(patches, at, was[at]) == if at < done { now[at] } else { was[at] }

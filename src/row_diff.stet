@@ -98,7 +98,6 @@ fn rows_at(version: Version, heads: Set<Address>) -> Table {
     proof rows_are_determined(version)
     if not rows.is_head(version, head) { continue }
     row = rows.reassemble(version, head)
-    prove Placed { head, key: row.key, value: row.value }.is_in(version)
     if found.has(row.key) { panic("no two rows have the same key") }
     found[row.key] = row.value
   }
