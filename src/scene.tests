@@ -1,5 +1,5 @@
 // Helpers for the tests that run the real main on a simulated machine.
-import server/scenarios { read_file_bytes, run_command }
+import server/scenarios { main_host, read_file_bytes, remove_file, run_command, write_file }
 import ./main
 
 pub fn with_tool(scene: fn()) { scenarios.run(main.main, autostart: false, scene) }
@@ -28,4 +28,20 @@ pub fn has_segment(number: Int) -> Bool {
 // Each of these transactions fills a segment, and leaves the table as small as it was.
 pub fn churn(from: Int, to: Int) -> Text {
   List.filled_by(to - from, n => "put a {"{(from + n) % 10}".repeat(250)}\n").join("")
+}
+
+// Every file in the store's folder.
+pub type Backup = List<(Text, List<u8>)>
+
+pub fn back_up() -> Backup {
+  main_host().edit_disk(
+    disk => disk.files
+      .map((path, contents) => (path, contents))
+      .filter(file => file.0.starts_with("db/"))
+  )
+}
+
+pub fn restore(backup: Backup) {
+  for (path, _) in back_up() { remove_file(path) }
+  for (path, contents) in backup { write_file(path, contents) }
 }
