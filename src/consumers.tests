@@ -38,3 +38,98 @@ test "a consumer that has work which the store lost when it was restored is refu
     expect resumed.map(line => line.changes[0].key) == ["c", "d"]
   })
 }
+
+// With so few tables, two histories often pass through the same one.
+table Held | value: Text? {
+  missing  | none
+  short    | "1"
+  long     | "0123456789".repeat(15)
+}
+
+// A transaction leaves the rows "a" and "b" like this, which may be as they were.
+type Step = commit(a: Held, b: Held) | decode
+type Steps = List<Step> where it.size <= 4
+
+type Rows = Map<Text, Text>
+
+// The table as of each transaction, from 0 on.
+type History = List<Rows>
+
+fn take_steps(edit history: History, steps: [Step]) {
+  for step in steps {
+    :commit(a, b) = step else {
+      _ = output("decode db")
+      continue
+    }
+
+    var rows = Rows(), script = "begin\n"
+    for (key, held) in [("a", a), ("b", b)] {
+      if held.value is some(value) {
+        rows[key] = value
+        script.add("put {key} {value}\n")
+      } else {
+        script.add("delete {key}\n")
+      }
+    }
+
+    expect output("run db", script + "commit\n") == "committed {history.size}\n"
+    history.push(rows)
+  }
+}
+
+// Notes the table that each printed mark stands for. No two marks share one, and no two tables do.
+fn note_marks(edit seen: Map<Text, Rows>, history: History, lines: [Line]) {
+  for line in lines {
+    rows = history[line.transaction]
+    for mark, marked in seen { expect (mark == line.mark) == (marked == rows) }
+    seen[line.mark] = rows
+  }
+}
+
+// A consumer that has any table seen so far resumes from any number, even one that's still to come.
+fn check_consumers(edit seen: Map<Text, Rows>, history: History) {
+  _ = output("decode db")
+  note_marks(edit seen, history, lines_of(output("feed db --marks")))
+  for after in 0..=history.size {
+    for mark, had in copy seen {
+      if history.get(after) != had {
+        expect_refused(after, mark)
+        continue
+      }
+
+      lines = lines_of(output("feed db --after {after} --mark {mark}"))
+      note_marks(edit seen, history, lines)
+      var rows = had
+      for event in lines.flat_map(line => line.changes) {
+        expect rows.get(event.key) == event.before
+        if event.after is some(value) {
+          rows[event.key] = value
+        } else {
+          _ = rows.swap_remove(event.key)
+        }
+      }
+
+      expect rows == history.last()
+    }
+  }
+}
+
+test "a consumer is refused if its table isn't the store's as of its number, or else catches up" (
+  kept: Steps,
+  lost: Steps,
+  redone: Steps,
+) {
+  with_store(() => {
+    var history: History = [Rows()], seen = Map<Text, Rows>()
+    take_steps(edit history, kept)
+    backup = back_up()
+    history_at_backup = history
+    take_steps(edit history, lost)
+    check_consumers(edit seen, history)
+
+    restore(backup)
+    history = copy history_at_backup
+    take_steps(edit history, redone)
+    check_consumers(edit seen, history)
+  })
+}
