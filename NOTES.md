@@ -8,8 +8,6 @@
   are. A sync would close the power-cut case below, and make a small commit about half again as slow.
 - Should a script's last line need its newline? It doesn't, so if a pipe's writer dies partway
   through `put m1 Ann,41000`, then `Ann,4` is committed. Work inside `begin` is safe from that.
-- Should the feed say when a store has been restored from a backup? It doesn't, and the numbers since
-  the backup are used again. `mirror` notices, but any other consumer has to be rebuilt by hand.
 - Should files from two copies of one store be told apart, once both have gone on? They have the same
   id, so one's log is taken for the other's if its commits fit the bookmark, and the feed is then
   wrong. Catching that would take a checksum that's chained through the log.
@@ -22,6 +20,9 @@
 5. Log that the decoder or the store still needs is never discarded.
 6. A transaction that was reported as committed is never lost.
 7. A damaged file is reported, and never turned into wrong rows.
+8. A consumer that resumes with its mark ends up with exactly the decoded table, or is refused.
+9. A mark that the feed printed is accepted for as long as the table as of that transaction is the
+   same. So the way that a mark is worked out can never change.
 
 ## Other rules
 - A log that has lost a reported or decoded commit is damaged, and every command that needs that
@@ -50,7 +51,14 @@
   same goes for input that ends inside a transaction.
 - A second writer, decoder or mirror waits for the first. Readers don't wait for them to finish.
 - The log grows for as long as the decoder isn't run.
-- Resuming the feed after a transaction that hasn't been decoded is an error.
+- Resuming the feed after a transaction that hasn't been decoded is an error. With a mark, the
+  message says that the store may have been restored. A right mark is accepted again once the
+  restored store has been decoded that far.
+- The empty table's mark is 0000000000000000. `--mark` without `--after` is checked against that.
+- A mark has 64 bits, and guards against accidents. It isn't proof against rows that were crafted to
+  give two tables the same one.
+- If a store was last decoded by a build from before `mirror` checked its whole copy, its bookmark has
+  no checksum. Resuming with marks then reads the whole feed, until `decode` finds one more commit.
 - `mirror` leaves its file alone if it isn't a copy, or wouldn't end up as the decoded table. Remove
   the file to start afresh. It can't be in the store's log/, store/ or decoder/.
 - `init` replaces an empty folder with a new one, which keeps its mode but not its group or ACL. So

@@ -37,7 +37,7 @@ rowfeed mirror fund members.txt
 | `run STORE` | Runs statements from standard input, and prints `committed N` as each commit becomes durable |
 | `get STORE KEY`, `scan STORE` | Print one committed value, or every row as `KEY VALUE` |
 | `decode STORE` | Adds new commits to the feed, from its bookmark on. With `--follow`, it goes on until it's stopped |
-| `feed STORE` | Prints the feed. `--after N` starts after transaction N |
+| `feed STORE` | Prints the feed. `--after N` starts after transaction N. `--marks` and `--mark M` are for consumers, as below |
 | `mirror STORE FILE` | Brings a plain copy of the table up to date, from the feed alone |
 | `status STORE` | Prints how far the store and the decoder have got |
 
@@ -45,11 +45,27 @@ The statements are `begin`, `commit`, `rollback`, `put KEY VALUE`, `delete KEY`,
 relocates a row, and `tidy`, which packs every page. Outside `begin`, each is a transaction of its
 own. A key has no spaces, and the value is the rest of the line. Both are UTF-8, of any length.
 
-To consume the feed, save each line's `transaction` together with what you did with it, and resume
-with `--after`. Ignore a last line that has no newline. `mirror` is an example of a consumer.
+The exit code is 1 for a mistake in the input, a missing row or a refused mark, 2 for a wrong command
+line, 3 if a file can't be used, and 4 if one is damaged.
 
-The exit code is 1 for a mistake in the input or a missing row, 2 for a wrong command line, 3 if a
-file can't be used, and 4 if one is damaged.
+## Consuming the feed
+
+Start with `feed STORE --marks`. Each line then ends with a `mark` of 16 hexadecimal digits, which is
+a checksum of the whole table after that transaction, and depends on those rows alone.
+
+```json
+{"transaction":1,"changes":[{"op":"insert","key":"a","before":null,"after":"1"}],"mark":"fdbaac19ed354597"}
+```
+
+Save each line's `transaction` and `mark` together with what you did with it, and resume with
+`feed STORE --after N --mark M`. Ignore a last line that has no newline.
+
+If the table as of N doesn't have mark M, `feed` prints nothing and exits with 1. The store may have
+been restored from a backup, after which it uses its numbers again. Run `decode` and try once more,
+since the restored feed may just be behind. If you're still refused, your copy has work that the
+store has lost. Keep it if you need that work, and build a new one from `feed STORE --marks`, or go
+back to an earlier copy of yours whose number and mark are accepted. Don't get past a refusal by
+leaving out `--mark`, since `--after` alone can't notice a restore.
 
 ## How it works
 

@@ -1,7 +1,7 @@
 // Consumers of the feed, who resume with the mark of the last line that they applied.
 import json { Json }
-import server/scenarios { run_command }
-import ./scene { back_up, output, restore, with_store }
+import server/scenarios { read_file_bytes, run_command, write_file }
+import ./scene { back_up, churn, output, restore, with_store }
 
 with scenarios
 
@@ -36,6 +36,66 @@ test "a consumer that has work which the store lost when it was restored is refu
 
     resumed = lines_of(output("feed db --after 1 --mark {first.mark}"))
     expect resumed.map(line => line.changes[0].key) == ["c", "d"]
+  })
+}
+
+// Consumers have saved marks, so these very digits have to stay, in any store that has these rows.
+test "a mark is the last field of its line, and depends on the rows alone" {
+  with_store(() => {
+    _ = output("run db", "put a 1\nput b 2\nmove b\ndelete a\ndelete b\n")
+    _ = output("decode db")
+    marks: List<Text> = [
+      "fdbaac19ed354597", "cfcdb7858e405901", "d2130b6ba10b136a", "0000000000000000",
+    ]
+    marked = output("feed db --marks").lines()
+    expect marked.size == marks.size
+    for index, plain in output("feed db").lines() {
+      expect marked[index] == "{plain[..plain.size - 1]},\"mark\":\"{marks[index]}\"}"
+    }
+
+    for options in [
+      "--after 2 --marks",
+      "--after 3 --mark {marks[1]}",
+      "--after 3 --marks --mark {marks[1]}",
+    ] {
+      expect output("feed db {options}").lines() == marked[2..]
+    }
+
+    // Without a number, the mark is for the empty table that the feed starts from.
+    expect output("feed db --mark {marks[3]}").lines() == marked
+    expect run_command("feed db --mark {marks[0]}").exit_code == 1
+  })
+}
+
+test "a mark that isn't 16 lowercase hexadecimal digits is a wrong command line" {
+  mark = each(
+    "",
+    "0123456789abcde",
+    "0123456789abcdef0",
+    "0123456789abcdef01",
+    "0123456789abcdeF",
+    "0123456789abcdeg",
+    "+123456789abcdef",
+    "0x23456789abcdef",
+  )
+  with_store(() => {
+    finished = run_command("feed db --after 0 --mark={mark}")
+    expect finished.exit_code == 2 and finished.stdout == ""
+  })
+}
+
+test "resuming near the end with a mark doesn't read the start of the feed" {
+  with_store(() => {
+    _ = output("run db", churn(0, 6))
+    _ = output("decode db")
+    lines = lines_of(output("feed db --marks"))
+
+    var feed = read_file_bytes("db/decoder/feed") else panic("the decoder made a feed")
+    feed[..feed.size / 2].fill(0)
+    write_file("db/decoder/feed", feed)
+    expect run_command("feed db --marks").exit_code == 4
+    expect lines_of(output("feed db --after 5 --mark {lines[4].mark}")) == lines[5..]
+    expect_refused(5, lines[5].mark)
   })
 }
 

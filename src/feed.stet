@@ -9,6 +9,7 @@ import json { Json }
 import ./change { Change }
 import ./frames
 import ./log { Position }
+import ./mark { Mark }
 
 pub data Transaction { number: Size, changes: List<Change> }
 
@@ -51,6 +52,9 @@ pub data Feed { folder: Path, label: u32 }
 
 // A reader asked to resume from a transaction that the feed hasn't reached.
 pub data NotYetDecoded { asked: Size, decoded: Size }
+
+// Its mark isn't the table's as of that transaction, or the feed no longer reaches that far.
+pub data WrongMark { asked: Size, decoded: Size }
 
 fn Feed.path(self) -> Path { "{@folder}/feed" }
 pub fn Feed.bookmark_path(self) -> Path { "{@folder}/bookmark" }
@@ -130,11 +134,7 @@ fn Feed.save_bookmark(self, bookmark: Bookmark) {
 
 // The digest of the table that the feed leads to. The first builds didn't save it.
 pub fn Feed.digest_at(self, bookmark: Bookmark) -> u64 {
-  if bookmark.digest is some(saved) { return saved }
-
-  var digest: u64 = 0
-  @read(bookmark, 0, transaction => { digest = change.digest_after(digest, transaction.changes) })
-  digest
+  bookmark.digest else @digest_change(bookmark, 0)
 }
 
 // Passes on, in order, each transaction that's after `after` and that the bookmark has published.
@@ -154,6 +154,39 @@ pub fn Feed.read<E>(self, bookmark: Bookmark, after: Size, visit: fn(Transaction
   }
 }
 
+// Reads as `read` does, with the table's mark after each transaction. If the reader has `saved` a
+// mark, it gets nothing unless that's the table's as of `after`.
+pub fn Feed.read_with_marks<E>(
+  self,
+  bookmark: Bookmark,
+  after: Size,
+  saved: Mark?,
+  visit: fn(Transaction, Mark) fails E,
+) {
+  wrong_mark = WrongMark { asked: after, decoded: bookmark.transaction }
+  if saved is not none and after > bookmark.transaction { fail wrong_mark }
+  var digest = @digest_as_of(bookmark, after)
+  if saved is some(mark) and mark.digest != digest { fail wrong_mark }
+
+  @read(bookmark, after, transaction => {
+    digest = change.digest_after(digest, transaction.changes)
+    visit(transaction, Mark { digest })
+  })
+}
+
+// Takes what has changed since then off the bookmark's digest, so the feed before it isn't read.
+fn Feed.digest_as_of(self, bookmark: Bookmark, number: Size) -> u64 {
+  if number == 0 { return change.digest(Map()) }
+  @digest_at(bookmark) -% @digest_change(bookmark, number)
+}
+
+// What the transactions after `after` have added to the digest.
+fn Feed.digest_change(self, bookmark: Bookmark, after: Size) -> u64 {
+  var sum: u64 = 0
+  @read(bookmark, after, transaction => { sum = change.digest_after(sum, transaction.changes) })
+  sum
+}
+
 // Walks back from the end, so that a reader who is nearly up to date reads very little.
 fn Feed.batch_to_resume_from(self, file: io.File, bookmark: Bookmark, after: Size) -> Size {
   var start = bookmark.last_batch
@@ -169,7 +202,7 @@ fn Feed.batch_to_resume_from(self, file: io.File, bookmark: Bookmark, after: Siz
 
 type Kind = insert | update | delete
 data Event { op: Kind, key: Str, before: Str?, after: Str? }
-data Line { transaction: Size, changes: List<Event> }
+data Line { transaction: Size, changes: List<Event>, mark: Mark? }
 Event is Json { writes_null = true }
 Line is Json
 
@@ -177,7 +210,7 @@ fn kind_of(change: Change) -> Kind {
   if change.before is none { :insert } else if change.after is none { :delete } else { :update }
 }
 
-pub fn Transaction.json(self) -> Text {
+pub fn Transaction.json(self, mark: Mark? = none) -> Text {
   changes = @changes.map(change => Event {
     op: kind_of(change),
     key: change.key,
@@ -185,5 +218,5 @@ pub fn Transaction.json(self) -> Text {
     after: change.after,
   })
 
-  json.encode(Line { transaction: @number, changes })
+  json.encode(Line { transaction: @number, changes, mark })
 }

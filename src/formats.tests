@@ -23,3 +23,27 @@ test "a store that the first build wrote can be read, added to and copied" with 
     expect output("scan db") == "{bo}cy 3\n" and read_file("copy") == "through 13\n{bo}cy 3\n"
   })
 }
+
+fn last_mark(printed: Str) -> Str { printed.trim_suffix("\"}\n").last_bytes(16) }
+
+test "it has marks for all its transactions, the same as a new store's with those rows"
+    with scenarios {
+  with_tool(() => {
+    for (name, contents) in first_store { write_file("db/{name}", contents) }
+    marked = output("feed db --marks")
+    expect marked.lines().size == 3
+    mark = last_mark(marked)
+
+    _ = output("init new")
+    _ = output("run new", "put bo {"x".repeat(60)}\nput ann 2\n")
+    _ = output("decode new")
+    expect last_mark(output("feed new --marks")) == mark
+    expect output("feed db --after 4 --mark {mark}") == ""
+    expect run_command("feed db --after 1 --mark {mark}").exit_code == 1
+
+    // From here on, the bookmark has the table's digest.
+    expect output("decode db") == "decoded through 5\n"
+    resumed = output("feed db --after 4 --mark {mark}")
+    expect resumed.lines().size == 1 and output("feed db --marks") == marked + resumed
+  })
+}

@@ -7,11 +7,12 @@ import system
 import tasks
 import ./change { Mismatch }
 import ./decoder
-import ./feed { Feed, NotYetDecoded }
+import ./feed { Feed, NotYetDecoded, WrongMark }
 import ./frames { Damaged }
 import ./last_commit
 import ./layout { Layout, NotAStore }
 import ./log { PageLog, SegmentSize }
+import ./mark { Mark }
 import ./mirror { InsideStore, NotACopy, WrongRows }
 import ./page { PageSize }
 import ./replay { Progress }
@@ -83,12 +84,14 @@ data Decode {
 
 data Resume {
   after: Size = 0,  // start after this transaction
+  mark: Mark?,      // refuse unless the table had this mark then, and print marks
+  marks: Bool,      // print the table's mark after each transaction
 }
 
 Command is cli.Cli
 Init is cli.Cli
 Decode is cli.Cli
-Resume is cli.Cli
+Resume is cli.Cli { mark as "--mark M" }
 
 data NoSuchRow {}
 
@@ -99,7 +102,7 @@ fn perform(command: Command) {
     :get(folder, key) => print_value(layout.open(folder.path()), key)
     :scan(folder) => print_table(layout.open(folder.path()))
     :decode(folder, options) => decode(layout.open(folder.path()), options.follow)
-    :feed(folder, resume) => print_feed(layout.open(folder.path()), resume.after)
+    :feed(folder, resume) => print_feed(layout.open(folder.path()), resume)
     :mirror(folder, file) => {
       through = mirror.update(layout.open(folder.path()), file.path())
       io.write_stdout("copied through {through}\n")
@@ -143,11 +146,17 @@ fn decode(files: Layout, keeps_following: Bool) {
   }
 }
 
-fn print_feed(files: Layout, after: Size) {
+fn print_feed(files: Layout, resume: Resume) {
   bookmark = files.feed().bookmark()
-  io.with_stdout(
-    add => files.feed().read(bookmark, after, transaction => add("{transaction.json()}\n"))
-  )
+  io.with_stdout(add => {
+    if resume.marks or resume.mark is not none {
+      files.feed().read_with_marks(bookmark, resume.after, resume.mark, (transaction, mark) => {
+        add("{transaction.json(mark)}\n")
+      })
+    } else {
+      files.feed().read(bookmark, resume.after, transaction => add("{transaction.json()}\n"))
+    }
+  })
 }
 
 fn print_status(files: Layout) {
@@ -175,6 +184,11 @@ pub fn main() -> u8 {
       NotYetDecoded(gap) => report(
         1,
         "can't resume after transaction {gap.asked}, since the feed only reaches {gap.decoded}",
+      )
+      WrongMark(gap) => report(
+        1,
+        "the feed reaches transaction {gap.decoded} and doesn't have that mark at {gap.asked}, "
+          + "so the store may have been restored",
       )
       InsideStore(_) => report(1, "a copy can't go in the store's log, store or decoder folder")
       NotACopy(_) => report(1, "that file isn't a copy that `rowfeed mirror` made")
