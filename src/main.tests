@@ -49,6 +49,23 @@ test "a mistake stops the script, and its open transaction never commits" with s
   })
 }
 
+test "a last line that may have been cut short isn't carried out" with scenarios {
+  ending = each("delete m1", "put m1 Ann,4", "put m1 Ann,4\r", "move m1")
+  with_store(() => {
+    stopped = run_command("run db", input: "put m1 Ann,41000\nput m12 Bo,38000\n{ending}")
+    expect output("scan db") == "m1 Ann,41000\nm12 Bo,38000\n"
+    expect stopped.exit_code == 1 and stopped.stdout == "committed 1\ncommitted 2\n"
+    expect stopped.stderr.contains("line 3:") and stopped.stderr.contains("newline")
+
+    expect output("run db", "begin\nput m1 Ann,43500\ncommit") == "committed 3\n"
+    expect output("decode db") == "decoded through 3\n"
+    expect output("feed db --after 1").lines() == [
+      `{"transaction":2,"changes":[{"op":"insert","key":"m12","before":null,"after":"Bo,38000"}]}`,
+      `{"transaction":3,"changes":[{"op":"update","key":"m1","before":"Ann,41000","after":"Ann,43500"}]}`,
+    ]
+  })
+}
+
 test "whatever fails, a transaction happens completely or not at all" with scenarios {
   with_store(() => {
     _ = output("run db", "put a 1\nput b 2\n")
