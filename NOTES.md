@@ -6,8 +6,6 @@
 - SPEC.md doesn't say when the feed may be trimmed, so it never is. Only the page log is discarded.
 - Should `store/last_commit` be synced at every commit? It isn't, to keep commits as fast as they
   are. A sync would close the power-cut case below, and make a small commit about half again as slow.
-- Should a script's last line need its newline? It doesn't, so if a pipe's writer dies partway
-  through `put m1 Ann,41000`, then `Ann,4` is committed. Work inside `begin` is safe from that.
 - Should files from two copies of one store be told apart, once both have gone on? They have the same
   id, so one's log is taken for the other's if its commits fit the bookmark, and the feed is then
   wrong. Catching that would take a checksum that's chained through the log.
@@ -23,6 +21,7 @@
 8. A consumer that resumes with its mark ends up with exactly the decoded table, or is refused.
 9. A mark that the feed printed is accepted for as long as the table as of that transaction is the
    same. So the way that a mark is worked out can never change.
+10. Wherever a script is cut, no part of a statement is committed.
 
 ## Other rules
 - A log that has lost a reported or decoded commit is damaged, and every command that needs that
@@ -48,7 +47,8 @@
 - Deleting or moving a row that doesn't exist does nothing.
 - Blank lines in a script, and those that begin with `#`, are skipped. A line may end in CR LF.
 - A mistake stops a script. Earlier commits stay, and an open transaction is never committed. The
-  same goes for input that ends inside a transaction.
+  same goes for input that ends inside a transaction, which is also what's reported if it's cut there
+  partway through a `put`, `delete` or `move`.
 - A second writer, decoder or mirror waits for the first. Readers don't wait for them to finish.
 - The log grows for as long as the decoder isn't run.
 - Resuming the feed after a transaction that hasn't been decoded is an error. With a mark, the

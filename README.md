@@ -45,6 +45,10 @@ The statements are `begin`, `commit`, `rollback`, `put KEY VALUE`, `delete KEY`,
 relocates a row, and `tidy`, which packs every page. Outside `begin`, each is a transaction of its
 own. A key has no spaces, and the value is the rest of the line. Both are UTF-8, of any length.
 
+A `put`, `delete` or `move` needs a newline after it, even on the last line, since it may otherwise
+have been cut short. Without one it's a mistake, and isn't carried out. A carriage return alone isn't
+a newline. The other statements don't need one.
+
 The exit code is 1 for a mistake in the input, a missing row or a refused mark, 2 for a wrong command
 line, 3 if a file can't be used, and 4 if one is damaged.
 

@@ -7,12 +7,36 @@ type Statement = begin | commit | rollback | work(Operation)
 pub table Problem | message: Str {
   not_utf8        | "the line isn't UTF-8"
   unknown         | "expected begin, commit, rollback, put KEY VALUE, delete KEY, move KEY or tidy"
+  no_newline      | "the line has no newline, so it may have been cut short, and wasn't carried out"
   already_open    | "a transaction is already open"
   none_open       | "no transaction is open"
   never_finished  | "the input ended inside a transaction, so it wasn't committed"
 }
 
 pub data Mistake { line_number: Int, problem: Problem }
+
+// A line without its ending. Only the last one can lack a newline.
+data Line { contents: List<u8>, has_newline: Bool }
+
+const byte_order_mark = "\u{feff}"
+
+// The reader's own `read_line` doesn't say whether it found a newline.
+fn read_line(edit input: io.Reader) -> Line? {
+  start = input.position()
+  var contents = try input.read_until('\n')
+  has_newline = input.position() > start + contents.size
+  if has_newline and contents.ends_with("\r") { _ = contents.pop() }
+  if start == 0 and contents.starts_with(byte_order_mark) {
+    contents.remove_range(0, byte_order_mark.size)
+  }
+
+  Line { contents, has_newline }
+}
+
+// The start of one of these statements can pass for another, as `delete m1` does for `delete m12`.
+fn needs_newline(contents: [u8]) -> Bool {
+  ["put", "delete", "move"].any(word => contents.cut(' ').0 == word.bytes)
+}
 
 fn is_key(word: Str) -> Bool { not word.is_empty() and not word.has(' ') }
 
@@ -34,19 +58,19 @@ fn parse(line: Str) -> Statement? {
 // left without a commit, and the next writer rolls it back.
 pub fn run(edit store: Store, take input: io.Reader) {
   var is_open = false, line_number = 0
-  input.each_line(line => {
+  while read_line(edit input) is some(line) {
     line_number += 1
     run_line(edit store, edit is_open, line) catch Problem(problem) {
       fail Mistake { line_number, problem }
     }
 
     store.checkpoint_if_due()
-  })
+  }
 
   if is_open { fail Mistake { line_number, problem: :never_finished } }
 }
 
-fn run_line(edit store: Store, edit is_open: Bool, line: [u8]) {
+fn run_line(edit store: Store, edit is_open: Bool, line: Line) {
   // Nothing is reported as committed until the store says that it is, and has logged that commit.
   claim before report_commit(transaction) {
     last Store.commit returned transaction and has_logged(:commit(transaction))
@@ -65,7 +89,12 @@ fn run_line(edit store: Store, edit is_open: Bool, line: [u8]) {
         or (old is_open and Store.commit never called and Store.rollback never called))
   }
 
-  text = line.utf8() else fail Problem.not_utf8
+  // This comes first, since the cut may be inside a character.
+  if not line.has_newline and needs_newline(line.contents) {
+    fail if is_open { Problem.never_finished } else { Problem.no_newline }
+  }
+
+  text = line.contents.utf8() else fail Problem.not_utf8
   if text.is_blank() or text.starts_with("#") { return }
   match parse(text) else fail Problem.unknown {
     :begin if is_open => fail Problem.already_open

@@ -49,3 +49,12 @@ test "wherever a script is cut, just its whole statements are carried out" {
     }
   })
 }
+
+test "a byte-order mark isn't part of the first line, and isn't taken for its newline" {
+  with_store(() => {
+    expect run_command("run db", input: "\u{feff}put a 1").stderr.contains("newline")
+    expect output("run db", "\u{feff}put a 1\r\r\n") == "committed 1\n"
+    expect output("scan db") == "a 1\r\n"
+    expect run_command("run db", input: "\n\u{feff}put a 2\n").stderr.contains("line 2: expected")
+  })
+}
