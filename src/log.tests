@@ -1,3 +1,4 @@
+import sim
 import system { FakeDisk }
 import tasks
 
@@ -86,4 +87,26 @@ test "a reader never sees a record that its writer may still take back" {
   )
 
   expect seen.map(entry => entry.record) == [commit(1)]
+}
+
+const most_operations = 40
+
+test "nor does one that's held up at any step while the writer adds that record" {
+  (log, end) = written(1)
+  operation = each(1..=most_operations)
+  (exit_code, writer) = sim.pause_at_file_operation(
+    operation,
+    500ms,  // So the reader goes on before the writer's sync fails.
+    () => sim.process(() => {
+      expect entries_from(log, Position {}).map(entry => entry.record) == [commit(1)]
+      0
+    }),
+    _ => append_in_vain(log, end, commit(2)),
+  )
+
+  expect exit_code == 0
+
+  // The reader really is held up, and none of its operations is left out.
+  if operation == 1 { expect writer is not none }
+  if operation == most_operations { expect writer is none }
 }
