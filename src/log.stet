@@ -137,8 +137,10 @@ fn PageLog.read_segment(self, from: Position) -> List<Entry> {
 fn PageLog.durable_bytes(self, from: Position) -> List<u8> {
   claim if succeeds and not result.is_empty() { io.File.sync returned _ and io.sync returned _ }
 
-  // A writer whose sync fails takes its record back, so this waits for its turn to end.
-  claim before io.File.read_exact(_, _, _) { io.File.lock returned _ }
+  // A writer whose sync fails takes its record back, so this waits for its turn to end, and keeps
+  // the next one out. A lock lasts only as long as its handle, so it's on the one that's read.
+  claim before io.File.size(measured) { holds_lock(measured) }
+  claim before io.File.read_exact(source, _, _) { holds_lock(source) }
 
   file = io.open(@path(from.segment)) catch io.Error { reason: :missing, .. } {
     if from.offset > 0 { fail @damaged(from, "is in a segment that's missing") }
@@ -155,4 +157,8 @@ fn PageLog.durable_bytes(self, from: Position) -> List<u8> {
   }
 
   data
+}
+
+spec fn holds_lock(file: io.File) -> Bool {
+  last io.File.lock(locked) returned _ and identical(locked, file) and io.File.unlock never called
 }
