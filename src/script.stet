@@ -82,6 +82,9 @@ fn run_line(edit store: Store, edit is_open: Bool, line: Line) {
       and if old is_open { statement is :commit } else { statement is :work(_) }
   }
 
+  // A line that may have been cut short never touches a row.
+  claim before Store.perform(_, operation) { line.has_newline or operation is :tidy }
+
   // And a transaction stays open from its `begin` until it's been committed or rolled back.
   claim if succeeds {
     is_open
