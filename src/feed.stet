@@ -163,6 +163,13 @@ pub fn Feed.read_with_marks<E>(
   saved: Mark?,
   visit: fn(Transaction, Mark) fails E,
 ) {
+  // A mark that's right isn't refused.
+  claim if fails WrongMark(_) {
+    saved is some(mark)
+      and (after > bookmark.transaction
+        or (last Feed.digest_as_of(number: after) returned found and found != mark.digest))
+  }
+
   wrong_mark = WrongMark { asked: after, decoded: bookmark.transaction }
   if saved is not none and after > bookmark.transaction { fail wrong_mark }
   var digest = @digest_as_of(bookmark, after)

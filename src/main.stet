@@ -7,7 +7,7 @@ import system
 import tasks
 import ./change { Mismatch }
 import ./decoder
-import ./feed { Feed, NotYetDecoded, WrongMark }
+import ./feed { Feed, NotYetDecoded, Transaction, WrongMark }
 import ./frames { Damaged }
 import ./last_commit
 import ./layout { Layout, NotAStore }
@@ -147,6 +147,10 @@ fn decode(files: Layout, keeps_following: Bool) {
 }
 
 fn print_feed(files: Layout, resume: Resume) {
+  // A consumer that gives a mark gets no line, and no success, unless it's the one for its number.
+  claim before Transaction.json(_, _) { has_checked_mark(resume) }
+  claim if succeeds { has_checked_mark(resume) }
+
   bookmark = files.feed().bookmark()
   io.with_stdout(add => {
     if resume.marks or resume.mark is not none {
@@ -157,6 +161,12 @@ fn print_feed(files: Layout, resume: Resume) {
       files.feed().read(bookmark, resume.after, transaction => add("{transaction.json()}\n"))
     }
   })
+}
+
+spec fn has_checked_mark(resume: Resume) -> Bool {
+  if resume.mark is some(saved) {
+    Feed.digest_as_of(number: resume.after) returned saved.digest
+  }
 }
 
 fn print_status(files: Layout) {
