@@ -104,7 +104,12 @@ pub fn apply(edit rows: Table, changes: [Change]) {
     if is_difference(changes, old rows, after) { succeeds and rows == after }
   }
 
+  claim if succeeds {
+    hash_sum(rows) == hash_sum(old rows) + changes.sum(hash_change)
+  }
+
   for done, change in changes {
+    invariant hash_sum(rows) == hash_sum(old rows) + changes[..done].sum(hash_change)
     invariant if has_each_key_once(changes) {
       every i in 0..changes.size {
         if i < done {
@@ -127,14 +132,20 @@ pub fn apply(edit rows: Table, changes: [Change]) {
 
 // A checksum of a whole table. It's a sum over the rows, so it can be kept up from changes alone.
 pub fn digest(rows: Table) -> u64 {
+  claim result == hash_sum(rows).floor_mod(1 << 64)
+
   var sum: u64 = 0
   for key, value in rows { sum = sum +% row_hash(key, value) }
   sum
 }
 
 pub fn digest_after(earlier: u64, changes: [Change]) -> u64 {
+  claim result == (earlier + changes.sum(hash_change)).floor_mod(1 << 64)
+
   var sum = earlier
-  for change in changes {
+  for done, change in changes {
+    invariant sum == (earlier + changes[..done].sum(hash_change)).floor_mod(1 << 64)
+
     if change.before is some(value) { sum = sum -% row_hash(change.key, value) }
     if change.after is some(value) { sum = sum +% row_hash(change.key, value) }
   }
@@ -144,6 +155,15 @@ pub fn digest_after(earlier: u64, changes: [Change]) -> u64 {
 
 fn row_hash(key: Str, value: Str) -> u64 { xxh.xxh64(value.bytes, xxh.xxh64(key.bytes)) }
 
+spec fn hash_sum(rows: Table) -> Int {
+  rows.entry_list().sum(row => Int(row_hash(row.key, row.value)))
+}
+
+spec fn hash_change(change: Change) -> Int {
+  (if change.after is some(value) { Int(row_hash(change.key, value)) } else { 0 })
+    - (if change.before is some(value) { Int(row_hash(change.key, value)) } else { 0 })
+}
+
 // Applying the net effect to a copy of the old rows gives exactly the new ones.
 pub fn copy_catches_up(before: Table, after: Table) -> Bool {
   claim succeeds and result
@@ -151,4 +171,24 @@ pub fn copy_catches_up(before: Table, after: Table) -> Bool {
   var rows = copy before
   apply(edit rows, net_effect(before, after))
   rows == after
+}
+
+// The changes lead from one table's digest to the next one's, and back again.
+pub fn digest_keeps_up(before: Table, after: Table) -> Bool {
+  claim succeeds and result
+
+  changes = net_effect(before, after)
+  var rows = copy before
+  apply(edit rows, changes)
+  proof digest_depends_on_rows_alone(rows, after)
+  digest_after(digest(before), changes) == digest(after)
+    and digest(after) -% digest_after(0, changes) == digest(before)
+}
+
+// The order in which they were added makes no difference.
+pub proof fn digest_depends_on_rows_alone(rows: Table, same: Table) {
+  require rows == same
+  claim digest(rows) == digest(same)
+
+  permutation_of_equal_maps(rows, same)
 }

@@ -6,7 +6,7 @@ test "rows are inserted, updated and deleted in the order of their keys" {
     Change { key: "gone", before: "2", after: none },
     Change { key: "new", before: none, after: "" },
   ]
-  expect copy_catches_up(before, after)
+  expect copy_catches_up(before, after) and digest_keeps_up(before, after)
 }
 
 test "a change that's applied twice is refused" {
