@@ -36,14 +36,16 @@ def committed():
 
 table = {}
 seen = 0
+mark = "0" * 16
 
 
 def consume():
     """Every transaction changes the row "count", so each has to be in the feed exactly once."""
-    global seen
-    for line in rowfeed("feed", "db", "--after", str(seen)).splitlines():
+    global seen, mark
+    for line in rowfeed("feed", "db", "--after", str(seen), "--mark", mark).splitlines():
         transaction = json.loads(line)
         seen += 1
+        mark = transaction["mark"]
         assert transaction["transaction"] == seen, (transaction["transaction"], seen)
         before = dict(table)
         for key, value in edits(seen):

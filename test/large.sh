@@ -28,6 +28,14 @@ printf 'move big\ntidy\n' | "$PROGRAM" run db > /dev/null
 [ "$("$PROGRAM" feed db | wc -l)" -eq 102 ]
 [ "$("$PROGRAM" feed db --after 102 | wc -c)" -eq 0 ]
 
+# A consumer that stopped after the first line, or the last, resumes with that line's mark.
+"$PROGRAM" feed db --marks > marked
+mark_of() { sed -n "$1p" marked | tail -c 19 | cut -c 1-16; }
+"$PROGRAM" feed db --after 1 --mark "$(mark_of 1)" > resumed
+tail -n +2 marked | cmp - resumed
+"$PROGRAM" feed db --after 104 --mark "$(mark_of 102)" > resumed
+[ ! -s resumed ]
+
 awk '$1 == "put" { rows[$2] = $3 } $1 == "delete" { delete rows[$2] }
   END { for (key in rows) print key, rows[key] }' script | sort > members
 cut -c 5- big | cat - members > expected
