@@ -1,14 +1,9 @@
 # Notes
 
 ## Open questions
-- SPEC.md gives no schema for a member record. A row here is a key and a value, both text, so a
-  row that's given another key is a deletion and an insert.
-- SPEC.md doesn't say when the feed may be trimmed, so it never is. Only the page log is discarded.
-- Should `store/last_commit` be synced at every commit? It isn't, to keep commits as fast as they
-  are. A sync would close the power-cut case below, and make a small commit about half again as slow.
-- Should files from two copies of one store be told apart, once both have gone on? They have the same
-  id, so one's log is taken for the other's if its commits fit the bookmark, and the feed is then
-  wrong. Catching that would take a checksum that's chained through the log.
+- Should `decode` save a checksum in a bookmark that has none, even with nothing new to decode? Only
+  builds from before `mirror` checked its whole copy left such a bookmark. The store's marks are
+  right, but resuming with them reads the whole feed until `decode` finds one more commit.
 
 ## Rules that must always hold
 1. Applying the feed to a plain copy gives exactly the committed table.
@@ -22,8 +17,10 @@
 9. A mark that the feed printed is accepted for as long as the table as of that transaction is the
    same. So the way that a mark is worked out can never change.
 10. Wherever a script is cut, no part of a statement is committed.
+11. A reader never sees a record that its writer may still take back.
 
 ## Other rules
+- A row is a key and a value, so one that's given another key is a deletion and an insert.
 - A log that has lost a reported or decoded commit is damaged, and every command that needs that
   part of it says so. A torn record after those is dropped as uncommitted.
 - That rests on `store/last_commit`, which is written at each commit but only synced when the
@@ -36,10 +33,11 @@
 - A file from another store is damage. Stores that were made before there were ids all have the same
   one, so they can't be told apart, and a value that's made to look like a record can make their torn
   log look damaged.
+- Files from two copies of one store aren't told apart. One's log is taken for the other's if its
+  commits fit the bookmark, and the feed is then wrong.
 - A store that an earlier build made can be used as it is, but that build can't use it afterward.
 - `decode` reports it as damage if the bookmark is older than the decoder's page file, or if the log
   has too many or too few commits to fit the bookmark.
-- There's no repair command. A damaged store has to be restored from a backup of its whole folder.
 - A writer that's killed or fails may have committed one more transaction than it reported.
   `status` tells.
 - Every commit takes the next number, even if it changed no row, so the feed's numbers have gaps.
@@ -50,15 +48,13 @@
   same goes for input that ends inside a transaction, which is also what's reported if it's cut there
   partway through a `put`, `delete` or `move`.
 - A second writer, decoder or mirror waits for the first. Readers don't wait for them to finish.
-- The log grows for as long as the decoder isn't run.
+- The log grows for as long as the decoder isn't run. Nothing trims the feed.
 - Resuming the feed after a transaction that hasn't been decoded is an error. With a mark, the
   message says that the store may have been restored. A right mark is accepted again once the
   restored store has been decoded that far.
 - The empty table's mark is 0000000000000000. `--mark` without `--after` is checked against that.
-- A mark has 64 bits, and guards against accidents. It isn't proof against rows that were crafted to
-  give two tables the same one.
-- If a store was last decoded by a build from before `mirror` checked its whole copy, its bookmark has
-  no checksum. Resuming with marks then reads the whole feed, until `decode` finds one more commit.
+- A mark has 64 bits, and guards against accidents. Rows could be crafted to give two tables the
+  same one.
 - `mirror` leaves its file alone if it isn't a copy, or wouldn't end up as the decoded table. Remove
   the file to start afresh. It can't be in the store's log/, store/ or decoder/.
 - `init` replaces an empty folder with a new one, which keeps its mode but not its group or ACL. So

@@ -71,6 +71,13 @@ store has lost. Keep it if you need that work, and build a new one from `feed ST
 back to an earlier copy of yours whose number and mark are accepted. Don't get past a refusal by
 leaving out `--mark`, since `--after` alone can't notice a restore.
 
+## Restoring a store
+
+There's no repair command, so a damaged store has to be restored from a backup. Restore only a whole
+folder: stop the commands that use the store, move its folder away, and put the backup in its place.
+Never copy single files back, or a backup over what's there, since files from two copies of one store
+aren't told apart. Then run `decode` before the consumers resume.
+
 ## How it works
 
 - **The store** (`heap`, `store`) cuts rows into fragments in slotted pages. It logs the bytes that
@@ -104,6 +111,9 @@ restarts, crashes and other processes is only tested.
   transaction.
 - The store only commits at `commit`, or after a statement that's outside a transaction. Reading the
   statements is only tested.
+- A line with no newline never puts, deletes or moves a row. Finding the newline is only tested.
+- A segment of the log is read only through a handle that has taken its lock, and hasn't let go. That
+  the lock keeps a writer out is only tested.
 - Before a writer starts, or the bookmark moves, the note has been read and covers the log that far,
   or else a segment has been saved again. That it's the right segment is only tested.
 
@@ -126,6 +136,13 @@ restarts, crashes and other processes is only tested.
   one that it saves is further on in the log, and its transaction and feed size are no lower.
 - Reading the feed back, `--after`, the JSON and `mirror`'s file are only tested.
 
+**Marks**
+- The table's checksum depends on its rows alone. Adding a transaction's events to it gives the next
+  table's, and taking them off gives the one before.
+- With `--mark`, `feed` prints a line or succeeds only if that's the mark that it worked out for
+  `--after`. It calls a mark wrong only if it worked out another, or the feed doesn't reach that far.
+  That it works the mark out from the right transactions, and prints the right ones, is only tested.
+
 **Discarding log**
 - Only the decoder saves the decoder's page file, and never with a position beyond its bookmark. A
   segment is removed only if it's before the positions just read from both the store's and the
@@ -134,11 +151,15 @@ restarts, crashes and other processes is only tested.
 ## What's only tested
 
 - The table, the feed and the plain copy agree with a simple model, on generated work.
+- A consumer that resumes with its mark is refused if its table wasn't the store's, and otherwise ends
+  up with the decoded table. That's tried on generated work before and after a restore.
+- A script that's cut at any byte has just its whole statements carried out.
 - No transaction is lost, repeated or skipped. That's tried with a simulated kill, power cut or disk
   error at each file operation, with a kill and then a failed sync, with several commands at once,
   and with real kills.
 - The locks. A writer, a decoder, a mirror and a reader are each held up at every file operation
-  while others overtake them, and a reader meets a record whose sync then fails.
+  while others overtake them, and a reader is held up at each while a writer adds a record whose
+  sync then fails.
 - A changed byte, a cut file or a lost segment is either reported or makes no difference, whether or
   not the log has been decoded. So is a file from another store, or a page from an earlier save.
   NOTES.md has the cases that aren't covered.
@@ -148,4 +169,5 @@ restarts, crashes and other processes is only tested.
 
 Checksums, the order of commits and the shape of each row. Also that the log reaches the last commit
 that was noted, and that the log and the decoder's page file agree with the bookmark. `mirror`
-checks its whole copy against a checksum of the table, which the bookmark carries.
+checks its whole copy against a checksum of the table, which the bookmark carries, and `feed`
+checks a consumer's mark against the same.
