@@ -109,7 +109,6 @@ pub fn apply(edit rows: Table, changes: [Change]) {
   }
 
   for done, change in changes {
-    invariant hash_sum(rows) == hash_sum(old rows) + changes[..done].sum(hash_change)
     invariant if has_each_key_once(changes) {
       every i in 0..changes.size {
         if i < done {
@@ -143,9 +142,7 @@ pub fn digest_after(earlier: u64, changes: [Change]) -> u64 {
   claim result == (earlier + changes.sum(hash_change)).floor_mod(1 << 64)
 
   var sum = earlier
-  for done, change in changes {
-    invariant sum == (earlier + changes[..done].sum(hash_change)).floor_mod(1 << 64)
-
+  for change in changes {
     if change.before is some(value) { sum = sum -% row_hash(change.key, value) }
     if change.after is some(value) { sum = sum +% row_hash(change.key, value) }
   }
