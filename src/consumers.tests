@@ -64,6 +64,9 @@ test "a mark is the last field of its line, and depends on the rows alone" {
     // Without a number, the mark is for the empty table that the feed starts from.
     expect output("feed db --mark {marks[3]}").lines() == marked
     expect run_command("feed db --mark {marks[0]}").exit_code == 1
+
+    // A mark that no table had is refused too, even when there's nothing new.
+    for after in 0..=5 { expect_refused(after, "0123456789abcdef") }
   })
 }
 
