@@ -1,12 +1,14 @@
 # Notes
 
 ## Open questions
-- Should `decode` save a checksum in a bookmark that has none, even with nothing new to decode? Only
-  builds from before `mirror` checked its whole copy left such a bookmark. The store's marks are
-  right, but resuming with them reads the whole feed until `decode` finds one more commit.
+- Should there be a way to start the record of consumers afresh? If it's damaged or lost, `ack`,
+  `forget` and `consumers` exit 4 as `trim` does, until the store is restored. The ticket has `ack`
+  refused just when `feed` would be, but a record that `ack` began again would let `trim` discard
+  what the other consumers need, so rule 12 wins.
 
 ## Rules that must always hold
-1. Applying the feed to a plain copy gives exactly the committed table.
+1. Applying the feed to a plain copy gives exactly the committed table. Once the feed has been
+   trimmed, that copy starts from a snapshot.
 2. A row that only moved, or that ends a transaction as it began, produces no event.
 3. Work that was rolled back, or never committed, shows neither in the table nor in the feed.
 4. A kill or a power cut never makes the feed repeat or skip a transaction.
@@ -15,9 +17,14 @@
 7. A damaged file is reported, and never turned into wrong rows.
 8. A consumer that resumes with its mark ends up with exactly the decoded table, or is refused.
 9. A mark that the feed printed is accepted for as long as the table as of that transaction is the
-   same. So the way that a mark is worked out can never change.
+   same, and no later line has been trimmed. So the way that a mark is worked out can never change.
 10. Wherever a script is cut, no part of a statement is committed.
 11. A reader never sees a record that its writer may still take back.
+12. Once an `ack` is reported, no line that it needs is discarded until that consumer is moved or
+    forgotten.
+13. A snapshot, with the feed after it applied, gives exactly the decoded table.
+14. No trim ever makes a reader skip a line without being told.
+15. After a kill or a power cut, a `trim`, `ack` or `forget` has happened wholly or not at all.
 
 ## Other rules
 - A row is a key and a value, so one that's given another key is a deletion and an insert.
@@ -48,7 +55,18 @@
   same goes for input that ends inside a transaction, which is also what's reported if it's cut there
   partway through a `put`, `delete` or `move`.
 - A second writer, decoder or mirror waits for the first. Readers don't wait for them to finish.
-- The log grows for as long as the decoder isn't run. Nothing trims the feed.
+- `trim`, `ack` and `forget` take turns with each other, so an `ack` may wait for a long `trim`.
+- The log grows for as long as the decoder isn't run. Only `trim` discards any of the feed.
+- `trim` copies the lines that it keeps, and needs room for them meanwhile. If it's killed, the next
+  one removes what it left. The space comes back once the readers that began before it are done.
+- A consumer only holds a trim back if there's a line after its number. Transactions that changed no
+  row don't count.
+- `snapshot`, and a new `mirror` of a trimmed store, read the decoder's page file and the log as well
+  as the feed, and report damage there.
+- If a trim overtakes `mirror --ack` after it has saved its copy, the copy stays, and it exits 1 as
+  "trimmed". That can't happen to a name that's already at or before the copy's transaction.
+- A bookmark from before `mirror` checked its whole copy has no checksum until the next commit is
+  decoded. Until then, marks and snapshots read all of the feed that's kept.
 - Resuming the feed after a transaction that hasn't been decoded is an error. With a mark, the
   message says that the store may have been restored. A right mark is accepted again once the
   restored store has been decoded that far.
