@@ -109,7 +109,7 @@ pub fn Feed.publish(
     }
   }
 
-  var digest = @digest_at(was)
+  var digest = was.digest else @open_at(was).digest()
   for each in transactions { digest = change.digest_after(digest, each.changes) }
 
   var now = Bookmark { ..was, position, transaction, digest }
@@ -132,23 +132,32 @@ fn Feed.save_bookmark(self, bookmark: Bookmark) {
   io.save(@bookmark_path(), frames.of_value(@label, 0, bookmark))
 }
 
-// The digest of the table that the feed leads to. The first builds didn't save it.
-pub fn Feed.digest_at(self, bookmark: Bookmark) -> u64 {
-  bookmark.digest else @digest_change(bookmark, 0)
+// The feed as far as one bookmark. Its file stays open, so that every read is of the same one.
+pub type Published {
+  pub readonly bookmark: Bookmark,
+  label: u32,
+  file: io.File?,  // none until there's a batch
 }
 
-// Passes on, in order, each transaction that's after `after` and that the bookmark has published.
-pub fn Feed.read<E>(self, bookmark: Bookmark, after: Size, visit: fn(Transaction) fails E) {
-  if after > bookmark.transaction {
-    fail NotYetDecoded { asked: after, decoded: bookmark.transaction }
+pub fn Feed.open(self) -> Published { @open_at(@bookmark()) }
+
+fn Feed.open_at(self, bookmark: Bookmark) -> Published {
+  file: io.File? = if bookmark.feed_size == 0 { none } else { io.open(@path()) }
+  Published { bookmark, label: @label, file }
+}
+
+// The digest of the table that the feed leads to. The first builds didn't save it.
+pub fn Published.digest(self) -> u64 { @bookmark.digest else @digest_change(0) }
+
+// Passes on, in order, each transaction that's after `after`.
+pub fn Published.read<E>(self, after: Size, visit: fn(Transaction) fails E) {
+  if after > @bookmark.transaction {
+    fail NotYetDecoded { asked: after, decoded: @bookmark.transaction }
   }
 
-  if bookmark.feed_size == 0 { return }
-
-  file = io.open(@path())
-  var offset = if after == 0 { Size(0) } else { @batch_to_resume_from(file, bookmark, after) }
-  while offset < bookmark.feed_size {
-    for transaction in frames.read_value<Batch>(file, @label, edit offset).transactions {
+  var offset = if after == 0 { Size(0) } else { @batch_to_resume_from(after) }
+  while offset < @bookmark.feed_size {
+    for transaction in @read_batch(edit offset).transactions {
       if transaction.number > after { visit(transaction) }
     }
   }
@@ -156,9 +165,8 @@ pub fn Feed.read<E>(self, bookmark: Bookmark, after: Size, visit: fn(Transaction
 
 // Reads as `read` does, with the table's mark after each transaction. If the reader has `saved` a
 // mark, it gets nothing unless that's the table's as of `after`.
-pub fn Feed.read_with_marks<E>(
+pub fn Published.read_with_marks<E>(
   self,
-  bookmark: Bookmark,
   after: Size,
   saved: Mark?,
   visit: fn(Transaction, Mark) fails E,
@@ -166,45 +174,51 @@ pub fn Feed.read_with_marks<E>(
   // A mark that's right isn't refused.
   claim if fails WrongMark(_) {
     saved is some(mark)
-      and (after > bookmark.transaction
-        or (last Feed.digest_as_of(number: after) returned found and found != mark.digest))
+      and (after > @bookmark.transaction
+        or (last Published.digest_as_of(number: after) returned found and found != mark.digest))
   }
 
-  wrong_mark = WrongMark { asked: after, decoded: bookmark.transaction }
-  if saved is not none and after > bookmark.transaction { fail wrong_mark }
-  var digest = @digest_as_of(bookmark, after)
+  wrong_mark = WrongMark { asked: after, decoded: @bookmark.transaction }
+  if saved is not none and after > @bookmark.transaction { fail wrong_mark }
+  var digest = @digest_as_of(after)
   if saved is some(mark) and mark.digest != digest { fail wrong_mark }
 
-  @read(bookmark, after, transaction => {
+  @read(after, transaction => {
     digest = change.digest_after(digest, transaction.changes)
     visit(transaction, Mark { digest })
   })
 }
 
 // Takes what has changed since then off the bookmark's digest, so the feed before it isn't read.
-fn Feed.digest_as_of(self, bookmark: Bookmark, number: Size) -> u64 {
+fn Published.digest_as_of(self, number: Size) -> u64 {
   if number == 0 { return change.digest(Map()) }
-  @digest_at(bookmark) -% @digest_change(bookmark, number)
+  @digest() -% @digest_change(number)
 }
 
 // What the transactions after `after` have added to the digest.
-fn Feed.digest_change(self, bookmark: Bookmark, after: Size) -> u64 {
+fn Published.digest_change(self, after: Size) -> u64 {
   var sum: u64 = 0
-  @read(bookmark, after, transaction => { sum = change.digest_after(sum, transaction.changes) })
+  @read(after, transaction => { sum = change.digest_after(sum, transaction.changes) })
   sum
 }
 
 // Walks back from the end, so that a reader who is nearly up to date reads very little.
-fn Feed.batch_to_resume_from(self, file: io.File, bookmark: Bookmark, after: Size) -> Size {
-  var start = bookmark.last_batch
+fn Published.batch_to_resume_from(self, after: Size) -> Size {
+  var start = @bookmark.last_batch
   while start > 0 {
     var offset = start
-    batch = frames.read_value<Batch>(file, @label, edit offset)
+    batch = @read_batch(edit offset)
     if batch.transactions[0].number <= after { break }
     start = batch.previous
   }
 
   start
+}
+
+// Moves `offset` past it.
+fn Published.read_batch(self, edit offset: Size) -> Batch {
+  file = @file else panic("a feed that has a batch has a file")
+  frames.read_value<Batch>(file, @label, edit offset)
 }
 
 type Kind = insert | update | delete

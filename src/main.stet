@@ -7,7 +7,7 @@ import system
 import tasks
 import ./change { Mismatch }
 import ./decoder
-import ./feed { Feed, NotYetDecoded, Transaction, WrongMark }
+import ./feed { Feed, NotYetDecoded, Published, Transaction, WrongMark }
 import ./frames { Damaged }
 import ./last_commit
 import ./layout { Layout, NotAStore }
@@ -151,21 +151,21 @@ fn print_feed(files: Layout, resume: Resume) {
   claim before Transaction.json(_, _) { has_checked_mark(resume) }
   claim if succeeds { has_checked_mark(resume) }
 
-  bookmark = files.feed().bookmark()
+  published = files.feed().open()
   io.with_stdout(add => {
     if resume.marks or resume.mark is not none {
-      files.feed().read_with_marks(bookmark, resume.after, resume.mark, (transaction, mark) => {
+      published.read_with_marks(resume.after, resume.mark, (transaction, mark) => {
         add("{transaction.json(mark)}\n")
       })
     } else {
-      files.feed().read(bookmark, resume.after, transaction => add("{transaction.json()}\n"))
+      published.read(resume.after, transaction => add("{transaction.json()}\n"))
     }
   })
 }
 
 spec fn has_checked_mark(resume: Resume) -> Bool {
   if resume.mark is some(saved) {
-    Feed.digest_as_of(number: resume.after) returned saved.digest
+    Published.digest_as_of(number: resume.after) returned saved.digest
   }
 }
 

@@ -49,13 +49,13 @@ pub fn update(layout: Layout, path: Path) -> Size {
 
   _lock = io.lock(layout.root_folder())  // Or a slow run could save over a newer copy.
   var plain = load(path)
-  bookmark = layout.feed().bookmark()
-  layout.feed().read(bookmark, copy plain.through, transaction => {
+  published = layout.feed().open()
+  published.read(copy plain.through, transaction => {
     change.apply(edit plain.rows, transaction.changes)
     plain.through = transaction.number
   })
 
-  if change.digest(plain.rows) != layout.feed().digest_at(bookmark) { fail WrongRows {} }
+  if change.digest(plain.rows) != published.digest() { fail WrongRows {} }
   io.save(path, plain.text())
   plain.through
 }
