@@ -129,6 +129,11 @@ pub fn apply(edit rows: Table, changes: [Change]) {
   }
 }
 
+// Takes the rows from after a transaction back to before it.
+pub fn undo(edit rows: Table, changes: [Change]) {
+  apply(edit rows, changes.map(each => Change { ..each, before: each.after, after: each.before }))
+}
+
 // A checksum of a whole table. It's a sum over the rows, so it can be kept up from changes alone.
 pub fn digest(rows: Table) -> u64 {
   claim result == hash_sum(rows).floor_mod(1 << 64)

@@ -16,7 +16,14 @@ table File      | path: Str {
   last_segment  | "db/log/0000000005"
 }
 
-const readers: List<Text> = ["scan db", "decode db", "feed db", "feed db --after 5", "run db"]
+const readers: List<Text> = [
+  "scan db",
+  "decode db",
+  "feed db",
+  "feed db --after 5",
+  "snapshot db --as-of 5",
+  "run db",
+]
 
 // Leaves the last segment past both page files, so that every byte of it is needed. Stores that are
 // filled with different keys of one letter have files of the same sizes.

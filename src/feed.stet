@@ -53,6 +53,9 @@ pub data Feed { folder: Path, label: u32 }
 // A reader asked to resume from a transaction that the feed hasn't reached.
 pub data NotYetDecoded { asked: Size, decoded: Size }
 
+// The same, for a command that isn't resuming.
+pub data BeyondFeed { asked: Size, decoded: Size }
+
 // Its mark isn't the table's as of that transaction, or the feed no longer reaches that far.
 pub data WrongMark { asked: Size, decoded: Size }
 
@@ -160,6 +163,26 @@ pub fn Published.read<E>(self, after: Size, visit: fn(Transaction) fails E) {
     for transaction in @read_batch(edit offset).transactions {
       if transaction.number > after { visit(transaction) }
     }
+  }
+}
+
+// Passes on the same transactions as `read`, but from the newest to the oldest.
+pub fn Published.read_back<E>(self, after: Size, visit: fn(Transaction) fails E) {
+  if after > @bookmark.transaction {
+    fail BeyondFeed { asked: after, decoded: @bookmark.transaction }
+  }
+
+  var start = @bookmark.last_batch
+  while start < @bookmark.feed_size {
+    var offset = start
+    batch = @read_batch(edit offset)
+    for _, transaction in reverse batch.transactions {
+      if transaction.number <= after { return }
+      visit(transaction)
+    }
+
+    if start == 0 { return }
+    start = batch.previous
   }
 }
 

@@ -40,6 +40,12 @@ pub fn Heap.row_count(self) -> Int { @heads.size }
 
 pub fn Heap.sorted_keys(self) -> List<Text> { @heads.keys().sorted() }
 
+pub fn Heap.table(self) -> Map<Text, Text> {
+  var all = Map<Text, Text>()
+  for key, head in @heads { all[key] = rows.reassemble(self, head).value }
+  all
+}
+
 pub fn Heap.dirty_bytes(self) -> Int { @dirty.size * @images.page_size }
 
 // A row that keeps its size is changed where it is. Any other is written afresh, wherever it fits.

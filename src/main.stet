@@ -7,8 +7,9 @@ import system
 import tasks
 import ./change { Mismatch }
 import ./decoder
-import ./feed { Feed, NotYetDecoded, Published, Transaction, WrongMark }
+import ./feed { BeyondFeed, Feed, NotYetDecoded, Published, Transaction, WrongMark }
 import ./frames { Damaged }
+import ./history
 import ./last_commit
 import ./layout { Layout, NotAStore }
 import ./log { PageLog, SegmentSize }
@@ -70,6 +71,7 @@ type Command =
   | scan(store: cli.File)                    // print the committed table
   | decode(store: cli.File, Decode)          // decode new transactions into the feed
   | feed(store: cli.File, Resume)            // print the feed, a line of JSON for each transaction
+  | snapshot(store: cli.File, AsOf)          // print the table as of a transaction, with its mark
   | mirror(store: cli.File, file: cli.File)  // apply the feed to a plain copy of the table
   | status(store: cli.File)                  // print how far the store and the decoder are
 
@@ -88,10 +90,15 @@ data Resume {
   marks: Bool,      // print the table's mark after each transaction
 }
 
+data AsOf {
+  as_of: Size?,  // this transaction, and not the last one that's been decoded
+}
+
 Command is cli.Cli
 Init is cli.Cli
 Decode is cli.Cli
 Resume is cli.Cli { mark as "--mark M" }
+AsOf is cli.Cli { as_of as "--as-of N" }
 
 data NoSuchRow {}
 
@@ -103,6 +110,7 @@ fn perform(command: Command) {
     :scan(folder) => print_table(layout.open(folder.path()))
     :decode(folder, options) => decode(layout.open(folder.path()), options.follow)
     :feed(folder, resume) => print_feed(layout.open(folder.path()), resume)
+    :snapshot(folder, options) => print_snapshot(layout.open(folder.path()), options.as_of)
     :mirror(folder, file) => {
       through = mirror.update(layout.open(folder.path()), file.path())
       io.write_stdout("copied through {through}\n")
@@ -169,6 +177,14 @@ spec fn has_checked_mark(resume: Resume) -> Bool {
   }
 }
 
+fn print_snapshot(files: Layout, number: Size?) {
+  found = history.table_as_of(files, number)
+  io.with_stdout(add => {
+    add("through {found.through} mark {found.mark}\n")
+    for key in found.rows.keys().sorted() { add("{key} {found.rows[key]}\n") }
+  })
+}
+
 fn print_status(files: Layout) {
   decoded = files.feed().bookmark().transaction  // Read first, so that it's never the larger.
   rows = store.committed_table(files)
@@ -194,6 +210,10 @@ pub fn main() -> u8 {
       NotYetDecoded(gap) => report(
         1,
         "can't resume after transaction {gap.asked}, since the feed only reaches {gap.decoded}",
+      )
+      BeyondFeed(gap) => report(
+        1,
+        "transaction {gap.asked} isn't decoded yet, since the feed only reaches {gap.decoded}",
       )
       WrongMark(gap) => report(
         1,

@@ -1,0 +1,68 @@
+// The table as of a transaction. No copy is kept for this. The decoder's page file and the log lead
+// to the decoded table, and the feed's changes are undone from there.
+import ./change { Mismatch, Table }
+import ./feed { Published }
+import ./frames { Damaged }
+import ./heap { Heap }
+import ./images { Images }
+import ./layout { Layout }
+import ./log { Position }
+import ./mark { Mark }
+import ./replay { Progress }
+import ./retention
+import ./snapshot
+
+pub data Snapshot { through: Size, mark: Mark, rows: Table }
+
+// With no number, it's as of the last transaction that's been decoded.
+pub fn table_as_of(layout: Layout, number: Size?) -> Snapshot {
+  (decoded, published) = decoded_table(layout)
+  through = number else published.bookmark.transaction
+  var rows = decoded
+  published.read_back(
+    through,
+    transaction => change.undo(edit rows, transaction.changes),
+  ) catch Mismatch(_) {
+    fail misfit(layout)
+  }
+
+  Snapshot { through, mark: Mark { digest: change.digest(rows) }, rows }
+}
+
+// Returns that table, and the feed that ends there. It doesn't wait for the decoder.
+pub fn decoded_table(layout: Layout) -> (Table, Published) {
+  _hold = retention.hold_log(layout)
+  (saved, start) = snapshot.load(layout.decoder_pages(), layout.id, layout.page_size)
+  published = layout.feed().open()  // Opened second, so that it's never behind the page file.
+
+  var images = saved
+  replay_between(layout, edit images, start, published.bookmark.position)
+  if images.transaction != published.bookmark.transaction { fail misfit(layout) }
+  rows = Heap(images).table()
+  if change.digest(rows) != published.digest() { fail misfit(layout) }
+  (rows, published)
+}
+
+data Arrived {}
+
+// The log may go on far beyond `end`, and that part isn't read.
+fn replay_between(layout: Layout, edit images: Images, start: Position, end: Position) {
+  if start >= end { return }
+  var progress = Progress(start)
+  layout.log.read(
+    start,
+    entries => for entry in entries {
+      progress.follow(layout.log, edit images, entry, (_, _) => {})
+      if progress.settled >= end { fail Arrived {} }
+    },
+  ) catch Arrived(_) {}
+
+  layout.log.check_reaches(progress.settled, end)
+}
+
+fn misfit(layout: Layout) -> Damaged {
+  Damaged {
+    file: "{layout.feed().bookmark_path()}",
+    problem: "it doesn't fit the decoder's page file, the log and the feed",
+  }
+}
