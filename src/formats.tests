@@ -1,6 +1,8 @@
 // Stores that earlier builds wrote have to go on working.
-import server/scenarios { read_file, run_command, write_file }
-import ./scene { churn, output, with_tool }
+import server/scenarios {
+  check_all_or_nothing, check_concurrent, read_file, remove_file, run_command, write_file,
+}
+import ./scene { ack, back_up, churn, mark_at, output, with_tool }
 
 // It has been decoded through transaction 4 of 5, and its first segment has been discarded.
 const first_store = embed "../test/samples/first-store/"
@@ -45,5 +47,36 @@ test "it has marks for all its transactions, the same as a new store's with thos
     expect output("decode db") == "decoded through 5\n"
     resumed = output("feed db --after 4 --mark {mark}")
     expect resumed.lines().size == 1 and output("feed db --marks") == marked + resumed
+  })
+}
+
+fn with_first_store(scene: fn()) {
+  with_tool(() => {
+    for (name, contents) in first_store { write_file("db/{name}", contents) }
+    scene()
+  })
+}
+
+test "it gets a record of consumers at its first ack, and from then on misses it" with scenarios {
+  with_first_store(() => {
+    files = back_up()
+    expect output("consumers db") == "trimmed through 0\n"
+    expect run_command("ack db a 4 {mark_at(1)}").exit_code == 1 and back_up() == files
+
+    ack("a", 4)
+    expect output("consumers db") == "trimmed through 0\na at 4\n"
+    remove_file("db/decoder/consumers/record")
+    expect run_command("consumers db").exit_code == 4
+  })
+}
+
+test "that first ack is whole, whatever fails and whoever else is first" with scenarios {
+  with_first_store(() => {
+    first = "ack db a 4 {mark_at(4)}"
+    if each(true, false) {
+      check_all_or_nothing(first, reads: ["consumers db"])
+    } else {
+      check_concurrent(first, "ack db b 1 {mark_at(1)}", reads: ["consumers db"])
+    }
   })
 }

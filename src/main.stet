@@ -18,6 +18,7 @@ import ./mirror { InsideStore, NotACopy, WrongRows }
 import ./page { PageSize }
 import ./replay { Progress }
 import ./retention
+import ./roster { Name, UnknownConsumer }
 import ./script { Mistake }
 import ./snapshot
 import ./store
@@ -35,6 +36,7 @@ claim never uses files except [
   layout.create,
   frames.append,
   io.save,
+  io.make_folders,
   io.remove,
   io.open_appender,
   snapshot.save,
@@ -59,7 +61,15 @@ claim never uses frames.append except [PageLog.append, Feed.publish]
 claim never uses PageLog.append except [store.Store.write_record]
 claim never uses store.Store.commit except [script.run_line]
 claim never uses script.report_commit except [script.run_line]
-claim never uses io.save except [Feed.save_bookmark, PageLog.save_again, mirror.update]
+
+claim never uses io.save except [
+  Feed.save_bookmark,
+  PageLog.save_again,
+  mirror.update,
+  roster.save,
+  Layout.note_roster,
+]
+
 claim never uses Feed.save_bookmark except [Feed.publish]
 claim never uses Feed.publish except [decoder.Decoder.decode]
 
@@ -73,7 +83,11 @@ type Command =
   | feed(store: cli.File, Resume)            // print the feed, a line of JSON for each transaction
   | snapshot(store: cli.File, AsOf)          // print the table as of a transaction, with its mark
   | mirror(store: cli.File, file: cli.File)  // apply the feed to a plain copy of the table
-  | status(store: cli.File)                  // print how far the store and the decoder are
+  // keep only the lines after that one for it
+  | ack(store: cli.File, name: Name, number: Size, mark: Mark)
+  | forget(store: cli.File, name: Name)  // remove a consumer
+  | consumers(store: cli.File)           // print how far the feed is trimmed, and each consumer
+  | status(store: cli.File)              // print how far the store and the decoder are
 
 data Init {
   page_size: PageSize = 4096,             // bytes in a page, from 64 to 32768
@@ -115,6 +129,15 @@ fn perform(command: Command) {
       through = mirror.update(layout.open(folder.path()), file.path())
       io.write_stdout("copied through {through}\n")
     }
+    :ack(folder, name, number, mark) => {
+      roster.acknowledge(layout.open(folder.path()), name, number, mark)
+      io.write_stdout("{name} at {number}\n")
+    }
+    :forget(folder, name) => {
+      roster.forget(layout.open(folder.path()), name)
+      io.write_stdout("forgot {name}\n")
+    }
+    :consumers(folder) => print_consumers(layout.open(folder.path()))
     :status(folder) => print_status(layout.open(folder.path()))
   }
 }
@@ -185,6 +208,14 @@ fn print_snapshot(files: Layout, number: Size?) {
   })
 }
 
+fn print_consumers(files: Layout) {
+  consumers = roster.read(files)
+  io.with_stdout(add => {
+    add("trimmed through 0\n")
+    for name in consumers.keys().sorted() { add("{name} at {consumers[name]}\n") }
+  })
+}
+
 fn print_status(files: Layout) {
   decoded = files.feed().bookmark().transaction  // Read first, so that it's never the larger.
   rows = store.committed_table(files)
@@ -220,6 +251,7 @@ pub fn main() -> u8 {
         "the feed reaches transaction {gap.decoded} and doesn't have that mark at {gap.asked}, "
           + "so the store may have been restored",
       )
+      UnknownConsumer(unknown) => report(1, "there's no consumer named {unknown.name}")
       InsideStore(_) => report(1, "a copy can't go in the store's log, store or decoder folder")
       NotACopy(_) => report(1, "that file isn't a copy that `rowfeed mirror` made")
       Mismatch(row) => report(1, "the copy's row {row.key} isn't what the feed says it was")

@@ -19,6 +19,15 @@ pub fn output(command: Str, input: Str = "") -> Text {
   finished.stdout
 }
 
+// The mark of the table as of that transaction.
+pub fn mark_at(number: Int) -> Text {
+  output("snapshot db --as-of {number}").cut('\n').0.last_bytes(16)
+}
+
+pub fn ack(name: Str, number: Int) {
+  expect output("ack db {name} {number} {mark_at(number)}") == "{name} at {number}\n"
+}
+
 pub const long = "0123456789".repeat(15)
 
 pub fn has_segment(number: Int) -> Bool {

@@ -1,0 +1,94 @@
+// The record of named consumers, which says what a trim has to keep.
+//
+// The store's settings say that it has one, so a record that's lost isn't taken for an empty one.
+// A store from an earlier build gets its record when it's first needed.
+import bytes { Bytes }
+import io
+import ./frames { Damaged }
+import ./layout { Layout }
+import ./mark { Mark }
+
+pub data Name { spelling: Text }
+
+pub Name is Shown {
+  fn text(self) -> Text { @spelling }
+}
+
+pub Name is FromText {
+  misfit = "must be 1 to 64 letters, digits, - or _, beginning with a letter"
+
+  fn read(text: Str) -> Name? {
+    is_name = 1 <= text.size <= 64
+      and text[0] is 'a'..='z' | 'A'..='Z'
+      and text.bytes.all(byte => byte is 'a'..='z' | 'A'..='Z' | '0'..='9' | '-' | '_')
+    if is_name { Name { spelling: text } } else { none }
+  }
+}
+
+// Each name needs the lines after its transaction.
+pub type Consumers = Map<Text, Size>
+
+data Record { consumers: Consumers = Map() }
+Record is Bytes { is_saved = true }
+
+pub data UnknownConsumer { name: Name }
+
+// Sets its frame apart from those of the other small files.
+fn label_for(id: u32) -> u32 { id ^ 0x8000_0000 }
+
+pub fn empty_record(id: u32) -> List<u8> { frames.of_value(label_for(id), 0, Record {}) }
+
+// Whoever saved it may not have synced its name yet, and a power cut would then bring back a
+// consumer that needs more, so this syncs it after reading.
+pub fn read(layout: Layout) -> Consumers {
+  record = frames.first_value<Record>(
+    layout.roster(),
+    label_for(layout.id),
+  ) catch io.Error { reason: :missing, .. } {
+    if layout.has_roster { fail lost(layout) }
+    return Consumers()
+  }
+
+  io.sync(layout.roster_folder())
+  record.consumers
+}
+
+fn save(layout: Layout, consumers: Consumers) {
+  io.save(layout.roster(), frames.of_value(label_for(layout.id), 0, Record { consumers }))
+}
+
+fn lost(layout: Layout) -> Damaged {
+  Damaged { file: "{layout.roster()}", problem: "the record of consumers is missing" }
+}
+
+// Nobody else changes the record, or trims, until this is dropped.
+pub type Turn { pub readonly consumers: Consumers, lock: io.Lock }
+
+pub fn take_turn(layout: Layout) -> Turn {
+  if not layout.has_roster { io.make_folders(layout.roster_folder()) }
+  lock = io.lock(layout.roster_folder()) catch io.Error { reason: :missing, .. } {
+    fail lost(layout)
+  }
+
+  consumers = read(layout)
+  if not layout.has_roster { save(layout, consumers) }
+  layout.note_roster()
+  Turn { consumers, lock }
+}
+
+// It's refused just when the feed would refuse to resume from there.
+pub fn acknowledge(layout: Layout, name: Name, number: Size, mark: Mark) {
+  layout.feed().open().read_with_marks(number, mark, (_, _) => {})
+
+  turn = take_turn(layout)
+  var consumers = copy turn.consumers
+  consumers[name.spelling] = number
+  save(layout, consumers)
+}
+
+pub fn forget(layout: Layout, name: Name) {
+  turn = take_turn(layout)
+  var consumers = copy turn.consumers
+  if consumers.swap_remove(name.spelling) is none { fail UnknownConsumer { name } }
+  save(layout, consumers)
+}
