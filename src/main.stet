@@ -75,14 +75,14 @@ claim never uses Feed.publish except [decoder.Decoder.decode]
 
 // Keeps a table of rows, and decodes its page log into a feed of row changes.
 type Command =
-  | init(store: cli.File, Init)              // make a store in a new or empty folder
-  | run(store: cli.File)                     // run the statements on standard input
-  | get(store: cli.File, key: Text)          // print a row's committed value
-  | scan(store: cli.File)                    // print the committed table
-  | decode(store: cli.File, Decode)          // decode new transactions into the feed
-  | feed(store: cli.File, Resume)            // print the feed, a line of JSON for each transaction
-  | snapshot(store: cli.File, AsOf)          // print the table as of a transaction, with its mark
-  | mirror(store: cli.File, file: cli.File)  // apply the feed to a plain copy of the table
+  | init(store: cli.File, Init)  // make a store in a new or empty folder
+  | run(store: cli.File)  // run the statements on standard input
+  | get(store: cli.File, key: Text)  // print a row's committed value
+  | scan(store: cli.File)  // print the committed table
+  | decode(store: cli.File, Decode)  // decode new transactions into the feed
+  | feed(store: cli.File, Resume)  // print the feed, a line of JSON for each transaction
+  | snapshot(store: cli.File, AsOf)  // print the table as of a transaction, with its mark
+  | mirror(store: cli.File, file: cli.File, Mirror)  // apply the feed to a plain copy of the table
   // keep only the lines after that one for it
   | ack(store: cli.File, name: Name, number: Size, mark: Mark)
   | forget(store: cli.File, name: Name)  // remove a consumer
@@ -108,11 +108,16 @@ data AsOf {
   as_of: Size?,  // this transaction, and not the last one that's been decoded
 }
 
+data Mirror {
+  ack: Name?,  // then acknowledge what's been copied, as this consumer
+}
+
 Command is cli.Cli
 Init is cli.Cli
 Decode is cli.Cli
 Resume is cli.Cli { mark as "--mark M" }
 AsOf is cli.Cli { as_of as "--as-of N" }
+Mirror is cli.Cli { ack as "--ack NAME" }
 
 data NoSuchRow {}
 
@@ -125,8 +130,8 @@ fn perform(command: Command) {
     :decode(folder, options) => decode(layout.open(folder.path()), options.follow)
     :feed(folder, resume) => print_feed(layout.open(folder.path()), resume)
     :snapshot(folder, options) => print_snapshot(layout.open(folder.path()), options.as_of)
-    :mirror(folder, file) => {
-      through = mirror.update(layout.open(folder.path()), file.path())
+    :mirror(folder, file, options) => {
+      through = mirror.update(layout.open(folder.path()), file.path(), options.ack)
       io.write_stdout("copied through {through}\n")
     }
     :ack(folder, name, number, mark) => {

@@ -6,6 +6,8 @@
 import io
 import ./change { Table }
 import ./layout { Layout }
+import ./mark { Mark }
+import ./roster { Name }
 
 data PlainCopy { through: Size = 0, rows: Table = Map() }
 
@@ -43,8 +45,9 @@ fn load(path: Path) -> PlainCopy {
   parse(contents) else fail NotACopy {}
 }
 
-// Applies what the copy hasn't seen, and returns the last transaction in it.
-pub fn update(layout: Layout, path: Path) -> Size {
+// Applies what the copy hasn't seen, and returns the last transaction in it. Once the copy is
+// saved, that transaction is acknowledged for `consumer`.
+pub fn update(layout: Layout, path: Path, consumer: Name?) -> Size {
   if layout.is_reserved(path) { fail InsideStore {} }
 
   _lock = io.lock(layout.root_folder())  // Or a slow run could save over a newer copy.
@@ -55,8 +58,13 @@ pub fn update(layout: Layout, path: Path) -> Size {
     plain.through = transaction.number
   })
 
-  if change.digest(plain.rows) != published.digest() { fail WrongRows {} }
+  digest = change.digest(plain.rows)
+  if digest != published.digest() { fail WrongRows {} }
   io.save(path, plain.text())
+  if consumer is some(name) {
+    roster.acknowledge(layout, name, plain.through, Mark { digest })
+  }
+
   plain.through
 }
 

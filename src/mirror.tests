@@ -1,4 +1,4 @@
-import server/scenarios { read_file, run_command, write_file }
+import server/scenarios { power_loss, read_file, run_command, write_file }
 import ./scene { output, with_store }
 
 // What a file may say of one row.
@@ -38,5 +38,37 @@ test "a copy can't be put among the store's own files" with scenarios {
     expect run_command("mirror db db/{name}").exit_code == 1 and read_file("db/{name}") is none
     expect output("mirror db db/copy") == "copied through 0\n"
     expect output("run db", "put a 1\n") == "committed 1\n"
+  })
+}
+
+test "with --ack, a copy that's saved is acknowledged, and one that's refused isn't"
+    with scenarios {
+  with_store(() => {
+    expect run_command("mirror db copy --ack 9").exit_code == 2 and read_file("copy") is none
+    expect output("mirror db copy --ack m") == "copied through 0\n"
+    _ = output("run db", "put a 1\nmove a\n")
+    _ = output("decode db")
+    expect output("mirror db copy --ack m") == "copied through 1\n"
+    expect output("consumers db") == "trimmed through 0\nm at 1\n"
+
+    _ = output("run db", "put b 2\n")
+    _ = output("decode db")
+    write_file("copy", "through 1\na edited\n")
+    expect run_command("mirror db copy --ack m").exit_code == 1
+    expect output("consumers db") == "trimmed through 0\nm at 1\n"
+  })
+}
+
+test "whatever fails, the ack is never ahead of the copy" with scenarios {
+  with_store(() => {
+    _ = output("mirror db copy --ack m")
+    _ = output("run db", "put a 1\n")
+    _ = output("decode db")
+    finished = simulate(() => run_command("mirror db copy --ack m"))
+    power_loss()
+
+    is_acknowledged = output("consumers db").ends_with("m at 1\n")
+    if finished.stdout != "" { expect is_acknowledged }
+    if is_acknowledged { expect read_file("copy") == "through 1\na 1\n" }
   })
 }
