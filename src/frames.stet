@@ -5,6 +5,9 @@
 // The checksum starts from the file's label, which is made from the store's random id. With the
 // offset, that keeps a frame from passing anywhere but where it was written: not in a stale block,
 // nor in another store, nor inside a value that was made to look like one.
+//
+// Frames keep their offsets when the front of their file is discarded. `shift` is how many bytes
+// earlier in the file they are then.
 import bytes { Anywhere, Bytes }
 import crc
 import io
@@ -50,16 +53,32 @@ pub fn has_any(label: u32, offset: Size, data: [u8]) -> Bool {
   false
 }
 
-// Reads the body of a frame that's known to have been saved, and to end by `file_size`.
-pub fn read_at(file: io.File, file_size: Size, label: u32, offset: Size) -> List<u8> {
-  if file.read_exact(offset, header_size) is some(header)
-      and frame_size(header, offset, file_size - offset) is some(size)
-      and file.read_exact(offset, size) is some(frame)
-      and parse(label, offset, frame) is some(body) {
-    return body.list()
-  }
+// Reads the body of a frame, if there's a whole one that ends by `file_size`.
+pub fn find_at(
+  file: io.File,
+  file_size: Size,
+  label: u32,
+  offset: Size,
+  shift: Int = 0,
+) -> List<u8>? {
+  at = offset - shift
+  size = try frame_size(try file.read_exact(at, header_size), offset, file_size - at)
+  frame = try file.read_exact(at, size)
+  (try parse(label, offset, frame)).list()
+}
 
-  fail Damaged { file: file.name, problem: "the record at byte {offset} is missing or damaged" }
+// The same, for a frame that's known to have been saved.
+pub fn read_at(
+  file: io.File,
+  file_size: Size,
+  label: u32,
+  offset: Size,
+  shift: Int = 0,
+) -> List<u8> {
+  find_at(file, file_size, label, offset, shift) else fail Damaged {
+    file: file.name,
+    problem: "the record at byte {offset - shift} is missing or damaged",
+  }
 }
 
 // Durably adds a frame at `offset`, in place of whatever a crash left there, and returns its end.
@@ -81,18 +100,30 @@ pub fn append(path: Path, label: u32, offset: Size, body: [u8]) -> Size {
   }
 
   var log = io.open_appender(path)
-  if log.size < offset {
+  append_in_turn(edit log, label, offset, body, 0)
+}
+
+// The same, for a caller who had to look at the locked file first.
+pub fn append_in_turn(
+  edit log: io.Appender,
+  label: u32,
+  offset: Size,
+  body: [u8],
+  shift: Int,
+) -> Size {
+  at = Size(offset - shift)
+  if log.size < at {
     fail Damaged { file: log.file.name, problem: "it has been cut short" }
   }
 
-  if log.size > offset {
-    log.cut_to(offset)
+  if log.size > at {
+    log.cut_to(at)
     log.sync()
   }
 
   log.add(encode(label, offset, body))
   log.sync()
-  log.size
+  log.size + shift
 }
 
 // A frame that holds one value.
@@ -103,11 +134,16 @@ pub fn of_value<T: Bytes<Anywhere>>(label: u32, offset: Size, value: T) -> List<
 }
 
 // Reads such a frame, and moves `offset` past it.
-pub fn read_value<T: Bytes<Anywhere> + Owned>(file: io.File, label: u32, edit offset: Size) -> T {
-  body = read_at(file, file.size(), label, offset)
+pub fn read_value<T: Bytes<Anywhere> + Owned>(
+  file: io.File,
+  label: u32,
+  edit offset: Size,
+  shift: Int = 0,
+) -> T {
+  body = read_at(file, file.size(), label, offset, shift)
   value = bytes.try_decode<T>(body) else fail Damaged {
     file: file.name,
-    problem: "the record at byte {offset} has an unknown format",
+    problem: "the record at byte {offset - shift} has an unknown format",
   }
 
   offset += header_size + body.size

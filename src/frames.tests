@@ -23,3 +23,13 @@ test "appending replaces a torn end" with Fs, Disk, FileInfo, FileControl = Fake
   expect read_at(io.open("log"), size, 7, end + 1) fails Damaged { .. }
   expect append("log", 7, size + 1, "three") fails Damaged { .. }
 }
+
+test "frames keep their offsets when the front of their file has gone"
+    with Fs, Disk, FileInfo, FileControl = FakeDisk.new() {
+  Fs.files["log"] = encode(7, 500, "one") + copy "torn".bytes
+  var log = io.open_appender("log")
+  expect append_in_turn(edit log, 7, 523, "two", 500) == 546
+  expect read_at(log.file, log.size, 7, 500, 500) == "one".bytes
+  expect read_at(log.file, log.size, 7, 523, 500) == "two".bytes
+  expect find_at(log.file, log.size, 7, 23) is none
+}
