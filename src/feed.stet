@@ -3,11 +3,14 @@
 // A batch is first synced to the feed file, and then published by saving the bookmark. Readers stop
 // at the bookmark, and the next batch is written there. So a kill between the two steps leaves
 // bytes that nobody has seen, and that the decoder replaces when it resumes.
+//
+// A trim replaces the file, in one rename, with a head and then the batches that are left. Those
+// keep their offsets, so the bookmark stays as it is, and the decoder needn't be told.
 import bytes { Bytes }
 import io
 import json { Json }
 import ./change { Change }
-import ./frames
+import ./frames { Damaged }
 import ./log { Position }
 import ./mark { Mark }
 
@@ -23,6 +26,18 @@ pub fn Transaction.size(self) -> Int {
 // `previous` is the offset of the batch before, which lets a reader start from the end.
 data Batch { previous: Size, transactions: List<Transaction> }
 Batch is Bytes { is_saved = true }
+
+// What's left of the lines that have been discarded. A feed that was never trimmed has none saved.
+pub data Head {
+  trimmed: Size = 0,  // the last of those lines
+  digest: u64 = 0,    // of the table after it
+  start: Size = 0,    // the offset of the first batch that's left, which stands for any before it
+}
+
+pub Head is Bytes { is_saved = true }
+
+// With its frame. It only keeps a large first batch from being read in search of a head.
+const largest_head = 128
 
 pub data Bookmark {
   position: Position = Position {},  // the log has been decoded up to here
@@ -59,7 +74,11 @@ pub data BeyondFeed { asked: Size, decoded: Size }
 // Its mark isn't the table's as of that transaction, or the feed no longer reaches that far.
 pub data WrongMark { asked: Size, decoded: Size }
 
+// A line that it needs has been discarded.
+pub data Trimmed { through: Size }
+
 fn Feed.path(self) -> Path { "{@folder}/feed" }
+fn Feed.draft_path(self) -> Path { "{@folder}/feed.draft" }
 pub fn Feed.bookmark_path(self) -> Path { "{@folder}/bookmark" }
 
 // A decoder may have been killed before its bookmark's name was synced, so this syncs it.
@@ -118,12 +137,36 @@ pub fn Feed.publish(
   var now = Bookmark { ..was, position, transaction, digest }
   if not transactions.is_empty() {
     batch = bytes.encode(Batch { previous: was.last_batch, transactions })
-    now.feed_size = frames.append(@path(), @label, was.feed_size, batch)
+    now.feed_size = @append(was, batch)
     now.last_batch = was.feed_size
   }
 
   @save_bookmark(now)
   now
+}
+
+// The head is read in the turn, since until then a trim may replace the file.
+fn Feed.append(self, was: Bookmark, batch: [u8]) -> Size {
+  var turn = io.open_appender(@path())
+  (head, shift) = @read_head(turn.file)
+  if head.trimmed > was.transaction { fail @stale_bookmark() }
+  frames.append_in_turn(edit turn, @label, was.feed_size, batch, shift)
+}
+
+fn Feed.stale_bookmark(self) -> Damaged {
+  Damaged { file: "{@bookmark_path()}", problem: "it's older than the feed's last trim" }
+}
+
+// Sets the head's frame apart from a first batch's.
+fn Feed.head_label(self) -> u32 { @label ^ 0x4000_0000 }
+
+// Also returns the shift of the frames after it. A head that's damaged is taken for none, and then
+// the batches aren't where they should be.
+fn Feed.read_head(self, file: io.File) -> (Head, Int) {
+  body = frames.find_at(file, largest_head, @head_label(), 0) else return (Head {}, 0)
+  head = bytes.try_decode<Head>(body)
+    else fail Damaged { file: file.name, problem: "its head has an unknown format" }
+  (head, head.start - (frames.header_size + body.size))
 }
 
 fn Feed.save_bookmark(self, bookmark: Bookmark) {
@@ -135,30 +178,58 @@ fn Feed.save_bookmark(self, bookmark: Bookmark) {
   io.save(@bookmark_path(), frames.of_value(@label, 0, bookmark))
 }
 
-// The feed as far as one bookmark. Its file stays open, so that every read is of the same one.
+// The feed as far as one bookmark. Its file stays open, so a later trim takes nothing from it.
 pub type Published {
   pub readonly bookmark: Bookmark,
+  pub readonly head: Head = Head {},
   label: u32,
-  file: io.File?,  // none until there's a batch
+  file: io.File? = none,  // none until there's a batch
+  shift: Int = 0,
 }
 
-pub fn Feed.open(self) -> Published { @open_at(@bookmark()) }
+pub fn Feed.open(self) -> Published {
+  loop {
+    published = @open_at(@bookmark())
+    if published.head.trimmed <= published.bookmark.transaction { return published }
+
+    // The decoder and then a trim may have got in between the bookmark and the file.
+    if @bookmark() == published.bookmark { fail @stale_bookmark() }
+  }
+}
 
 fn Feed.open_at(self, bookmark: Bookmark) -> Published {
-  file: io.File? = if bookmark.feed_size == 0 { none } else { io.open(@path()) }
-  Published { bookmark, label: @label, file }
+  if bookmark.feed_size == 0 { return Published { bookmark, label: @label } }
+
+  file = io.open(@path())
+  (head, shift) = @read_head(file)
+  Published { bookmark, head, label: @label, file, shift }
+}
+
+// The last line that's ever been discarded, or 0.
+pub fn Published.trimmed(self) -> Size {
+  // Only a first batch shows that there was no head, and not a damaged one.
+  var offset: Size = 0
+  if @head.trimmed == 0 and @bookmark.feed_size > 0 { _ = @read_batch(edit offset) }
+  @head.trimmed
+}
+
+pub fn Published.check_has_lines_after(self, after: Size) {
+  if after < @head.trimmed { fail Trimmed { through: @head.trimmed } }
 }
 
 // The digest of the table that the feed leads to. The first builds didn't save it.
-pub fn Published.digest(self) -> u64 { @bookmark.digest else @digest_change(0) }
+pub fn Published.digest(self) -> u64 {
+  @bookmark.digest else (@head.digest +% @digest_change(@head.trimmed))
+}
 
 // Passes on, in order, each transaction that's after `after`.
 pub fn Published.read<E>(self, after: Size, visit: fn(Transaction) fails E) {
+  @check_has_lines_after(after)
   if after > @bookmark.transaction {
     fail NotYetDecoded { asked: after, decoded: @bookmark.transaction }
   }
 
-  var offset = if after == 0 { Size(0) } else { @batch_to_resume_from(after) }
+  var offset = if after == @head.trimmed { @head.start } else { @batch_to_resume_from(after) }
   while offset < @bookmark.feed_size {
     for transaction in @read_batch(edit offset).transactions {
       if transaction.number > after { visit(transaction) }
@@ -166,24 +237,34 @@ pub fn Published.read<E>(self, after: Size, visit: fn(Transaction) fails E) {
   }
 }
 
-// Passes on the same transactions as `read`, but from the newest to the oldest.
-pub fn Published.read_back<E>(self, after: Size, visit: fn(Transaction) fails E) {
+// Passes on the same transactions as `read`, but from the newest to the oldest. Returns the
+// number of the line before them, or 0.
+pub fn Published.read_back<E>(self, after: Size, visit: fn(Transaction) fails E) -> Size {
+  @check_has_lines_after(after)
   if after > @bookmark.transaction {
     fail BeyondFeed { asked: after, decoded: @bookmark.transaction }
   }
 
-  var start = @bookmark.last_batch
+  var start: Size = max(@bookmark.last_batch, @head.start)
   while start < @bookmark.feed_size {
     var offset = start
     batch = @read_batch(edit offset)
     for _, transaction in reverse batch.transactions {
-      if transaction.number <= after { return }
+      if transaction.number <= after { return transaction.number }
       visit(transaction)
     }
 
-    if start == 0 { return }
-    start = batch.previous
+    if start == @head.start { break }
+    start = max(batch.previous, @head.start)
   }
+
+  @head.trimmed
+}
+
+// The last line that's numbered `through` or lower, or the last that's been discarded if it's
+// later.
+pub fn Published.last_line(self, through: Size) -> Size {
+  @read_back(max(through, @head.trimmed), _ => {})
 }
 
 // Reads as `read` does, with the table's mark after each transaction. If the reader has `saved` a
@@ -201,6 +282,7 @@ pub fn Published.read_with_marks<E>(
         or (last Published.digest_as_of(number: after) returned found and found != mark.digest))
   }
 
+  @check_has_lines_after(after)
   wrong_mark = WrongMark { asked: after, decoded: @bookmark.transaction }
   if saved is not none and after > @bookmark.transaction { fail wrong_mark }
   var digest = @digest_as_of(after)
@@ -214,7 +296,7 @@ pub fn Published.read_with_marks<E>(
 
 // Takes what has changed since then off the bookmark's digest, so the feed before it isn't read.
 fn Published.digest_as_of(self, number: Size) -> u64 {
-  if number == 0 { return change.digest(Map()) }
+  if number == @head.trimmed { return @head.digest }
   @digest() -% @digest_change(number)
 }
 
@@ -228,21 +310,72 @@ fn Published.digest_change(self, after: Size) -> u64 {
 // Walks back from the end, so that a reader who is nearly up to date reads very little.
 fn Published.batch_to_resume_from(self, after: Size) -> Size {
   var start = @bookmark.last_batch
-  while start > 0 {
+  while start > @head.start {
     var offset = start
     batch = @read_batch(edit offset)
     if batch.transactions[0].number <= after { break }
     start = batch.previous
   }
 
-  start
+  max(start, @head.start)
 }
 
 // Moves `offset` past it.
 fn Published.read_batch(self, edit offset: Size) -> Batch {
-  file = @file else panic("a feed that has a batch has a file")
-  frames.read_value<Batch>(file, @label, edit offset)
+  frames.read_value<Batch>(@batches(), @label, edit offset, @shift)
 }
+
+fn Published.batches(self) -> read io.File {
+  @file else panic("a feed that has a batch has a file")
+}
+
+// Discards every line up to `line`, which has to be one. There may be only one trim at a time.
+pub fn Feed.discard_through(self, published: Published, line: Size) {
+  var end = published.batch_to_resume_from(line)
+  kept = published.read_batch(edit end).transactions.filter(each => each.number > line)
+
+  // What's left of that line's batch ends where the whole one did.
+  var start = end, first = List<u8>()
+  if not kept.is_empty() {
+    body = bytes.encode(Batch { previous: 0, transactions: kept })
+    start = Size(end - frames.header_size - body.size)
+    first = frames.encode(@label, start, body)
+  }
+
+  head = Head { trimmed: line, digest: published.digest_as_of(line), start }
+  @replace_front(
+    published,
+    end,
+    frames.of_value(@head_label(), 0, head) + first,
+  ) catch io.Error(failure) {
+    @remove_draft()  // It may have filled the disk.
+    fail failure
+  }
+}
+
+// Puts `front` in place of everything before the offset `end`.
+fn Feed.replace_front(self, published: Published, end: Size, front: [u8]) {
+  draft = io.create_new(@draft_path(), replacing: @path())
+  draft.add(front)
+
+  // What's been published never changes, so the decoder can go on while that's copied.
+  published_end = published.bookmark.feed_size
+  published.batches().read_with(
+    at: Size(end - published.shift),
+    max_bytes: Size(published_end - end),
+    chunk => draft.add(chunk),
+  )
+  draft.sync()
+
+  // The rest is copied whether or not it's published, since the decoder may be about to do that.
+  turn = io.open_appender(@path())
+  turn.file.read_with(at: Size(published_end - published.shift), chunk => draft.add(chunk))
+  draft.close()
+  io.rename(@draft_path(), @path())
+}
+
+// A trim that was killed may have left one.
+pub fn Feed.remove_draft(self) { io.remove(@draft_path()) }
 
 type Kind = insert | update | delete
 data Event { op: Kind, key: Str, before: Str?, after: Str? }

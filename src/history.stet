@@ -19,7 +19,7 @@ pub fn table_as_of(layout: Layout, number: Size?) -> Snapshot {
   (decoded, published) = decoded_table(layout)
   through = number else published.bookmark.transaction
   var rows = decoded
-  published.read_back(
+  _ = published.read_back(
     through,
     transaction => change.undo(edit rows, transaction.changes),
   ) catch Mismatch(_) {

@@ -7,7 +7,7 @@ import system
 import tasks
 import ./change { Mismatch }
 import ./decoder
-import ./feed { BeyondFeed, Feed, NotYetDecoded, Published, Transaction, WrongMark }
+import ./feed { BeyondFeed, Feed, NotYetDecoded, Published, Transaction, Trimmed, WrongMark }
 import ./frames { Damaged }
 import ./history
 import ./last_commit
@@ -22,6 +22,7 @@ import ./roster { Name, UnknownConsumer }
 import ./script { Mistake }
 import ./snapshot
 import ./store
+import ./trim
 
 const poll_interval = 100ms
 
@@ -35,17 +36,19 @@ claim never uses files except [
   io.File.sync,
   layout.create,
   frames.append,
+  frames.append_in_turn,
   io.save,
   io.make_folders,
   io.remove,
   io.open_appender,
+  Feed.replace_front,
   snapshot.save,
   last_commit.open,
   last_commit.Note.write,
 ]
 
 // Log is only ever removed by the function that's proved to keep what's needed.
-claim never uses io.remove except [PageLog.remove]
+claim never uses io.remove except [PageLog.remove, Feed.remove_draft]
 claim never uses PageLog.remove except [retention.discard_old_log]
 
 // The page files say what that is, and each is only saved by its owner.
@@ -57,7 +60,8 @@ claim never uses Progress.checkpoint except [
 ]
 
 // There is one way each to write the log, the feed and the bookmark, to commit and to report it.
-claim never uses frames.append except [PageLog.append, Feed.publish]
+claim never uses frames.append except [PageLog.append]
+claim never uses frames.append_in_turn except [frames.append, Feed.publish]
 claim never uses PageLog.append except [store.Store.write_record]
 claim never uses store.Store.commit except [script.run_line]
 claim never uses script.report_commit except [script.run_line]
@@ -87,7 +91,9 @@ type Command =
   | ack(store: cli.File, name: Name, number: Size, mark: Mark)
   | forget(store: cli.File, name: Name)  // remove a consumer
   | consumers(store: cli.File)           // print how far the feed is trimmed, and each consumer
-  | status(store: cli.File)              // print how far the store and the decoder are
+  // discard the lines up to that one, unless a consumer needs them
+  | trim(store: cli.File, number: Size)
+  | status(store: cli.File)  // print how far the store and the decoder are
 
 data Init {
   page_size: PageSize = 4096,             // bytes in a page, from 64 to 32768
@@ -143,6 +149,7 @@ fn perform(command: Command) {
       io.write_stdout("forgot {name}\n")
     }
     :consumers(folder) => print_consumers(layout.open(folder.path()))
+    :trim(folder, number) => print_trim(trim.through(layout.open(folder.path()), number))
     :status(folder) => print_status(layout.open(folder.path()))
   }
 }
@@ -214,10 +221,18 @@ fn print_snapshot(files: Layout, number: Size?) {
 }
 
 fn print_consumers(files: Layout) {
-  consumers = roster.read(files)
+  trimmed = files.feed().open().trimmed()  // Read first, so that it's never past a consumer.
+  print_positions(trimmed, roster.read(files), "")
+}
+
+fn print_trim(outcome: trim.Outcome) {
+  print_positions(outcome.trimmed, outcome.holders, "held by ")
+}
+
+fn print_positions(trimmed: Size, consumers: roster.Consumers, prefix: Str) {
   io.with_stdout(add => {
-    add("trimmed through 0\n")
-    for name in consumers.keys().sorted() { add("{name} at {consumers[name]}\n") }
+    add("trimmed through {trimmed}\n")
+    for name in consumers.keys().sorted() { add("{prefix}{name} at {consumers[name]}\n") }
   })
 }
 
@@ -255,6 +270,10 @@ pub fn main() -> u8 {
         1,
         "the feed reaches transaction {gap.decoded} and doesn't have that mark at {gap.asked}, "
           + "so the store may have been restored",
+      )
+      Trimmed(gone) => report(
+        1,
+        "the feed has been trimmed through {gone.through}, so nothing can start before that",
       )
       UnknownConsumer(unknown) => report(1, "there's no consumer named {unknown.name}")
       InsideStore(_) => report(1, "a copy can't go in the store's log, store or decoder folder")

@@ -81,6 +81,7 @@ pub fn acknowledge(layout: Layout, name: Name, number: Size, mark: Mark) {
   layout.feed().open().read_with_marks(number, mark, (_, _) => {})
 
   turn = take_turn(layout)
+  layout.feed().open().check_has_lines_after(number)  // A trim may have come first.
   var consumers = copy turn.consumers
   consumers[name.spelling] = number
   save(layout, consumers)

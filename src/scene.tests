@@ -28,6 +28,12 @@ pub fn ack(name: Str, number: Int) {
   expect output("ack db {name} {number} {mark_at(number)}") == "{name} at {number}\n"
 }
 
+pub fn expect_trimmed(command: Str, through: Int) {
+  finished = run_command(command)
+  expect finished.exit_code == 1 and finished.stdout == ""
+  expect finished.stderr.contains("trimmed through {through},")
+}
+
 pub const long = "0123456789".repeat(15)
 
 pub fn has_segment(number: Int) -> Bool {
