@@ -5,6 +5,8 @@
 //     KEY VALUE
 import io
 import ./change { Table }
+import ./feed { Published }
+import ./history
 import ./layout { Layout }
 import ./mark { Mark }
 import ./roster { Name }
@@ -40,9 +42,20 @@ fn PlainCopy.text(self) -> Text {
   text
 }
 
-fn load(path: Path) -> PlainCopy {
-  contents = io.read(path) catch io.Error { reason: :missing, .. } { return PlainCopy {} }
-  parse(contents) else fail NotACopy {}
+// Returns the copy, and the feed to bring it up to date from.
+fn load(layout: Layout, path: Path) -> (PlainCopy, Published) {
+  contents = io.read(path) catch io.Error { reason: :missing, .. } { return begin(layout) }
+  plain = parse(contents) else fail NotACopy {}
+  (plain, layout.feed().open())
+}
+
+// If the feed no longer starts from the empty table, a new copy starts from the decoded one.
+fn begin(layout: Layout) -> (PlainCopy, Published) {
+  whole = layout.feed().open()
+  if whole.head.trimmed == 0 { return (PlainCopy {}, whole) }
+
+  (rows, published) = history.decoded_table(layout)
+  (PlainCopy { through: published.last_line(published.bookmark.transaction), rows }, published)
 }
 
 // Applies what the copy hasn't seen, and returns the last transaction in it. Once the copy is
@@ -51,8 +64,8 @@ pub fn update(layout: Layout, path: Path, consumer: Name?) -> Size {
   if layout.is_reserved(path) { fail InsideStore {} }
 
   _lock = io.lock(layout.root_folder())  // Or a slow run could save over a newer copy.
-  var plain = load(path)
-  published = layout.feed().open()
+  (found, published) = load(layout, path)
+  var plain = found
   published.read(copy plain.through, transaction => {
     change.apply(edit plain.rows, transaction.changes)
     plain.through = transaction.number

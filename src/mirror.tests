@@ -1,5 +1,5 @@
 import server/scenarios { power_loss, read_file, run_command, write_file }
-import ./scene { output, with_store }
+import ./scene { expect_trimmed, output, with_store }
 
 // What a file may say of one row.
 type Held = missing | one | two
@@ -70,5 +70,35 @@ test "whatever fails, the ack is never ahead of the copy" with scenarios {
     is_acknowledged = output("consumers db").ends_with("m at 1\n")
     if finished.stdout != "" { expect is_acknowledged }
     if is_acknowledged { expect read_file("copy") == "through 1\na 1\n" }
+  })
+}
+
+test "after a trim, a new copy is the same as without it, and an old one is refused"
+    with scenarios {
+  trimmed = each(1, 2, 4)
+  with_store(() => {
+    _ = output("mirror db empty")
+    _ = output("run db", "put a 1\n")
+    _ = output("decode db")
+    _ = output("mirror db first")
+    _ = output("run db", "put b 2\nmove a\nput a 3\nmove b\n")
+    _ = output("decode db")
+    _ = output("run db", "put undecoded 1\n")
+    expect output("trim db {trimmed}") == "trimmed through {trimmed}\n"
+
+    expect output("mirror db new --ack m") == "copied through 4\n"
+    expect read_file("new") == "through 4\na 3\nb 2\n"
+
+    expect_trimmed("mirror db empty", trimmed)
+    expect read_file("empty") == "through 0\n"
+    if trimmed == 1 {
+      expect output("mirror db first") == "copied through 4\n"
+        and read_file("first") == read_file("new")
+    } else {
+      expect_trimmed("mirror db first --ack m", trimmed)
+      expect read_file("first") == "through 1\na 1\n"
+    }
+
+    expect output("consumers db") == "trimmed through {trimmed}\nm at 4\n"
   })
 }
