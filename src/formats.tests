@@ -2,7 +2,7 @@
 import server/scenarios {
   check_all_or_nothing, check_concurrent, read_file, remove_file, run_command, write_file,
 }
-import ./scene { ack, back_up, churn, mark_at, output, with_tool }
+import ./scene { ack, back_up, churn, expect_trimmed, mark_at, output, with_tool }
 
 // It has been decoded through transaction 4 of 5, and its first segment has been discarded.
 const first_store = embed "../test/samples/first-store/"
@@ -78,5 +78,27 @@ test "that first ack is whole, whatever fails and whoever else is first" with sc
     } else {
       check_concurrent(first, "ack db b 1 {mark_at(1)}", reads: ["consumers db"])
     }
+  })
+}
+
+// Its bookmark has no digest, so the marks have to come from what the trim left.
+test "it can be trimmed, and keeps its marks before and after the next commit is decoded"
+    with scenarios {
+  number = each(1, 2, 4)
+  with_first_store(() => {
+    readers: List<Text> = [
+      "feed db --after {number} --marks",
+      "snapshot db --as-of {number}",
+      "snapshot db",
+    ]
+    printed = readers.map(command => output(command))
+    expect output("trim db {number}") == "trimmed through {number}\n"
+    expect readers.map(command => output(command)) == printed
+    expect_trimmed("feed db", number)
+    expect output("mirror db copy") == "copied through 4\n"
+
+    expect output("decode db") == "decoded through 5\n"
+    expect output(readers[0]).starts_with(printed[0]) and output(readers[1]) == printed[1]
+    expect output("snapshot db").cut('\n').1 == output("scan db")
   })
 }
