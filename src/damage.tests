@@ -3,7 +3,7 @@ import server/scenarios {
   becomes_true, power_loss, read_file_bytes, start_command, remove_file, run_command, write_file,
 }
 import ./frames
-import ./scene { churn, output, with_store, with_tool }
+import ./scene { ack, back_up, churn, output, with_store, with_tool }
 
 with scenarios
 
@@ -279,5 +279,94 @@ test "a value that looks like a record can't make a torn log look damaged" {
     write_file(first_segment, whole[..whole.size - 1])
     remove_file(note)
     expect output("run db", "put b 2\n") == "committed 1\n" and output("scan db") == "b 2\n"
+  })
+}
+
+const roster = "db/decoder/consumers/record"
+
+test "if the record of consumers is damaged or lost, a trim says so and discards nothing" {
+  with_store(() => {
+    _ = output("init other")
+    _ = output("run db", four_commits)
+    _ = output("decode db")
+    ack("a", 1)
+
+    var contents = contents_of(roster)
+    match each(0..5) {
+      0 => remove_file(roster)
+      1 => {
+        remove_file(roster)
+        remove_file("db/decoder/consumers")
+      }
+      2 => write_file(roster, contents_of(roster.replace("db/", "other/")))
+      3 => write_file(roster, contents[..each(0..contents.size)])
+      else => {
+        contents[each(0..contents.size)] ^= 0x10
+        write_file(roster, contents)
+      }
+    }
+
+    files = back_up()
+    finished = run_command("trim db 4")
+    expect finished.exit_code == 4 and finished.stdout == "" and finished.stderr.contains(roster)
+    expect back_up() == files and output("feed db").lines().size == 4
+  })
+}
+
+test "after any byte of a trimmed feed is changed, or it's cut, each command is right or reports it" {
+  trimmed = each(1, 3, 4)
+  with_store(() => {
+    _ = output("run db", four_commits)
+    _ = output("decode db")
+    _ = output("trim db {trimmed}")
+    commands: List<Text> = [
+      "consumers db",
+      "feed db",
+      "feed db --after {trimmed} --marks",
+      "snapshot db --as-of {trimmed}",
+      "trim db 0",
+    ]
+    right = commands.map(command => run_command(command))
+
+    whole = contents_of(File.feed.path)
+    is_cut = each(true, false)
+    for at in 0..whole.size {
+      var contents = copy whole
+      if is_cut { contents.truncate(at) } else { contents[at] ^= 0x10 }
+      write_file(File.feed.path, contents)
+
+      var reports = 0
+      for index, command in commands {
+        finished = run_command(command)
+        if finished == right[index] { continue }
+        expect finished.exit_code == 4
+          and finished.stdout == ""
+          and finished.stderr.contains(File.feed.path)
+        reports += 1
+      }
+
+      expect reports > 0
+    }
+  })
+}
+
+test "a bookmark that's been put back behind a trim is reported, and the feed is left alone" {
+  with_tool(() => {
+    _ = output("init db")
+    _ = output("run db", "put z 0\n")
+    _ = output("decode db")
+    earlier = contents_of(File.bookmark.path)
+    _ = output("run db", four_commits)
+    _ = output("decode db")
+    _ = output("trim db 3")
+
+    write_file(File.bookmark.path, earlier)
+    files = back_up()
+    for command in ["decode db", "feed db --after 3", "snapshot db", "trim db 1"] {
+      finished = run_command(command)
+      expect finished.exit_code == 4 and finished.stderr.contains(File.bookmark.path)
+    }
+
+    expect back_up() == files
   })
 }
