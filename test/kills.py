@@ -1,5 +1,6 @@
 #!/usr/bin/env python3
-"""Kills real writers and following decoders at random moments, while a consumer reads the feed."""
+"""Kills real writers and following decoders at random moments, while a consumer reads the feed.
+In the last rounds it also acknowledges what it has read, and trims are started and killed."""
 import json
 import os
 import random
@@ -58,8 +59,23 @@ def consume():
         assert found == [row for row in expected if row[1] != row[2]], seen
 
 
+def trim():
+    """It's asked to discard all that's decoded, and only the consumer holds it back."""
+    assert rowfeed("ack", "db", "consumer", str(seen), mark) == f"consumer at {seen}\n"
+    decoded = rowfeed("snapshot", "db").split()[1]
+    trimmer = subprocess.Popen([PROGRAM, "trim", "db", decoded], stdout=subprocess.DEVNULL)
+    time.sleep(rng.uniform(0, 0.02))
+    trimmer.kill()
+    assert trimmer.wait() in (0, -9)
+    assert rowfeed("snapshot", "db", "--as-of", str(seen)) == f"through {seen} mark {mark}\n" + rows()
+
+
+def rows():
+    return "".join(f"{key} {table[key]}\n" for key in sorted(table))
+
+
 rowfeed("init", "db", "--page-size", "256", "--segment-size", "4096")
-for _ in range(40):
+for round_number in range(60):
     first = committed() + 1
     with open("script", "w") as file:
         file.writelines(script(number) for number in range(first, first + 300))
@@ -71,6 +87,8 @@ for _ in range(40):
         for process in rng.sample([writer, decoder], 2):
             time.sleep(rng.uniform(0, 0.08))
             consume()
+            if round_number >= 40:
+                trim()
             process.kill()
     finally:
         writer.kill()
@@ -83,4 +101,6 @@ for _ in range(40):
 rowfeed("decode", "db")
 consume()
 assert seen == committed() > 0
-assert rowfeed("scan", "db") == "".join(f"{key} {table[key]}\n" for key in sorted(table))
+assert rowfeed("scan", "db") == rows()
+rowfeed("ack", "db", "consumer", str(seen), mark)
+assert rowfeed("trim", "db", str(seen)) == f"trimmed through {seen}\n"

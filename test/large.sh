@@ -47,3 +47,17 @@ tail -n +2 copy | cmp - expected
 # The log that's left is no more than about the size of the pages.
 "$PROGRAM" status db > /dev/null
 [ "$(cat db/log/* | wc -c)" -le "$(($(wc -c < db/store/pages) * 2))" ]
+
+# A trim gives the space back, and leaves the snapshots, the lines that are kept and a new copy alone.
+"$PROGRAM" snapshot db | tail -n +2 | cmp - expected
+"$PROGRAM" snapshot db --as-of 101 > valuation
+{ echo "through 101 mark $(mark_of 101)"; cat members; } | cmp - valuation
+"$PROGRAM" ack db payroll 50 "$(mark_of 50)" > /dev/null
+[ "$("$PROGRAM" trim db 104)" = "$(printf 'trimmed through 50\nheld by payroll at 50')" ]
+"$PROGRAM" feed db --after 50 --mark "$(mark_of 50)" > resumed
+tail -n +51 marked | cmp - resumed
+"$PROGRAM" snapshot db --as-of 101 | cmp - valuation
+"$PROGRAM" mirror db new --ack payroll > /dev/null
+cmp copy new
+[ "$("$PROGRAM" trim db 104)" = "trimmed through 102" ]
+[ "$(cat db/decoder/feed* | wc -c)" -le 100 ]
