@@ -113,9 +113,9 @@ pub fn Feed.publish(
   }
 
   // The batch has these transactions, and goes just after all that's been published.
-  claim before frames.append(path, label, offset, body) {
-    path == @path()
-      and label == @label
+  claim before io.open_appender(path, _, _, _) { path == @path() }
+  claim before frames.append_in_turn(_, label, offset, body, _) {
+    label == @label
       and offset == was.feed_size
       and bytes.spells(body, Batch { previous: was.last_batch, transactions: old transactions })
   }
@@ -125,7 +125,7 @@ pub fn Feed.publish(
     if (old transactions).is_empty() {
       saved.feed_size == was.feed_size and saved.last_batch == was.last_batch
     } else {
-      last frames.append(offset: was.feed_size) returned end
+      last frames.append_in_turn(offset: was.feed_size) returned end
         and saved.feed_size == end
         and saved.last_batch == was.feed_size
     }
@@ -147,6 +147,10 @@ pub fn Feed.publish(
 
 // The head is read in the turn, since until then a trim may replace the file.
 fn Feed.append(self, was: Bookmark, batch: [u8]) -> Size {
+  claim before frames.append_in_turn(turn, _, _, _, shift) {
+    last Feed.read_head(_, file) returned found and identical(file, turn.file) and shift == found.1
+  }
+
   var turn = io.open_appender(@path())
   (head, shift) = @read_head(turn.file)
   if head.trimmed > was.transaction { fail @stale_bookmark() }

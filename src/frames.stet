@@ -111,6 +111,19 @@ pub fn append_in_turn(
   body: [u8],
   shift: Int,
 ) -> Size {
+  claim before io.Appender.add(turn, data) {
+    turn.size == offset - shift and data == encode(label, offset, body)
+  }
+
+  claim before io.Appender.cut_to(_, size) { size == offset - shift }
+  claim if succeeds {
+    io.Appender.add returned _ and result == offset + header_size + body.size
+  }
+
+  claim if succeeds {
+    after io.Appender.add(_, _) returned _ { io.Appender.sync returned _ }
+  }
+
   at = Size(offset - shift)
   if log.size < at {
     fail Damaged { file: log.file.name, problem: "it has been cut short" }
