@@ -131,6 +131,10 @@ pub fn apply(edit rows: Table, changes: [Change]) {
 
 // Takes the rows from after a transaction back to before it.
 pub fn undo(edit rows: Table, changes: [Change]) {
+  claim every before: Table {
+    if is_difference(changes, before, old rows) { succeeds and rows == before }
+  }
+
   apply(edit rows, changes.map(each => Change { ..each, before: each.after, after: each.before }))
 }
 

@@ -244,6 +244,8 @@ pub fn Published.read<E>(self, after: Size, visit: fn(Transaction) fails E) {
 // Passes on the same transactions as `read`, but from the newest to the oldest. Returns the
 // number of the line before them, or 0.
 pub fn Published.read_back<E>(self, after: Size, visit: fn(Transaction) fails E) -> Size {
+  claim if succeeds { @head.trimmed <= after and result <= after }
+
   @check_has_lines_after(after)
   if after > @bookmark.transaction {
     fail BeyondFeed { asked: after, decoded: @bookmark.transaction }
@@ -335,17 +337,13 @@ fn Published.batches(self) -> read io.File {
 
 // Discards every line up to `line`, which has to be one. There may be only one trim at a time.
 pub fn Feed.discard_through(self, published: Published, line: Size) {
+  // Readers are told of just that line.
+  claim before frames.of_value<Head>(_, _, head) { head.trimmed == line }
+
   var end = published.batch_to_resume_from(line)
-  kept = published.read_batch(edit end).transactions.filter(each => each.number > line)
-
-  // What's left of that line's batch ends where the whole one did.
-  var start = end, first = List<u8>()
-  if not kept.is_empty() {
-    body = bytes.encode(Batch { previous: 0, transactions: kept })
-    start = Size(end - frames.header_size - body.size)
-    first = frames.encode(@label, start, body)
-  }
-
+  batch = published.read_batch(edit end)
+  first = @rest_of_batch(batch, line, end)
+  start = Size(end - first.size)
   head = Head { trimmed: line, digest: published.digest_as_of(line), start }
   @replace_front(
     published,
@@ -355,6 +353,23 @@ pub fn Feed.discard_through(self, published: Published, line: Size) {
     @remove_draft()  // It may have filled the disk.
     fail failure
   }
+}
+
+// The frame for what's left of a batch after `line`, if anything is. It ends where the whole one
+// did.
+fn Feed.rest_of_batch(self, batch: Batch, line: Size, end: Size) -> List<u8> {
+  claim result.is_empty() == every each in batch.transactions { each.number <= line }
+  claim result.is_empty()
+    or (frames.parse(@label, Size(end - result.size), result) is some(body)
+      and bytes.spells(body, Batch {
+        previous: 0,
+        transactions: batch.transactions.filter(each => each.number > line),
+      }))
+
+  kept = batch.transactions.filter(each => each.number > line)
+  if kept.is_empty() { return [] }
+  body = bytes.encode(Batch { previous: 0, transactions: kept })
+  frames.encode(@label, Size(end - frames.header_size - body.size), body)
 }
 
 // Puts `front` in place of everything before the offset `end`.

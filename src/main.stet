@@ -77,6 +77,11 @@ claim never uses io.save except [
 claim never uses Feed.save_bookmark except [Feed.publish]
 claim never uses Feed.publish except [decoder.Decoder.decode]
 
+// Lines are only discarded by the function that's proved to keep what the consumers need.
+claim never uses Feed.replace_front except [Feed.discard_through]
+claim never uses Feed.discard_through except [trim.through]
+claim never uses roster.save except [roster.take_turn, roster.acknowledge, roster.forget]
+
 // Keeps a table of rows, and decodes its page log into a feed of row changes.
 type Command =
   | init(store: cli.File, Init)  // make a store in a new or empty folder
@@ -194,6 +199,10 @@ fn print_feed(files: Layout, resume: Resume) {
   claim before Transaction.json(_, _) { has_checked_mark(resume) }
   claim if succeeds { has_checked_mark(resume) }
 
+  // Nor does anyone, if the feed says that a line after their number has been discarded.
+  claim before Transaction.json(_, _) { is_untrimmed_after(resume.after) }
+  claim if succeeds { is_untrimmed_after(resume.after) }
+
   published = files.feed().open()
   io.with_stdout(add => {
     if resume.marks or resume.mark is not none {
@@ -210,6 +219,10 @@ spec fn has_checked_mark(resume: Resume) -> Bool {
   if resume.mark is some(saved) {
     Published.digest_as_of(number: resume.after) returned saved.digest
   }
+}
+
+spec fn is_untrimmed_after(number: Size) -> Bool {
+  Feed.open returned _ and every Feed.open(_) returned found { found.head.trimmed <= number }
 }
 
 fn print_snapshot(files: Layout, number: Size?) {

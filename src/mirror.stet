@@ -61,6 +61,11 @@ fn begin(layout: Layout) -> (PlainCopy, Published) {
 // Applies what the copy hasn't seen, and returns the last transaction in it. Once the copy is
 // saved, that transaction is acknowledged for `consumer`.
 pub fn update(layout: Layout, path: Path, consumer: Name?) -> Size {
+  // Nothing is acknowledged until the copy is safely saved.
+  claim before roster.acknowledge(_, _, _, _) {
+    last io.save(saved, _, is_durable) returned _ and saved == path and is_durable
+  }
+
   if layout.is_reserved(path) { fail InsideStore {} }
 
   _lock = io.lock(layout.root_folder())  // Or a slow run could save over a newer copy.

@@ -4,6 +4,7 @@
 // A store from an earlier build gets its record when it's first needed.
 import bytes { Bytes }
 import io
+import ./feed { Feed, Published }
 import ./frames { Damaged }
 import ./layout { Layout }
 import ./mark { Mark }
@@ -41,6 +42,15 @@ pub fn empty_record(id: u32) -> List<u8> { frames.of_value(label_for(id), 0, Rec
 // Whoever saved it may not have synced its name yet, and a power cut would then bring back a
 // consumer that needs more, so this syncs it after reading.
 pub fn read(layout: Layout) -> Consumers {
+  // A record that's lost or damaged is never taken for an empty one.
+  claim if succeeds and layout.has_roster {
+    last frames.first_value<Record>(layout.roster(), _) returned found and result == found.consumers
+  }
+
+  claim if succeeds {
+    after frames.first_value<Record>(_, _) returned _ { io.sync returned _ }
+  }
+
   record = frames.first_value<Record>(
     layout.roster(),
     label_for(layout.id),
@@ -54,6 +64,13 @@ pub fn read(layout: Layout) -> Consumers {
 }
 
 fn save(layout: Layout, consumers: Consumers) {
+  claim if succeeds { io.save returned _ }
+  claim before io.save(path, data, is_durable) {
+    path == layout.roster()
+      and data == frames.of_value(label_for(layout.id), 0, Record { consumers })
+      and is_durable
+  }
+
   io.save(layout.roster(), frames.of_value(label_for(layout.id), 0, Record { consumers }))
 }
 
@@ -65,6 +82,12 @@ fn lost(layout: Layout) -> Damaged {
 pub type Turn { pub readonly consumers: Consumers, lock: io.Lock }
 
 pub fn take_turn(layout: Layout) -> Turn {
+  claim before read(_) { io.lock returned _ }
+  claim before save(_, saved) { last read returned found and identical(saved, found) }
+  claim if succeeds {
+    last read returned found and identical(result.consumers, found)
+  }
+
   if not layout.has_roster { io.make_folders(layout.roster_folder()) }
   lock = io.lock(layout.roster_folder()) catch io.Error { reason: :missing, .. } {
     fail lost(layout)
@@ -78,6 +101,21 @@ pub fn take_turn(layout: Layout) -> Turn {
 
 // It's refused just when the feed would refuse to resume from there.
 pub fn acknowledge(layout: Layout, name: Name, number: Size, mark: Mark) {
+  // It only succeeds with the mark for that number, and once the record has been saved with it.
+  claim if succeeds { Published.digest_as_of(number: number) returned mark.digest }
+  claim if succeeds {
+    last save(_, saved) returned _ and saved.get(name.spelling) == number
+  }
+
+  claim before save(_, saved) { changes_only(name, saved) }
+
+  // The lines that it needs were all there, at a time when no trim could start.
+  claim if succeeds {
+    after take_turn(_) returned _ {
+      any Feed.open(_) returned found { found.head.trimmed <= number }
+    }
+  }
+
   layout.feed().open().read_with_marks(number, mark, (_, _) => {})
 
   turn = take_turn(layout)
@@ -88,8 +126,21 @@ pub fn acknowledge(layout: Layout, name: Name, number: Size, mark: Mark) {
 }
 
 pub fn forget(layout: Layout, name: Name) {
+  claim if succeeds {
+    last save(_, saved) returned _ and not saved.has(name.spelling)
+  }
+
+  claim before save(_, saved) { changes_only(name, saved) }
+
   turn = take_turn(layout)
   var consumers = copy turn.consumers
   if consumers.swap_remove(name.spelling) is none { fail UnknownConsumer { name } }
   save(layout, consumers)
+}
+
+// Every other consumer is just as the record had it.
+spec fn changes_only(name: Name, saved: Consumers) -> Bool {
+  last read returned found and every other: Text {
+    if other != name.spelling { saved.get(other) == found.get(other) }
+  }
 }

@@ -1,4 +1,5 @@
 // Discards the lines of the feed that no named consumer needs.
+import ./feed { Feed }
 import ./layout { Layout }
 import ./roster { Consumers }
 
@@ -8,6 +9,19 @@ pub data Outcome {
 }
 
 pub fn through(layout: Layout, number: Size) -> Outcome {
+  // No line goes that's above the number, or that anyone in the record needs.
+  claim before Feed.discard_through(_, _, line) {
+    line <= number
+      and last roster.read returned consumers
+      and every _, at in consumers { line <= at }
+  }
+
+  // The feed that's cut is the one that was found in this turn.
+  claim before Feed.open(_) { roster.take_turn returned _ }
+  claim before Feed.discard_through(_, cut, _) {
+    any Feed.open(_) returned found { identical(found, cut) }
+  }
+
   turn = roster.take_turn(layout)
   published = layout.feed().open()
   wanted = published.last_line(number)
