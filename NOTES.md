@@ -41,10 +41,11 @@
   one, so they can't be told apart, and a value that's made to look like a record can make their torn
   log look damaged.
 - Files from two copies of one store aren't told apart. One's log is taken for the other's if its
-  commits fit the bookmark, and the feed is then wrong.
+  commits fit the bookmark, and the feed is then wrong. Nor is an older record of consumers noticed,
+  if it's put back.
 - A store that an earlier build made can be used as it is, but that build can't use it afterward.
-- `decode` reports it as damage if the bookmark is older than the decoder's page file, or if the log
-  has too many or too few commits to fit the bookmark.
+- `decode` reports it as damage if the bookmark is older than the decoder's page file or the last
+  trim, or if the log has too many or too few commits to fit the bookmark.
 - A writer that's killed or fails may have committed one more transaction than it reported.
   `status` tells.
 - Every commit takes the next number, even if it changed no row, so the feed's numbers have gaps.

@@ -38,7 +38,12 @@ rowfeed mirror fund members.txt
 | `get STORE KEY`, `scan STORE` | Print one committed value, or every row as `KEY VALUE` |
 | `decode STORE` | Adds new commits to the feed, from its bookmark on. With `--follow`, it goes on until it's stopped |
 | `feed STORE` | Prints the feed. `--after N` starts after transaction N. `--marks` and `--mark M` are for consumers, as below |
-| `mirror STORE FILE` | Brings a plain copy of the table up to date, from the feed alone |
+| `snapshot STORE` | Prints `through N mark M`, and then the rows as `scan` would, as of the last decoded transaction or `--as-of N` |
+| `mirror STORE FILE` | Brings a plain copy of the table up to date from the feed, or makes a new one. `--ack NAME` then acknowledges it |
+| `ack STORE NAME N MARK` | Records that this consumer needs only the lines after N |
+| `forget STORE NAME` | Removes a consumer |
+| `consumers STORE` | Prints `trimmed through T`, and then `NAME at N` for each consumer |
+| `trim STORE N` | Discards the lines numbered N or lower that no named consumer needs |
 | `status STORE` | Prints how far the store and the decoder have got |
 
 The statements are `begin`, `commit`, `rollback`, `put KEY VALUE`, `delete KEY`, `move KEY`, which
@@ -49,34 +54,63 @@ A `put`, `delete` or `move` needs a newline after it, even on the last line, sin
 have been cut short. Without one it's a mistake, and isn't carried out. A carriage return alone isn't
 a newline. The other statements don't need one.
 
-The exit code is 1 for a mistake in the input, a missing row or a refused mark, 2 for a wrong command
-line, 3 if a file can't be used, and 4 if one is damaged.
+The exit code is 1 for a mistake in the input, a missing row or consumer, a refused mark, or a
+transaction that's trimmed or not yet decoded. It's 2 for a wrong command line, 3 if a file can't be
+used, and 4 if one is damaged.
 
 ## Consuming the feed
 
-Start with `feed STORE --marks`. Each line then ends with a `mark` of 16 hexadecimal digits, which is
+With `--marks` or `--mark`, each line of `feed` ends with a `mark` of 16 hexadecimal digits, which is
 a checksum of the whole table after that transaction, and depends on those rows alone.
 
 ```json
 {"transaction":1,"changes":[{"op":"insert","key":"a","before":null,"after":"1"}],"mark":"fdbaac19ed354597"}
 ```
 
-Save each line's `transaction` and `mark` together with what you did with it, and resume with
-`feed STORE --after N --mark M`. Ignore a last line that has no newline.
+**To start a consumer,** load a snapshot, and acknowledge the number and mark on its first line under
+a name of its own. That's 1 to 64 ASCII letters, digits, `-` or `_`, beginning with a letter. If the
+`ack` is refused as "trimmed", a trim got in between, so take another snapshot.
+
+```sh
+rowfeed snapshot fund > start.txt
+head -n 1 start.txt | { read -r _ number _ mark; rowfeed ack fund payroll "$number" "$mark"; }
+```
+
+**To go on,** resume with `feed STORE --after N --mark M`, and save each line's `transaction` and
+`mark` together with what you did with it. Ignore a last line that has no newline.
+
+**To acknowledge,** run `ack STORE NAME N MARK` once that's safely saved, and never before, since the
+lines up to N may then be discarded. It only holds trims back, so always resume with your own saved
+number and mark. An `ack` may move back as well as forward, and is refused whenever that `feed` would
+be. `mirror STORE FILE --ack NAME` does all of this for a plain copy.
+
+**To retire a consumer,** stop it and run `forget STORE NAME`. Until then it holds back every trim.
 
 If the table as of N doesn't have mark M, `feed` prints nothing and exits with 1. The store may have
 been restored from a backup, after which it uses its numbers again. Run `decode` and try once more,
 since the restored feed may just be behind. If you're still refused, your copy has work that the
-store has lost. Keep it if you need that work, and build a new one from `feed STORE --marks`, or go
+store has lost. Keep it if you need that work, and build a new one from a snapshot, or go
 back to an earlier copy of yours whose number and mark are accepted. Don't get past a refusal by
 leaving out `--mark`, since `--after` alone can't notice a restore.
+
+## Trimming the feed
+
+`trim STORE N` prints `trimmed through T`, where T is the last line that's ever been discarded, or 0.
+Then it prints `held by NAME at K` for each consumer that needs a line numbered N or lower. It can
+run beside `run` and `decode --follow`, but first restart any that an earlier build is running.
+
+From then on, `feed`, `snapshot`, `ack` and `mirror` refuse a number or a copy from before T as
+"trimmed", and so does plain `feed`. Everything from T on is as it was. So give every consumer a name
+before the first trim. To keep the table as of a valuation, acknowledge its transaction under a name
+too. If the record of consumers is damaged or lost, `trim` exits with 4 and discards nothing.
 
 ## Restoring a store
 
 There's no repair command, so a damaged store has to be restored from a backup. Restore only a whole
 folder: stop the commands that use the store, move its folder away, and put the backup in its place.
 Never copy single files back, or a backup over what's there, since files from two copies of one store
-aren't told apart. Then run `decode` before the consumers resume.
+aren't told apart. Then run `decode` before the consumers resume. The record of consumers goes back
+with the rest, so have each of them `ack` again before the next trim.
 
 ## How it works
 
@@ -90,11 +124,17 @@ aren't told apart. Then run `decode` before the consumers resume.
   end is reported, and isn't taken for one that a crash tore. If the log goes beyond that note, its
   last segment is saved again before anything is built on it, in case a sync of it failed.
 - **Log is discarded** (`retention`) once the store's and the decoder's page files are both past it.
+- **A trim** (`trim`) copies the lines that it keeps to a new file, and renames that over the feed. A
+  reader keeps the file that it opened, and the decoder only waits for the last of the copying. Trims
+  take turns with changes to the record of consumers (`roster`).
+- **A snapshot** (`history`) needs no copy of its own. It's the decoder's page file, with the log
+  replayed up to the bookmark, and the feed's later changes undone.
 
-Both keep their pages in memory, and load them at each start. A transaction has to fit in memory
+The store and the decoder load their pages into memory at each start. A transaction has to fit there
 too, along with a segment of log and as much again of the feed. With a million rows (180 MB),
 loading them takes about 1.5 s, decoding that takes about 1 s and 800 MB, and opening the store
-takes about 0.4 s.
+takes about 0.4 s. A snapshot takes about 1.2 s and 500 MB, and 1 s more for each gigabyte of feed
+after it. A trim takes about 5 s for each gigabyte that it keeps.
 
 ## What's proved
 
@@ -143,6 +183,21 @@ restarts, crashes and other processes is only tested.
   `--after`. It calls a mark wrong only if it worked out another, or the feed doesn't reach that far.
   That it works the mark out from the right transactions, and prints the right ones, is only tested.
 
+**Snapshots, consumers and trims**
+- Undoing a transaction's events gives exactly the table before it. That a snapshot undoes the right
+  transactions is only tested.
+- A trim never cuts the feed at a line above its N, or above the number of anyone in the record that
+  it read. Nothing else trims. If the settings say that there's a record, one
+  that's missing or can't be read is never taken for an empty one.
+- The batch that's cut keeps just its later lines. That the cut is in the right batch, that the rest
+  is copied whole, and that a trim discards all that it may, are only tested.
+- An `ack` succeeds only with the mark that it worked out for that number, once the record has been
+  saved with it, and if the feed wasn't trimmed past it after the `ack` took its turn. Neither it nor
+  `forget` changes another consumer. That the turn keeps a trim out is only tested.
+- `feed` prints a line or succeeds only if the feed that it opened says it isn't trimmed past
+  `--after`. Saving and reading back how far that is are only tested.
+- `mirror` acknowledges nothing until its copy has been saved. The number and mark are only tested.
+
 **Discarding log**
 - Only the decoder saves the decoder's page file, and never with a position beyond its bookmark. A
   segment is removed only if it's before the positions just read from both the store's and the
@@ -163,11 +218,16 @@ restarts, crashes and other processes is only tested.
 - A changed byte, a cut file or a lost segment is either reported or makes no difference, whether or
   not the log has been decoded. So is a file from another store, or a page from an earlier save.
   NOTES.md has the cases that aren't covered.
-- A store that the first build wrote still works.
+- Snapshots, acks and trims agree with a model, and with a twin store that's never trimmed.
+- A `trim`, `ack` or `forget` happens wholly or not at all, with a kill, power cut or disk error at
+  each file operation. Trims, acks, decoders and readers are held up at each while others overtake
+  them, and trims are killed for real beside a writer and a decoder.
+- A store that the first build wrote still works, and can be trimmed.
 
 ## What's checked at run time
 
 Checksums, the order of commits and the shape of each row. Also that the log reaches the last commit
 that was noted, and that the log and the decoder's page file agree with the bookmark. `mirror`
 checks its whole copy against a checksum of the table, which the bookmark carries, and `feed`
-checks a consumer's mark against the same.
+checks a consumer's mark against the same. `snapshot` checks the decoded table against it too, and
+then that each change that it undoes left the row that it finds.

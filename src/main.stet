@@ -92,12 +92,10 @@ type Command =
   | feed(store: cli.File, Resume)  // print the feed, a line of JSON for each transaction
   | snapshot(store: cli.File, AsOf)  // print the table as of a transaction, with its mark
   | mirror(store: cli.File, file: cli.File, Mirror)  // apply the feed to a plain copy of the table
-  // keep only the lines after that one for it
-  | ack(store: cli.File, name: Name, number: Size, mark: Mark)
+  | ack(store: cli.File, name: Name, number: Size, mark: Mark)  // record how far a consumer is
   | forget(store: cli.File, name: Name)  // remove a consumer
-  | consumers(store: cli.File)           // print how far the feed is trimmed, and each consumer
-  // discard the lines up to that one, unless a consumer needs them
-  | trim(store: cli.File, number: Size)
+  | consumers(store: cli.File)  // print the last trim and each consumer
+  | trim(store: cli.File, number: Size)  // discard old lines that no consumer needs
   | status(store: cli.File)  // print how far the store and the decoder are
 
 data Init {
