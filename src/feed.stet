@@ -394,7 +394,11 @@ fn Feed.replace_front(self, published: Published, end: Size, front: [u8]) {
 }
 
 // A trim that was killed may have left one.
-pub fn Feed.remove_draft(self) { io.remove(@draft_path()) }
+pub fn Feed.remove_draft(self) {
+  claim before io.remove(removed, _) { removed == @draft_path() }
+
+  io.remove(@draft_path())
+}
 
 type Kind = insert | update | delete
 data Event { op: Kind, key: Str, before: Str?, after: Str? }
