@@ -1,10 +1,11 @@
 # Notes
 
 ## Open questions
-- Should there be a way to start the record of consumers afresh? If it's damaged or lost, `ack`,
-  `forget` and `consumers` exit 4 as `trim` does, until the store is restored. The ticket has `ack`
-  refused just when `feed` would be, but a record that `ack` began again would let `trim` discard
-  what the other consumers need, so rule 12 wins.
+- What should `feed --limit K` do when the very next transaction has more than K changes? It prints
+  that one line whole, and exits 0, so that portion is over the ticket's "at most K". A consumer can
+  only resume after a whole transaction. Part of a line would lose it the rest, and printing nothing
+  would tell it that it's up to date, so rule 8 wins. Refusing would stop its loop at a good mark,
+  against rule 9. So a monthly update that's one transaction still comes as one portion.
 
 ## Rules that must always hold
 1. Applying the feed to a plain copy gives exactly the committed table. Once the feed has been
@@ -25,6 +26,10 @@
 13. A snapshot, with the feed after it applied, gives exactly the decoded table.
 14. No trim ever makes a reader skip a line without being told.
 15. After a kill or a power cut, a `trim`, `ack` or `forget` has happened wholly or not at all.
+16. `feed` never splits a transaction, and never succeeds with nothing printed while a line is left.
+    So its portions, end to end, are exactly the feed.
+17. A portion has at most `--limit` changes, unless it's a single transaction.
+18. A number or mark that's refused without `--limit` is refused in the same way with it.
 
 ## Other rules
 - A row is a key and a value, so one that's given another key is a deletion and an insert.
@@ -57,6 +62,8 @@
   partway through a `put`, `delete` or `move`.
 - A second writer, decoder or mirror waits for the first. Readers don't wait for them to finish.
 - `trim`, `ack` and `forget` take turns with each other, so an `ack` may wait for a long `trim`.
+- If the record of consumers is damaged or lost, `ack`, `forget` and `consumers` exit 4 as `trim`
+  does, until the store is restored. There's no way to start the record afresh.
 - The log grows for as long as the decoder isn't run. Only `trim` discards any of the feed.
 - `trim` copies the lines that it keeps, and needs room for them meanwhile. If it's killed, the next
   one removes what it left. The space comes back once the readers that began before it are done.
@@ -71,6 +78,10 @@
 - Resuming the feed after a transaction that hasn't been decoded is an error. With a mark, the
   message says that the store may have been restored. A right mark is accepted again once the
   restored store has been decoded that far.
+- A portion ends before the first line that doesn't fit, even if a later one would. `--limit` may be
+  as large as you like.
+- `feed --limit` stops reading once its portion is complete, so damage further on may only be
+  reported by a later portion.
 - The empty table's mark is 0000000000000000. `--mark` without `--after` is checked against that.
 - A mark has 64 bits, and guards against accidents. Rows could be crafted to give two tables the
   same one.
