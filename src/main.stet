@@ -16,6 +16,7 @@ import ./log { PageLog, SegmentSize }
 import ./mark { Mark }
 import ./mirror { InsideStore, NotACopy, WrongRows }
 import ./page { PageSize }
+import ./portion { Complete, Limit, Portion }
 import ./replay { Progress }
 import ./retention
 import ./roster { Name, UnknownConsumer }
@@ -111,6 +112,7 @@ data Resume {
   after: Size = 0,  // start after this transaction
   mark: Mark?,      // refuse unless the table had this mark then, and print marks
   marks: Bool,      // print the table's mark after each transaction
+  limit: Limit?,    // print whole lines with at most K changes in all, or else just the first line
 }
 
 data AsOf {
@@ -124,7 +126,7 @@ data Mirror {
 Command is cli.Cli
 Init is cli.Cli
 Decode is cli.Cli
-Resume is cli.Cli { mark as "--mark M" }
+Resume is cli.Cli { mark as "--mark M", limit as "--limit K" }
 AsOf is cli.Cli { as_of as "--as-of N" }
 Mirror is cli.Cli { ack as "--ack NAME" }
 
@@ -202,15 +204,29 @@ fn print_feed(files: Layout, resume: Resume) {
   claim if succeeds { is_untrimmed_after(resume.after) }
 
   published = files.feed().open()
+  var portion = Portion(resume.limit)
   io.with_stdout(add => {
     if resume.marks or resume.mark is not none {
       published.read_with_marks(resume.after, resume.mark, (transaction, mark) => {
-        add("{transaction.json(mark)}\n")
-      })
+        print_line(edit portion, transaction, mark, add)
+      }) catch Complete(_) {}
     } else {
-      published.read(resume.after, transaction => add("{transaction.json()}\n"))
+      published.read(resume.after, transaction => {
+        print_line(edit portion, transaction, none, add)
+      }) catch Complete(_) {}
     }
   })
+}
+
+fn print_line(
+  edit portion: Portion,
+  transaction: Transaction,
+  mark: Mark?,
+  add: fn([u8]) fails io.Error,
+) {
+  if not portion.admit(transaction.changes.size) { fail Complete {} }
+  add("{transaction.json(mark)}\n")
+  if portion.is_full() { fail Complete {} }
 }
 
 spec fn has_checked_mark(resume: Resume) -> Bool {
