@@ -1,5 +1,6 @@
-import server/scenarios { CommandResult, run_command }
-import ./scene { expect_trimmed, output, with_tool }
+import json { Json }
+import server/scenarios { CommandResult, read_file_bytes, run_command, write_file }
+import ./scene { churn, expect_trimmed, long, mark_at, output, with_store, with_tool }
 
 with scenarios
 
@@ -90,5 +91,116 @@ test "a number or mark that's refused is refused in the same way with a limit" {
       expect refused.exit_code == 1 and refused.stdout == "" and refused.stderr.contains(reason)
       expect refused == run_command("feed db {options}")
     }
+  })
+}
+
+test "the feed isn't read beyond a full portion, and damage there is reported by the next" {
+  with_store(() => {
+    _ = output("run db", churn(0, 3))
+    _ = output("decode db")
+    lines = output("feed db --marks").lines()
+    first_two = output("feed db").lines()[..2].join("\n") + "\n"
+
+    var feed = read_file_bytes("db/decoder/feed") else panic("the decoder made a feed")
+    feed[feed.size - 1] ^= 0x10
+    write_file("db/decoder/feed", feed)
+    expect output("feed db --limit 2") == first_two
+    expect output("feed db --limit 2 --marks").lines() == lines[..2]
+    for options in ["--limit 3", "--after 2 --limit 1", "--after 2 --marks --limit 1"] {
+      finished = run_command("feed db {options}")
+      expect finished.exit_code == 4 and finished.stderr.contains("db/decoder/feed")
+    }
+  })
+}
+
+data Event { key: Text, before: Text?, after: Text? }
+data Line { transaction: Int, changes: List<Event>, mark: Text? }
+Line is Json
+
+// The longest start of these lines that's within the limit, or else the first of them.
+fn model_portion(lines: [Str], limit: Int) -> List<Str> {
+  var kept = copy lines
+  while kept.size > 1 and kept.sum(line => json.decode<Line>(line).changes.size) > limit {
+    _ = kept.pop()
+  }
+
+  kept
+}
+
+// Short values share a batch of the feed, and a long one ends it.
+data Commit { rows: RowCount, is_long: Bool, deletes: Bool }
+type RowCount = Int where 0 <= it <= 4
+type Commits = List<Commit> where it.size <= 6
+type SmallLimit = Int where 1 <= it <= 9
+
+fn commit_all(commits: [Commit], value: Str) {
+  var script = ""
+  for index, commit in commits {
+    script.add("begin\n")
+    for row in 0..commit.rows {
+      padding = if commit.is_long { long } else { "" }
+      script.add(
+        if commit.deletes { "delete m{row}\n" } else { "put m{row} {value}{index}{padding}\n" }
+      )
+    }
+
+    script.add("commit\n")
+  }
+
+  _ = output("run db", script)
+  _ = output("decode db")
+}
+
+test "a portion is what a model cuts from the whole feed, from any number, trimmed or not" (
+  commits: Commits,
+  limit: SmallLimit,
+  trim: u8,
+) {
+  with_store(() => {
+    commit_all(commits, "a")
+    _ = output("trim db {Int(trim) % (commits.size + 1) / 2}")
+    for after in 0..=commits.size + 1 {
+      mark = run_command("snapshot db --as-of {after}").stdout.cut('\n').0.last_bytes(16)
+      for options in ["", "--marks", "--mark {mark.pad_start(16, '0')}"] {
+        whole = run_command("feed db --after {after} {options}")
+        stdout = model_portion(whole.stdout.lines(), limit).map(line => "{line}\n").join("")
+        expect run_command("feed db --after {after} {options} --limit {limit}")
+          == CommandResult { ..whole, stdout }
+      }
+    }
+  })
+}
+
+test "a consumer that asks until it gets nothing has the table, with commits and trims meanwhile" (
+  first: Commits,
+  later: Commits,
+  limit: SmallLimit,
+) {
+  with_store(() => {
+    commit_all(first, "a")
+    var rows = Map<Text, Text>(), number = 0, mark = mark_at(0), is_first = true
+    loop {
+      lines = output("feed db --after {number} --mark {mark} --limit {limit}").lines()
+      if lines.is_empty() { break }
+      for line in lines.map(text => json.decode<Line>(text)) {
+        for event in line.changes {
+          expect rows.get(event.key) == event.before
+          if event.after is some(value) {
+            rows[event.key] = value
+          } else {
+            _ = rows.swap_remove(event.key)
+          }
+        }
+
+        number = line.transaction
+        mark = line.mark else panic("--mark prints marks")
+      }
+
+      if is_first { commit_all(later, "b") }
+      is_first = false
+      _ = output("trim db {number}")
+    }
+
+    expect rows.keys().sorted().map(key => "{key} {rows[key]}\n").join("") == output("scan db")
   })
 }
