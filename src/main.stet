@@ -203,6 +203,18 @@ fn print_feed(files: Layout, resume: Resume) {
   claim before Transaction.json(_, _) { is_untrimmed_after(resume.after) }
   claim if succeeds { is_untrimmed_after(resume.after) }
 
+  // Each line that's printed has been counted, whole, against the limit that was asked for.
+  claim before Transaction.json(line, _) {
+    last Portion.admit(changes: line.changes.size) returned true
+  }
+
+  claim before Portion.admit(portion, _) {
+    portion.limit == resume.limit and portion.lines == Transaction.json.calls.size
+  }
+
+  // No line is passed over for a later one.
+  claim before Transaction.json(_, _) { not Portion.admit returned false }
+
   published = files.feed().open()
   var portion = Portion(resume.limit)
   io.with_stdout(add => {
@@ -224,6 +236,13 @@ fn print_line(
   mark: Mark?,
   add: fn([u8]) fails io.Error,
 ) {
+  // The reading only stops early once there's a line, and this one is over the limit or reaches it.
+  claim if fails Complete(_) {
+    portion.lines > 0
+      and portion.limit is some(limit)
+      and old portion.changes + transaction.changes.size >= limit.changes
+  }
+
   if not portion.admit(transaction.changes.size) { fail Complete {} }
   add("{transaction.json(mark)}\n")
   if portion.is_full() { fail Complete {} }

@@ -27,6 +27,9 @@ pub type Portion {
   pub readonly lines: Int = 0,
   pub readonly changes: Int = 0,
 }
+  // Only a single line is ever over the limit.
+  claim if @limit is some(limit) { @changes <= limit.changes or @lines == 1 }
+  claim @lines >= 0 and if @lines == 0 { @changes == 0 }
 
 // Stops the reading of the feed, once the portion can take no more of it.
 pub data Complete {}
@@ -35,6 +38,19 @@ pub fn Portion.new(limit: Limit?) -> Portion { Portion { limit } }
 
 // Counts the next line in, unless it has to wait for the next portion.
 pub fn Portion.admit(edit self, changes: Size) -> Bool {
+  // A portion is never left empty, which would tell the consumer that it's up to date.
+  claim result or @lines > 0
+
+  // A line that fits is never kept waiting.
+  claim result or (@limit is some(limit) and @changes + changes > limit.changes)
+
+  claim self
+    == if result {
+      Portion { ..old self, lines: old @lines + 1, changes: old @changes + changes }
+    } else {
+      old self
+    }
+
   if @lines > 0 and @limit is some(limit) and changes > limit.changes - @changes { return false }
   @lines += 1
   @changes += changes
