@@ -37,7 +37,7 @@ rowfeed mirror fund members.txt
 | `run STORE` | Runs statements from standard input, and prints `committed N` as each commit becomes durable |
 | `get STORE KEY`, `scan STORE` | Print one committed value, or every row as `KEY VALUE` |
 | `decode STORE` | Adds new commits to the feed, from its bookmark on. With `--follow`, it goes on until it's stopped |
-| `feed STORE` | Prints the feed. `--after N` starts after transaction N. `--marks` and `--mark M` are for consumers, as below |
+| `feed STORE` | Prints the feed. `--after N` starts after transaction N. `--marks`, `--mark M` and `--limit K` are for consumers, as below |
 | `snapshot STORE` | Prints `through N mark M`, and then the rows as `scan` would, as of the last decoded transaction or `--as-of N` |
 | `mirror STORE FILE` | Brings a plain copy of the table up to date from the feed, or makes a new one. `--ack NAME` then acknowledges it |
 | `ack STORE NAME N MARK` | Records that this consumer needs only the lines after N |
@@ -78,6 +78,27 @@ head -n 1 start.txt | { read -r _ number _ mark; rowfeed ack fund payroll "$numb
 
 **To go on,** resume with `feed STORE --after N --mark M`, and save each line's `transaction` and
 `mark` together with what you did with it. Ignore a last line that has no newline.
+
+**To take a portion at a time,** add `--limit K`, where K is a whole number from 1 on, and ask again
+until `feed` succeeds with nothing to print. A portion is as many whole lines as have at most K
+inserts, updates and deletions in all, so a short one needn't be the last. A transaction is never
+split: **if the next one alone has more than K changes, it's printed whole,** as a portion by itself.
+To keep every portion within K, commit a large update as several transactions.
+
+```sh
+number=0 mark=0000000000000000  # or the ones that you saved, or a snapshot's
+while true; do
+  rowfeed feed fund --after "$number" --mark "$mark" --limit 100000 > portion || exit
+  [ -s portion ] || break
+  number=$(tail -n 1 portion | cut -d , -f 1 | cut -d : -f 2)
+  mark=$(tail -c 19 portion | cut -c 1-16)
+  load portion "$number" "$mark" || exit  # yours, which saves the three together
+done
+```
+
+This acknowledges nothing. Each call still reads the feed after its number, to find its place and
+check the mark, which takes about 1 s for each gigabyte that's left. So when you're far behind, a few
+large portions are quicker than many small ones.
 
 **To acknowledge,** run `ack STORE NAME N MARK` once that's safely saved, and never before, since the
 lines up to N may then be discarded. It only holds trims back, so always resume with your own saved
@@ -183,6 +204,12 @@ restarts, crashes and other processes is only tested.
   `--after`. It calls a mark wrong only if it worked out another, or the feed doesn't reach that far.
   That it works the mark out from the right transactions, and prints the right ones, is only tested.
 
+**Portions**
+- The lines that `feed --limit K` prints have at most K changes in all, or else there's just one.
+  Once a line has been left out, no later one is printed.
+- The limit only stops the reading once the portion has a line, and has reached K or would pass it
+  with the next. That the portions add up to the whole feed, and reading K, are only tested.
+
 **Snapshots, consumers and trims**
 - Undoing a transaction's events gives exactly the table before it. That a snapshot undoes the right
   transactions is only tested.
@@ -208,6 +235,9 @@ restarts, crashes and other processes is only tested.
 - The table, the feed and the plain copy agree with a simple model, on generated work.
 - A consumer that resumes with its mark is refused if its table wasn't the store's, and otherwise ends
   up with the decoded table. That's tried on generated work before and after a restore.
+- A portion is what a model cuts from the whole feed, and a number or mark is refused in the same way
+  with a limit as without. A consumer that asks until it gets nothing ends up with the decoded table,
+  with commits and trims between its portions.
 - A script that's cut at any byte has just its whole statements carried out.
 - No transaction is lost, repeated or skipped. That's tried with a simulated kill, power cut or disk
   error at each file operation, with a kill and then a failed sync, with several commands at once,

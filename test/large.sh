@@ -36,6 +36,19 @@ tail -n +2 marked | cmp - resumed
 "$PROGRAM" feed db --after 104 --mark "$(mark_of 102)" > resumed
 [ ! -s resumed ]
 
+# README.md's loop gets every line once. The first transaction is over the limit, and comes alone.
+load() { cat "$1" >> loaded; grep -o '{"op":' "$1" | wc -l >> counts; }
+number=0 mark=0000000000000000
+while true; do
+  "$PROGRAM" feed db --after "$number" --mark "$mark" --limit 10000 > portion || exit
+  [ -s portion ] || break
+  number=$(tail -n 1 portion | cut -d , -f 1 | cut -d : -f 2)
+  mark=$(tail -c 19 portion | cut -c 1-16)
+  load portion "$number" "$mark" || exit
+done
+cmp marked loaded
+awk 'NR == 1 ? $1 != 200000 : $1 > 10000 { exit 1 }' counts
+
 awk '$1 == "put" { rows[$2] = $3 } $1 == "delete" { delete rows[$2] }
   END { for (key in rows) print key, rows[key] }' script | sort > members
 cut -c 5- big | cat - members > expected
