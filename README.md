@@ -171,12 +171,12 @@ restarts, crashes and other processes is only tested.
   rollback leaves nothing behind in the pages. A writer never starts inside an earlier writer's
   transaction.
 - The store only commits at `commit`, or after a statement that's outside a transaction. Reading the
-  statements is only tested.
+  statements, and remembering from line to line that a transaction is open, are only tested.
 - A line with no newline never puts, deletes or moves a row. Finding the newline is only tested.
-- A segment of the log is read only through a handle that has taken its lock, and hasn't let go. That
-  the lock keeps a writer out is only tested.
-- Before a writer starts, or the bookmark moves, the note has been read and covers the log that far,
-  or else a segment has been saved again. That it's the right segment is only tested.
+- A reader holds a segment's lock while it reads that part of the log. That the lock keeps a writer
+  out is only tested.
+- Before a writer starts, or the bookmark moves, it's checked that the log was noted as synced that
+  far, or else a segment is asked to be saved again. That the right one is then saved is only tested.
 
 **Rows**
 - Tidying a page keeps every cell in its slot with the same bytes. Making, filling or freeing a cell
@@ -191,8 +191,8 @@ restarts, crashes and other processes is only tested.
 **The feed**
 - For every commit that the bookmark passes, the decoder compares the rows. The batch that it writes
   has just the commits that changed one, each once, in order and under its own number.
-- A batch goes where the published feed ends, and is synced before its bookmark is saved. Its rows
-  come to less than a segment, apart from its last transaction's. Measuring them is only tested.
+- A batch goes where the published feed ends, and is synced before its bookmark is saved. Without its
+  last transaction, its rows take fewer bytes than a segment of log. Measuring them is only tested.
 - The decoder starts from the bookmark that it read, and goes on from the one that it saved. Each
   one that it saves is further on in the log, and its transaction and feed size are no lower.
 - Reading the feed back, `--after`, the JSON and `mirror`'s file are only tested.
@@ -205,22 +205,26 @@ restarts, crashes and other processes is only tested.
   That it works the mark out from the right transactions, and prints the right ones, is only tested.
 
 **Portions**
-- The lines that `feed --limit K` prints have at most K changes in all, or else there's just one.
-  Once a line has been left out, no later one is printed.
-- The limit only stops the reading once the portion has a line, and has reached K or would pass it
-  with the next. That the portions add up to the whole feed, and reading K, are only tested.
+- The lines that `feed --limit K` picks have at most K changes in all, or else there's just one.
+  Once it has left a line out, it picks no later one.
+- The limit only stops the reading once a line has been picked, and the portion has reached K changes
+  or would with the next line.
+- Printing the lines that were picked, and reading K, are only tested. So it isn't proved that an
+  empty portion means you're up to date, or that the portions add up to the whole feed.
 
 **Snapshots, consumers and trims**
 - Undoing a transaction's events gives exactly the table before it. That a snapshot undoes the right
   transactions is only tested.
-- A trim never cuts the feed at a line above its N, or above the number of anyone in the record that
-  it read. Nothing else trims. If the settings say that there's a record, one
-  that's missing or can't be read is never taken for an empty one.
+- A trim never cuts the feed at a line above its N, or above any consumer's number in the record that
+  it read. Nothing else trims.
+- Once a store has a record of consumers, one that's missing or can't be read is never taken for an
+  empty one.
 - The batch that's cut keeps just its later lines. That the cut is in the right batch, that the rest
   is copied whole, and that a trim discards all that it may, are only tested.
-- An `ack` succeeds only with the mark that it worked out for that number, once the record has been
-  saved with it, and if the feed wasn't trimmed past it after the `ack` took its turn. Neither it nor
-  `forget` changes another consumer. That the turn keeps a trim out is only tested.
+- An `ack` succeeds only if its mark is the one worked out for its number, and that number has been
+  saved. It first takes the lock that trims take, and checks that the feed isn't trimmed past that
+  number. That the lock keeps a trim out is only tested.
+- Neither `ack` nor `forget` changes another consumer.
 - `feed` prints a line or succeeds only if the feed that it opened says it isn't trimmed past
   `--after`. Saving and reading back how far that is are only tested.
 - `mirror` acknowledges nothing until its copy has been saved. The number and mark are only tested.
