@@ -48,6 +48,22 @@ claim never uses files except [
   last_commit.Note.write,
 ]
 
+// A path may lead to another store at any moment. So once a store has been opened, its files are
+// only reached through that open folder.
+claim never uses files except [
+  layout.create,
+  layout.open,
+  Layout.is_reserved,
+  io.Folder.stat, io.Folder.exists, io.Folder.list_names, io.Folder.subfolder, io.Folder.lock,
+  io.Folder.open, io.Folder.open_to_write, io.Folder.open_appender, io.Folder.create_new,
+  io.Folder.save, io.Folder.save_with, io.Folder.make_folders, io.Folder.rename, io.Folder.remove,
+  io.Folder.sync,
+  io.File.size, io.File.read_exact, io.File.read_all, io.File.read_with, io.File.lock, io.File.add,
+  io.File.write_at, io.File.sync, io.File.close,
+  io.Appender.add, io.Appender.cut_to, io.Appender.sync,
+  io.Reader.read_until,
+]
+
 // Log is only ever removed by the function that's proved to keep what's needed.
 claim never uses io.remove except [PageLog.remove, Feed.remove_draft]
 claim never uses PageLog.remove except [retention.discard_old_log]

@@ -1,16 +1,17 @@
 // A store's name is given to another store while a command is using it.
 import file_details
 import io
-import server/scenarios { becomes_true, main_host, start_command }
-import ./scene { back_up, churn, output, restore, with_store }
+import sim
+import server/scenarios { becomes_true, main_host, run_command, start_command }
+import ./scene { back_up, churn, mark_at, output, restore, with_store }
 
 with scenarios
 
 type Switch = link | rename
 type Other = unrelated | later_copy
 
-// The store "current" has transactions 1 and 2 in its feed, and a third in its log. The store "b"
-// has more.
+// The store "current" has transactions 1 and 2 in its feed, and a third in its log, and "db" is its
+// twin. The store "b" has more.
 fn with_two_stores(switch: Switch, other: Other, scene: fn()) {
   with_store(() => {
     _ = output("run db", "put k 1\nput m 1\n")
@@ -30,6 +31,7 @@ fn with_two_stores(switch: Switch, other: Other, scene: fn()) {
     restore(earlier)
     rename("db", if switch is :link { "a" } else { "current" })
     if switch is :link { link("a", "current") }
+    restore(earlier)
     scene()
   })
 }
@@ -69,5 +71,61 @@ test "a writer and a following decoder go on with the store that they began with
     expect output("scan current") == rows and output("scan a") == "k 4\nm 1\n"
     expect becomes_true(1s, () => follower.stdout().ends_with("decoded through 5\n"))
     expect output("feed current") == feed and output("feed a").lines().size == 5
+  })
+}
+
+table Command | line: Str                         | most_operations: Int {
+  run         | "run STORE"                       | 170
+  get         | "get STORE k"                     | 70
+  scan        | "scan STORE"                      | 70
+  decode      | "decode STORE"                    | 130
+  feed        | "feed STORE --after 1 --marks"    | 50
+  snapshot    | "snapshot STORE --as-of 1"        | 70
+  mirror      | "mirror STORE STORE/copy --ack m" | 140
+  ack         | "ack STORE m 1 MARK"              | 90
+  forget      | "forget STORE n"                  | 50
+  consumers   | "consumers STORE"                 | 50
+  trim        | "trim STORE 1"                    | 100
+  status      | "status STORE"                    | 80
+}
+
+fn files_in(store: Str) -> Map<Text, List<u8>> {
+  Map.of_pairs(main_host().edit_disk(disk => disk.files.filter_map((path, contents) => {
+    (copy (try path.strip_prefix("{store}/")), contents)
+  })))
+}
+
+// A later copy has the same id, so no checksum keeps its files out. And after a rename, no path
+// that was resolved beforehand leads to the first store.
+test "wherever a switch comes, a command does just what it would have, or stops and does nothing" {
+  command = each(Command.all)
+  with_two_stores(:rename, :later_copy, () => {
+    for store in ["current", "db"] { _ = output("ack {store} n 2 {mark_at(2)}") }
+    line = command.line.replace("MARK", mark_at(1))
+    input = churn(0, 1)
+    (first, other) = (files_in("current"), files_in("b"))
+
+    // The first operation is the one that chooses the store.
+    operation = each(2..=command.most_operations)
+    (finished, was_reached) = sim.pause_at_file_operation(
+      operation,
+      5s,
+      () => run_command(line.replace("STORE", "current"), input: input),
+      _ => {
+        Switch.rename.perform()
+        true
+      },
+    )
+
+    if operation == command.most_operations { expect was_reached is none }  // So none was left out.
+    if was_reached is none { return }
+
+    expect files_in("current") == other
+    if finished.exit_code == 3 {
+      expect finished.stdout == "" and finished.stderr != "" and files_in("a") == first
+    } else {
+      expect finished == run_command(line.replace("STORE", "db"), input: input)
+      expect finished.exit_code == 0 and files_in("a") == files_in("db")
+    }
   })
 }
