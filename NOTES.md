@@ -30,6 +30,8 @@
     So its portions, end to end, are exactly the feed.
 17. A portion has at most `--limit` changes, unless it's a single transaction.
 18. A number or mark that's refused without `--limit` is refused in the same way with it.
+19. A command stays with the store that it began with, or exits 3, wherever that store's path comes
+    to lead. So a reported commit is in that store, and no other store is harmed.
 
 ## Other rules
 - A row is a key and a value, so one that's given another key is a deletion and an insert.
@@ -87,6 +89,9 @@
   same one.
 - `mirror` leaves its file alone if it isn't a copy, or wouldn't end up as the decoded table. Remove
   the file to start afresh. It can't be in the store's log/, store/ or decoder/.
+- If its store is moved or switched before the copy is saved, `mirror` exits 3 and saves nothing.
+- A store's log/, store/ and decoder/ may be links to other places in its folder. No other name in
+  it can be a link.
 - `init` replaces an empty folder with a new one, which keeps its mode but not its group or ACL. So
   it can't be given `.`, a link or a mount point.
 - Freed space is used again, but page files never shrink.

@@ -133,6 +133,12 @@ Never copy single files back, or a backup over what's there, since files from tw
 aren't told apart. Then run `decode` before the consumers resume. The record of consumers goes back
 with the rest, so have each of them `ack` again before the next trim.
 
+## Switching stores
+
+You can point a link at another store, or rename a store's folder, at any time. A command that's
+running goes on with the store that it began with, or exits with 3. So restart `run` and
+`decode --follow` to move them to the other one.
+
 ## How it works
 
 - **The store** (`heap`, `store`) cuts rows into fragments in slotted pages. It logs the bytes that
@@ -229,6 +235,10 @@ restarts, crashes and other processes is only tested.
   `--after`. Saving and reading back how far that is are only tested.
 - `mirror` acknowledges nothing until its copy has been saved. The number and mark are only tested.
 
+**Staying with one store**
+- Once a command has opened its store, it reaches files only through an open folder or file, and never
+  by a path. `mirror`'s own copy is the exception, and that it stops after a switch is only tested.
+
 **Discarding log**
 - Only the decoder saves the decoder's page file, and never with a position beyond its bookmark. A
   segment is removed only if it's before the positions just read from both the store's and the
@@ -256,6 +266,8 @@ restarts, crashes and other processes is only tested.
 - A `trim`, `ack` or `forget` happens wholly or not at all, with a kill, power cut or disk error at
   each file operation. Trims, acks, decoders and readers are held up at each while others overtake
   them, and trims are killed for real beside a writer and a decoder.
+- A command whose store is switched for another, at each of its file operations, leaves the other one
+  alone. It does just what it would have done, or nothing.
 - A store that the first build wrote still works, and can be trimmed.
 
 ## What's checked at run time

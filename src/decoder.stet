@@ -1,7 +1,6 @@
 // Follows the page log with page images of its own, and publishes each commit's net effect.
 import io
 import ./feed { Bookmark, Feed, Transaction }
-import ./frames { Damaged }
 import ./images { Images }
 import ./last_commit
 import ./layout { Layout }
@@ -37,14 +36,12 @@ pub fn open(layout: Layout) -> Decoder {
   claim if succeeds { result.progress.next <= result.bookmark.position }
   claim if succeeds { result.has_published_all_it_read() }
 
-  lock = io.lock(layout.decoder_folder())
+  lock = layout.lock(layout.decoder_folder)
   bookmark = layout.feed().bookmark()
-  (images, position) = snapshot.load(layout.decoder_pages(), layout.id, layout.page_size)
+  (images, position) =
+    snapshot.load(layout.root, layout.decoder_pages(), layout.id, layout.page_size)
   if position > bookmark.position or images.transaction > bookmark.transaction {
-    fail Damaged {
-      file: "{layout.feed().bookmark_path()}",
-      problem: "it's older than the decoder's page file",
-    }
+    fail layout.feed().damaged_bookmark("it's older than the decoder's page file")
   }
 
   retention.discard_old_log(layout)
@@ -167,11 +164,11 @@ spec fn has_all_found(batch: [Transaction]) -> Bool {
 fn Decoder.checkpoint_if_due(edit self) {
   // The page file never passes the bookmark, so the log that's kept covers all that's undecoded.
   proved require @progress.settled <= @bookmark.position
-  claim before snapshot.save(path, _, _, position) {
+  claim before snapshot.save(_, path, _, _, position) {
     path == (old @layout).decoder_pages() and position <= old @bookmark.position
   }
 
   if not @progress.is_checkpoint_due(@layout.log, @images) { return }
-  @progress.checkpoint(@layout.decoder_pages(), @layout.id, @images)
+  @progress.checkpoint(@layout.root, @layout.decoder_pages(), @layout.id, @images)
   retention.discard_old_log(@layout)
 }

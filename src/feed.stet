@@ -63,7 +63,7 @@ pub spec fn are_in_order(transactions: [Transaction], after: Int, through: Int) 
   }
 }
 
-pub data Feed { folder: Path, label: u32 }
+pub data Feed { root: read io.Folder, folder: Str, label: u32 }
 
 // A reader asked to resume from a transaction that the feed hasn't reached.
 pub data NotYetDecoded { asked: Size, decoded: Size }
@@ -77,18 +77,22 @@ pub data WrongMark { asked: Size, decoded: Size }
 // A line that it needs has been discarded.
 pub data Trimmed { through: Size }
 
-fn Feed.path(self) -> Path { "{@folder}/feed" }
-fn Feed.draft_path(self) -> Path { "{@folder}/feed.draft" }
-pub fn Feed.bookmark_path(self) -> Path { "{@folder}/bookmark" }
+fn Feed.path(self) -> Text { "{@folder}/feed" }
+fn Feed.draft_path(self) -> Text { "{@folder}/feed.draft" }
+fn Feed.bookmark_path(self) -> Text { "{@folder}/bookmark" }
+
+pub fn Feed.damaged_bookmark(self, problem: Str) -> Damaged {
+  Damaged { file: @root.name_of(@bookmark_path()), problem }
+}
 
 // A decoder may have been killed before its bookmark's name was synced, so this syncs it.
 pub fn Feed.bookmark(self) -> Bookmark {
   claim if succeeds {
-    after frames.first_value<Bookmark>(_, _) returned _ { io.sync returned _ }
+    after frames.first_value<Bookmark>(_, _, _) returned _ { io.Folder.sync returned _ }
   }
 
-  bookmark = frames.first_value<Bookmark>(@bookmark_path(), @label)
-  io.sync(@folder)
+  bookmark = frames.first_value<Bookmark>(@root, @bookmark_path(), @label)
+  @root.sync(@folder)
   bookmark
 }
 
@@ -113,7 +117,7 @@ pub fn Feed.publish(
   }
 
   // The batch has these transactions, and goes just after all that's been published.
-  claim before io.open_appender(path, _, _, _) { path == @path() }
+  claim before io.Folder.open_appender(path: path) { path == @path() }
   claim before frames.append_in_turn(_, label, offset, body, _) {
     label == @label
       and offset == was.feed_size
@@ -151,14 +155,14 @@ fn Feed.append(self, was: Bookmark, batch: [u8]) -> Size {
     last Feed.read_head(_, file) returned found and identical(file, turn.file) and shift == found.1
   }
 
-  var turn = io.open_appender(@path())
+  var turn = @root.open_appender(@path())
   (head, shift) = @read_head(turn.file)
   if head.trimmed > was.transaction { fail @stale_bookmark() }
   frames.append_in_turn(edit turn, @label, was.feed_size, batch, shift)
 }
 
 fn Feed.stale_bookmark(self) -> Damaged {
-  Damaged { file: "{@bookmark_path()}", problem: "it's older than the feed's last trim" }
+  @damaged_bookmark("it's older than the feed's last trim")
 }
 
 // Sets the head's frame apart from a first batch's.
@@ -174,12 +178,12 @@ fn Feed.read_head(self, file: io.File) -> (Head, Int) {
 }
 
 fn Feed.save_bookmark(self, bookmark: Bookmark) {
-  claim if succeeds { io.save returned _ }
-  claim before io.save(path, data, is_durable) {
+  claim if succeeds { io.Folder.save returned _ }
+  claim before io.Folder.save(_, path, data, _, is_durable) {
     path == @bookmark_path() and data == frames.of_value(@label, 0, bookmark) and is_durable
   }
 
-  io.save(@bookmark_path(), frames.of_value(@label, 0, bookmark))
+  @root.save(@bookmark_path(), frames.of_value(@label, 0, bookmark))
 }
 
 // The feed as far as one bookmark. Its file stays open, so a later trim takes nothing from it.
@@ -204,7 +208,7 @@ pub fn Feed.open(self) -> Published {
 fn Feed.open_at(self, bookmark: Bookmark) -> Published {
   if bookmark.feed_size == 0 { return Published { bookmark, label: @label } }
 
-  file = io.open(@path())
+  file = @root.open(@path())
   (head, shift) = @read_head(file)
   Published { bookmark, head, label: @label, file, shift }
 }
@@ -374,7 +378,7 @@ fn Feed.rest_of_batch(self, batch: Batch, line: Size, end: Size) -> List<u8> {
 
 // Puts `front` in place of everything before the offset `end`.
 fn Feed.replace_front(self, published: Published, end: Size, front: [u8]) {
-  draft = io.create_new(@draft_path(), replacing: @path())
+  draft = @root.create_new(@draft_path(), replacing: @path())
   draft.add(front)
 
   // What's been published never changes, so the decoder can go on while that's copied.
@@ -387,17 +391,17 @@ fn Feed.replace_front(self, published: Published, end: Size, front: [u8]) {
   draft.sync()
 
   // The rest is copied whether or not it's published, since the decoder may be about to do that.
-  turn = io.open_appender(@path())
+  turn = @root.open_appender(@path())
   turn.file.read_with(at: Size(published_end - published.shift), chunk => draft.add(chunk))
   draft.close()
-  io.rename(@draft_path(), @path())
+  @root.rename(@draft_path(), @path())
 }
 
 // A trim that was killed may have left one.
 pub fn Feed.remove_draft(self) {
-  claim before io.remove(removed, _) { removed == @draft_path() }
+  claim before io.Folder.remove(_, removed, _) { removed == @draft_path() }
 
-  io.remove(@draft_path())
+  @root.remove(@draft_path())
 }
 
 type Kind = insert | update | delete

@@ -83,9 +83,9 @@ pub fn read_at(
 
 // Durably adds a frame at `offset`, in place of whatever a crash left there, and returns its end.
 // The file is locked meanwhile, so a reader that takes its lock never sees a write in progress.
-pub fn append(path: Path, label: u32, offset: Size, body: [u8]) -> Size {
+pub fn append(root: io.Folder, path: Str, label: u32, offset: Size, body: [u8]) -> Size {
   // It adds just this frame, to this file, at this offset.
-  claim before io.open_appender(opened, _, _, _) { opened == path }
+  claim before io.Folder.open_appender(path: opened) { opened == path }
   claim before io.Appender.add(log, data) {
     log.size == offset and data == encode(label, offset, body)
   }
@@ -99,7 +99,7 @@ pub fn append(path: Path, label: u32, offset: Size, body: [u8]) -> Size {
     after io.Appender.add(_, _) returned _ { io.Appender.sync returned _ }
   }
 
-  var log = io.open_appender(path)
+  var log = root.open_appender(path)
   append_in_turn(edit log, label, offset, body, 0)
 }
 
@@ -163,7 +163,7 @@ pub fn read_value<T: Bytes<Anywhere> + Owned>(
   value
 }
 
-pub fn first_value<T: Bytes<Anywhere> + Owned>(path: Path, label: u32) -> T {
+pub fn first_value<T: Bytes<Anywhere> + Owned>(root: io.Folder, path: Str, label: u32) -> T {
   var offset: Size = 0
-  read_value<T>(io.open(path), label, edit offset)
+  read_value<T>(root.open(path), label, edit offset)
 }

@@ -15,13 +15,14 @@ test "a frame that's cut short, or has any byte changed, is refused" {
 }
 
 test "appending replaces a torn end" with Fs, Disk, FileInfo, FileControl = FakeDisk.new() {
-  end = append("log", 7, 0, "one")
+  root = io.Folder.open_to_edit(".")
+  end = append(root, "log", 7, 0, "one")
   Fs.files["log"].extend("half of a long frame that was being written")
-  size = append("log", 7, end, "two")
+  size = append(root, "log", 7, end, "two")
   expect Fs.files["log"] == encode(7, 0, "one") + encode(7, end, "two")
   expect read_at(io.open("log"), size, 7, end) == "two".bytes
   expect read_at(io.open("log"), size, 7, end + 1) fails Damaged { .. }
-  expect append("log", 7, size + 1, "three") fails Damaged { .. }
+  expect append(root, "log", 7, size + 1, "three") fails Damaged { .. }
 }
 
 test "frames keep their offsets when the front of their file has gone"

@@ -32,7 +32,7 @@ pub fn table_as_of(layout: Layout, number: Size?) -> Snapshot {
 // Returns that table, and the feed that ends there. It doesn't wait for the decoder.
 pub fn decoded_table(layout: Layout) -> (Table, Published) {
   _hold = retention.hold_log(layout)
-  (saved, start) = snapshot.load(layout.decoder_pages(), layout.id, layout.page_size)
+  (saved, start) = snapshot.load(layout.root, layout.decoder_pages(), layout.id, layout.page_size)
   published = layout.feed().open()  // Opened second, so that it's never behind the page file.
 
   var images = saved
@@ -61,8 +61,5 @@ fn replay_between(layout: Layout, edit images: Images, start: Position, end: Pos
 }
 
 fn misfit(layout: Layout) -> Damaged {
-  Damaged {
-    file: "{layout.feed().bookmark_path()}",
-    problem: "it doesn't fit the decoder's page file, the log and the feed",
-  }
+  layout.feed().damaged_bookmark("it doesn't fit the decoder's page file, the log and the feed")
 }

@@ -18,7 +18,7 @@ fn label_in(layout: Layout) -> u32 { ~layout.id }
 pub type Note { file: io.File, label: u32 }
 
 pub fn open(layout: Layout) -> Note {
-  Note { file: io.open_to_write(layout.last_commit()), label: label_in(layout) }
+  Note { file: layout.root.open_to_write(layout.last_commit()), label: label_in(layout) }
 }
 
 pub fn Note.write(self, transaction: Size, end: Position) {
@@ -41,7 +41,9 @@ pub fn Note.sync(self) { @file.sync() }
 pub fn read(layout: Layout) -> Size { load(layout).transaction }
 
 fn load(layout: Layout) -> Reached {
-  file = io.open(layout.last_commit()) catch io.Error { reason: :missing, .. } { return Reached {} }
+  file = layout.root.open(layout.last_commit()) catch io.Error { reason: :missing, .. } {
+    return Reached {}
+  }
 
   // `io.read` would give up while a busy writer keeps changing the file.
   contents = file.read_exact(0, file.size()) else return Reached {}

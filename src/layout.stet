@@ -33,7 +33,10 @@ Settings is Bytes { is_saved = true }
 const settings_label: u32 = 0
 
 pub type Layout {
-  folder: Path,
+  path: Path,
+  pub readonly root: read io.Folder,  // which every other name here is below
+  pub readonly store_folder: Text,
+  pub readonly decoder_folder: Text,
   pub readonly id: u32,
   pub readonly page_size: PageSize,
   pub readonly log: PageLog,
@@ -41,6 +44,9 @@ pub type Layout {
 }
 
 pub data NotAStore {}
+
+// The store's path no longer leads to the folder that was opened.
+pub data Switched {}
 
 // The folder appears whole or not at all, and never replaces one that has anything in it.
 pub fn create(folder: Path, page_size: PageSize, segment_size: SegmentSize) {
@@ -63,28 +69,42 @@ pub fn create(folder: Path, page_size: PageSize, segment_size: SegmentSize) {
   })
 }
 
-pub fn open(folder: Path) -> Layout {
+// Opens the store once, so that a command stays with it wherever `path` leads later.
+pub fn with_open<E>(path: Path, use: fn(Layout) fails E) {
+  root = io.Folder.open_to_edit(path) catch io.Error { reason: :missing, .. } { fail NotAStore {} }
   settings = frames.first_value<Settings>(
-    "{folder}/settings",
+    root,
+    "settings",
     settings_label,
   ) catch io.Error { reason: :missing, .. } {
     fail NotAStore {}
   }
 
-  log = PageLog { folder: "{folder}/log", segment_size: settings.segment_size, id: settings.id }
-  Layout {
-    folder,
+  log_folder = real_name(root, path, "log")
+  use(Layout {
+    path,
+    root,
+    store_folder: real_name(root, path, "store"),
+    decoder_folder: real_name(root, path, "decoder"),
     id: settings.id,
     page_size: settings.page_size,
-    log,
+    log: PageLog { root, folder: log_folder, segment_size: settings.segment_size, id: settings.id },
     has_roster: settings.has_roster,
-  }
+  })
+}
+
+// An open folder follows no link, so one that leads elsewhere in the store is looked up by path.
+// Any other is left to fail the commands that need it.
+fn real_name(root: io.Folder, path: Path, name: Str) -> Text {
+  if root.stat(name)?.kind is not some(:link) { return name }
+  target = io.real_path("{path}/{name}") catch _ { return name }
+  target.strip_prefix("{io.real_path(path)}/") else name
 }
 
 // Makes sure that the settings on the disk say that there's a record of consumers. If they say so
 // already, whoever saved them may not have synced their name yet.
 pub fn Layout.note_roster(self) {
-  if @has_roster { return io.sync(@root_folder()) }
+  if @has_roster { return @root.sync() }
 
   settings = Settings {
     page_size: @page_size,
@@ -93,23 +113,29 @@ pub fn Layout.note_roster(self) {
     has_roster: true,
   }
 
-  io.save("{@folder}/settings", frames.of_value(settings_label, 0, settings))
+  @root.save("settings", frames.of_value(settings_label, 0, settings))
 }
 
 // Whether a file at `path` might be taken for one of the store's own.
 pub fn Layout.is_reserved(self, path: Path) -> Bool {
-  io.is_within(path, @log_folder())
-    or io.is_within(path, @store_folder())
-    or io.is_within(path, @decoder_folder())
+  ["log", "store", "decoder"].any(name => io.is_within(path, "{@path}/{name}/"))
 }
 
-pub fn Layout.feed(self) -> Feed { Feed { folder: "{@folder}/decoder", label: @id } }
-pub fn Layout.root_folder(self) -> Path { "{@folder}/" }
-pub fn Layout.log_folder(self) -> Path { "{@folder}/log/" }
-pub fn Layout.store_folder(self) -> Path { "{@folder}/store/" }
-pub fn Layout.store_pages(self) -> Path { "{@folder}/store/pages" }
-pub fn Layout.last_commit(self) -> Path { "{@folder}/store/last_commit" }
-pub fn Layout.decoder_folder(self) -> Path { "{@folder}/decoder/" }
-pub fn Layout.decoder_pages(self) -> Path { "{@folder}/decoder/pages" }
-pub fn Layout.roster_folder(self) -> Path { "{@folder}/decoder/consumers/" }
-pub fn Layout.roster(self) -> Path { "{@folder}/decoder/consumers/record" }
+pub fn Layout.check_in_place(self) {
+  is_in_place =
+    io.stat(@path) is some(now) and @root.stat() is some(opened) and now.is_same_file(opened)
+  if not is_in_place { fail Switched {} }
+}
+
+pub fn Layout.lock(self, folder: Str, wait: Duration = forever, shared: Bool = false) -> io.Lock {
+  @root.subfolder(folder).lock(wait, shared)
+}
+
+pub fn pages_in(folder: Str) -> Text { "{folder}/pages" }
+
+pub fn Layout.feed(self) -> Feed { Feed { root: @root, folder: @decoder_folder, label: @id } }
+pub fn Layout.store_pages(self) -> Text { pages_in(@store_folder) }
+pub fn Layout.last_commit(self) -> Text { "{@store_folder}/last_commit" }
+pub fn Layout.decoder_pages(self) -> Text { pages_in(@decoder_folder) }
+pub fn Layout.roster_folder(self) -> Text { "{@decoder_folder}/consumers" }
+pub fn Layout.roster(self) -> Text { "{@roster_folder()}/record" }

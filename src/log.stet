@@ -10,25 +10,25 @@ pub Position is Ordered
 // A segment ends with the record that takes it to this size or beyond.
 pub type SegmentSize = Size where it > 0
 
-pub data PageLog { folder: Path, segment_size: SegmentSize, id: u32 }
+pub data PageLog { root: read io.Folder, folder: Text, segment_size: SegmentSize, id: u32 }
 
 // A record, the bytes that it takes up, and where the next one goes.
 pub data Entry { record: Record, size: Int, next: Position }
 
-pub fn PageLog.path(self, segment: Size) -> Path { "{@folder}/{segment.zero_pad(10)}" }
+pub fn PageLog.path(self, segment: Size) -> Text { "{@folder}/{segment.zero_pad(10)}" }
 
 fn PageLog.label(self, segment: Size) -> u32 { @id ^ u32.wrap(segment) }
 
 // The numbers of the segments that are on the disk, in order.
 pub fn PageLog.segments(self) -> List<Size> {
-  io.list_names(@folder).filter_map(name => Size.of(try name.parse_digits(10))).sorted()
+  @root.list_names(@folder).filter_map(name => Size.of(try name.parse_digits(10))).sorted()
 }
 
 // A segment that comes back after a power cut does no harm, so this isn't synced.
 pub fn PageLog.remove(self, segment: Size) {
-  claim before io.remove(removed, _) { removed == @path(segment) }
+  claim before io.Folder.remove(_, removed, _) { removed == @path(segment) }
 
-  io.remove(@path(segment), durable: false)
+  @root.remove(@path(segment), durable: false)
 }
 
 fn PageLog.position(self, segment: Size, offset: Size) -> Position {
@@ -44,7 +44,7 @@ pub fn PageLog.append(self, at: Position, take record: Record) -> Entry {
   claim if succeeds { frames.append returned _ }
 
   // What's written reads back as this record, and goes where a reader will look for it.
-  claim before frames.append(path, label, offset, body) {
+  claim before frames.append(_, path, label, offset, body) {
     bytes.spells(body, old record)
       and path == @path(at.segment)
       and label == @label(at.segment)
@@ -53,24 +53,24 @@ pub fn PageLog.append(self, at: Position, take record: Record) -> Entry {
 
   claim if succeeds { result.record == old record and result.next > at }
 
-  end = frames.append(@path(at.segment), @label(at.segment), at.offset, bytes.encode(record))
+  end = frames.append(@root, @path(at.segment), @label(at.segment), at.offset, bytes.encode(record))
   Entry { record, size: end - at.offset, next: @position(at.segment, end) }
 }
 
 // Replaces the segment of the record that ends at `end` with a fresh copy, which is durable
 // whatever became of earlier syncs. Appends wait meanwhile, and then go to the copy.
 pub fn PageLog.save_again(self, end: Position) {
-  claim before io.save(path, contents, is_durable) {
+  claim before io.Folder.save(_, path, contents, _, is_durable) {
     is_durable
-      and io.open_appender(path: path) returned _
+      and io.Folder.open_appender(path: path) returned _
       and last io.File.read_all returned had
       and contents == had
   }
 
   path = @path(if end.offset > 0 { end.segment } else { end.segment - 1 })
-  if not io.exists(path) { return }  // It's been discarded, so both page files are past it.
-  turn = io.open_appender(path)
-  io.save(path, turn.file.read_all())
+  if not @root.exists(path) { return }  // It's been discarded, so both page files are past it.
+  turn = @root.open_appender(path)
+  @root.save(path, turn.file.read_all())
 }
 
 // Passes on the records from `from` to the end of the log, a segment at a time. They've all
@@ -107,7 +107,10 @@ pub fn PageLog.check_has_commit(self, end: Position, found: Size, committed: Siz
 }
 
 pub fn PageLog.damaged(self, at: Position, problem: Str) -> Damaged {
-  Damaged { file: "{@path(at.segment)}", problem: "the record at byte {at.offset} {problem}" }
+  Damaged {
+    file: @root.name_of(@path(at.segment)),
+    problem: "the record at byte {at.offset} {problem}",
+  }
 }
 
 fn PageLog.read_segment(self, from: Position) -> List<Entry> {
@@ -135,14 +138,16 @@ fn PageLog.read_segment(self, from: Position) -> List<Entry> {
 // synced. Nobody may act on it until it is, or a power cut could take back a commit that's in the
 // feed.
 fn PageLog.durable_bytes(self, from: Position) -> List<u8> {
-  claim if succeeds and not result.is_empty() { io.File.sync returned _ and io.sync returned _ }
+  claim if succeeds and not result.is_empty() {
+    io.File.sync returned _ and io.Folder.sync returned _
+  }
 
   // A writer whose sync fails takes its record back, so this waits for its turn to end, and keeps
   // the next one out. A lock lasts only as long as its handle, so it's on the one that's read.
   claim before io.File.size(measured) { holds_lock(measured) }
   claim before io.File.read_exact(source, _, _) { holds_lock(source) }
 
-  file = io.open(@path(from.segment)) catch io.Error { reason: :missing, .. } {
+  file = @root.open(@path(from.segment)) catch io.Error { reason: :missing, .. } {
     if from.offset > 0 { fail @damaged(from, "is in a segment that's missing") }
     return []
   }
@@ -153,7 +158,7 @@ fn PageLog.durable_bytes(self, from: Position) -> List<u8> {
   data = file.read_exact(from.offset, size - from.offset) else fail file.error(:changed)
   if not data.is_empty() {
     file.sync()
-    io.sync(@folder)
+    @root.sync(@folder)
   }
 
   data

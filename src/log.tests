@@ -7,9 +7,10 @@ with Fs, Disk, FileInfo, FileControl = FakeDisk.new()
 fn commit(transaction: Size) -> Record { Record { changes: [], outcome: :commit(transaction) } }
 
 // A log of this many commits, with three in each segment, and where it ends.
-fn written(count: Int) -> (PageLog, Position) {
+fn written(root: io.Folder, count: Int) -> (PageLog, Position) {
   io.make_folders("log")
   log = PageLog {
+    root,
     folder: "log",
     segment_size: 3 * (frames.header_size + bytes.encode(commit(1)).size),
     id: 7,
@@ -27,7 +28,8 @@ fn entries_from(log: PageLog, from: Position) -> List<Entry> {
 }
 
 test "the log reads back across segments, from any record" {
-  (log, end) = written(each(5, 6, 7))
+  root = io.Folder.open_to_edit(".")
+  (log, end) = written(root, each(5, 6, 7))
   all = entries_from(log, Position {})
   expect all.size >= 5 and all.last()?.next == end
   for index, entry in all {
@@ -37,7 +39,8 @@ test "the log reads back across segments, from any record" {
 }
 
 test "a torn last record is left out, and written over" {
-  (log, _) = written(5)
+  root = io.Folder.open_to_edit(".")
+  (log, _) = written(root, 5)
   size = Fs.files["log/0000000001"].size - each(1, 20)
   Fs.files["log/0000000001"].truncate(size)
   all = entries_from(log, Position {})
@@ -47,7 +50,8 @@ test "a torn last record is left out, and written over" {
 }
 
 test "damage before the last record isn't taken for the end of the log" {
-  (log, _) = written(8)
+  root = io.Folder.open_to_edit(".")
+  (log, _) = written(root, 8)
   match each(0..4) {
     0 => {
       at = each(0, 5, 13, 22)
@@ -62,14 +66,15 @@ test "damage before the last record isn't taken for the end of the log" {
 }
 
 test "a segment that no longer reaches a known position is reported" {
-  (log, end) = written(5)
+  root = io.Folder.open_to_edit(".")
+  (log, end) = written(root, 5)
   if each(true, false) { io.remove("log/0000000001") } else { _ = Fs.files["log/0000000001"].pop() }
   expect entries_from(log, end) fails Damaged { .. }
 }
 
 // Adds a record as `append` does, but slowly, and with a sync that fails and so takes it back.
 fn append_in_vain(log: PageLog, at: Position, record: Record) {
-  var turn = io.open_appender(log.path(at.segment))
+  var turn = log.root.open_appender(log.path(at.segment))
   turn.add(frames.encode(log.label(at.segment), at.offset, bytes.encode(record)))
   _ = tasks.sleep(1s)
   Fs.failing_syncs = 1
@@ -77,7 +82,8 @@ fn append_in_vain(log: PageLog, at: Position, record: Record) {
 }
 
 test "a reader never sees a record that its writer may still take back" {
-  (log, end) = written(1)
+  root = io.Folder.open_to_edit(".")
+  (log, end) = written(root, 1)
   (_, seen) = tasks.all(
     () => append_in_vain(log, end, commit(2)),
     () => {
@@ -92,7 +98,8 @@ test "a reader never sees a record that its writer may still take back" {
 const most_operations = 40
 
 test "nor does one that's held up at any step while the writer adds that record" {
-  (log, end) = written(1)
+  root = io.Folder.open_to_edit(".")
+  (log, end) = written(root, 1)
   operation = each(1..=most_operations)
   (exit_code, writer) = sim.pause_at_file_operation(
     operation,

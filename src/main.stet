@@ -11,7 +11,7 @@ import ./feed { BeyondFeed, Feed, NotYetDecoded, Published, Transaction, Trimmed
 import ./frames { Damaged }
 import ./history
 import ./last_commit
-import ./layout { Layout, NotAStore }
+import ./layout { Layout, NotAStore, Switched, with_open }
 import ./log { PageLog, SegmentSize }
 import ./mark { Mark }
 import ./mirror { InsideStore, NotACopy, WrongRows }
@@ -30,18 +30,19 @@ const poll_interval = 100ms
 // These are the only ways in which any file is changed.
 claim never uses files except [
   files.read,
-  io.lock,
+  io.Folder.open_to_edit,
+  io.Folder.lock,
   io.File.lock,
-  io.sync,
-  io.sync_parent,
+  io.Folder.sync,
   io.File.sync,
   layout.create,
   frames.append,
   frames.append_in_turn,
-  io.save,
-  io.make_folders,
-  io.remove,
-  io.open_appender,
+  io.Folder.save,
+  io.Folder.make_folders,
+  io.Folder.remove,
+  io.Folder.open_appender,
+  mirror.save_copy,
   Feed.replace_front,
   snapshot.save,
   last_commit.open,
@@ -49,23 +50,46 @@ claim never uses files except [
 ]
 
 // A path may lead to another store at any moment. So once a store has been opened, its files are
-// only reached through that open folder.
+// only reached through that open folder. `mirror`'s copy has a path of its own.
 claim never uses files except [
   layout.create,
-  layout.open,
+  layout.with_open,
   Layout.is_reserved,
-  io.Folder.stat, io.Folder.exists, io.Folder.list_names, io.Folder.subfolder, io.Folder.lock,
-  io.Folder.open, io.Folder.open_to_write, io.Folder.open_appender, io.Folder.create_new,
-  io.Folder.save, io.Folder.save_with, io.Folder.make_folders, io.Folder.rename, io.Folder.remove,
+  Layout.check_in_place,
+  mirror.read_copy,
+  mirror.save_copy,
+  io.Folder.stat,
+  io.Folder.exists,
+  io.Folder.list_names,
+  io.Folder.subfolder,
+  io.Folder.lock,
+  io.Folder.open,
+  io.Folder.open_to_write,
+  io.Folder.open_appender,
+  io.Folder.create_new,
+  io.Folder.save,
+  io.Folder.save_with,
+  io.Folder.make_folders,
+  io.Folder.rename,
+  io.Folder.remove,
   io.Folder.sync,
-  io.File.size, io.File.read_exact, io.File.read_all, io.File.read_with, io.File.lock, io.File.add,
-  io.File.write_at, io.File.sync, io.File.close,
-  io.Appender.add, io.Appender.cut_to, io.Appender.sync,
+  io.File.size,
+  io.File.read_exact,
+  io.File.read_all,
+  io.File.read_with,
+  io.File.lock,
+  io.File.add,
+  io.File.write_at,
+  io.File.sync,
+  io.File.close,
+  io.Appender.add,
+  io.Appender.cut_to,
+  io.Appender.sync,
   io.Reader.read_until,
 ]
 
 // Log is only ever removed by the function that's proved to keep what's needed.
-claim never uses io.remove except [PageLog.remove, Feed.remove_draft]
+claim never uses io.Folder.remove except [PageLog.remove, Feed.remove_draft]
 claim never uses PageLog.remove except [retention.discard_old_log]
 
 // The page files say what that is, and each is only saved by its owner.
@@ -83,14 +107,14 @@ claim never uses PageLog.append except [store.Store.write_record]
 claim never uses store.Store.commit except [script.run_line]
 claim never uses script.report_commit except [script.run_line]
 
-claim never uses io.save except [
+claim never uses io.Folder.save except [
   Feed.save_bookmark,
   PageLog.save_again,
-  mirror.update,
   roster.save,
   Layout.note_roster,
 ]
 
+claim never uses mirror.save_copy except [mirror.update]
 claim never uses Feed.save_bookmark except [Feed.publish]
 claim never uses Feed.publish except [decoder.Decoder.decode]
 
@@ -151,27 +175,29 @@ data NoSuchRow {}
 fn perform(command: Command) {
   match command {
     :init(folder, sizes) => layout.create(folder.path(), sizes.page_size, sizes.segment_size)
-    :run(folder) => run(layout.open(folder.path()))
-    :get(folder, key) => print_value(layout.open(folder.path()), key)
-    :scan(folder) => print_table(layout.open(folder.path()))
-    :decode(folder, options) => decode(layout.open(folder.path()), options.follow)
-    :feed(folder, resume) => print_feed(layout.open(folder.path()), resume)
-    :snapshot(folder, options) => print_snapshot(layout.open(folder.path()), options.as_of)
-    :mirror(folder, file, options) => {
-      through = mirror.update(layout.open(folder.path()), file.path(), options.ack)
+    :run(folder) => with_open(folder.path(), files => run(files))
+    :get(folder, key) => with_open(folder.path(), files => print_value(files, key))
+    :scan(folder) => with_open(folder.path(), files => print_table(files))
+    :decode(folder, options) => with_open(folder.path(), files => decode(files, options.follow))
+    :feed(folder, resume) => with_open(folder.path(), files => print_feed(files, resume))
+    :snapshot(folder, options) =>
+      with_open(folder.path(), files => print_snapshot(files, options.as_of))
+    :mirror(folder, file, options) => with_open(folder.path(), files => {
+      through = mirror.update(files, file.path(), options.ack)
       io.write_stdout("copied through {through}\n")
-    }
-    :ack(folder, name, number, mark) => {
-      roster.acknowledge(layout.open(folder.path()), name, number, mark)
+    })
+    :ack(folder, name, number, mark) => with_open(folder.path(), files => {
+      roster.acknowledge(files, name, number, mark)
       io.write_stdout("{name} at {number}\n")
-    }
-    :forget(folder, name) => {
-      roster.forget(layout.open(folder.path()), name)
+    })
+    :forget(folder, name) => with_open(folder.path(), files => {
+      roster.forget(files, name)
       io.write_stdout("forgot {name}\n")
-    }
-    :consumers(folder) => print_consumers(layout.open(folder.path()))
-    :trim(folder, number) => print_trim(trim.through(layout.open(folder.path()), number))
-    :status(folder) => print_status(layout.open(folder.path()))
+    })
+    :consumers(folder) => with_open(folder.path(), files => print_consumers(files))
+    :trim(folder, number) =>
+      with_open(folder.path(), files => print_trim(trim.through(files, number)))
+    :status(folder) => with_open(folder.path(), files => print_status(files))
   }
 }
 
@@ -343,6 +369,7 @@ pub fn main() -> u8 {
       Mismatch(row) => report(1, "the copy's row {row.key} isn't what the feed says it was")
       WrongRows(_) => report(1, "the copy's rows aren't this table's, so remove it to start afresh")
       NotAStore(_) => report(3, "that folder isn't a store, which `rowfeed init` makes")
+      Switched(_) => report(3, "the store was moved or switched meanwhile, so no copy was saved")
       error.Error(reason) => report(3, "the store can't be made: {reason}")
       io.Error(reason) => report(3, "{reason}")
       Damaged(damage) => report(4, "{damage.file}: {damage.problem}")

@@ -42,9 +42,24 @@ fn PlainCopy.text(self) -> Text {
   text
 }
 
+// The copy's path may go through the store's, and so lead into another store once that's switched.
+fn read_copy(layout: Layout, path: Path) -> List<u8>? {
+  contents: List<u8>? = io.read(path) catch io.Error { reason: :missing, .. } { none }
+  layout.check_in_place()
+  contents
+}
+
+// A save has settled on its folder by the time that it asks for the contents.
+fn save_copy(layout: Layout, path: Path, contents: Str) {
+  io.save_with(path, add => {
+    layout.check_in_place()
+    add(contents)
+  })
+}
+
 // Returns the copy, and the feed to bring it up to date from.
 fn load(layout: Layout, path: Path) -> (PlainCopy, Published) {
-  contents = io.read(path) catch io.Error { reason: :missing, .. } { return begin(layout) }
+  contents = read_copy(layout, path) else return begin(layout)
   plain = parse(contents) else fail NotACopy {}
   (plain, layout.feed().open())
 }
@@ -63,12 +78,12 @@ fn begin(layout: Layout) -> (PlainCopy, Published) {
 pub fn update(layout: Layout, path: Path, consumer: Name?) -> Size {
   // Nothing is acknowledged until the copy is safely saved.
   claim before roster.acknowledge(_, _, _, _) {
-    last io.save(saved, _, is_durable) returned _ and saved == path and is_durable
+    last io.save_with(saved, is_durable, _) returned _ and saved == path and is_durable
   }
 
   if layout.is_reserved(path) { fail InsideStore {} }
 
-  _lock = io.lock(layout.root_folder())  // Or a slow run could save over a newer copy.
+  _lock = layout.root.lock()  // Or a slow run could save over a newer copy.
   (found, published) = load(layout, path)
   var plain = found
   published.read(copy plain.through, transaction => {
@@ -78,7 +93,7 @@ pub fn update(layout: Layout, path: Path, consumer: Name?) -> Size {
 
   digest = change.digest(plain.rows)
   if digest != published.digest() { fail WrongRows {} }
-  io.save(path, plain.text())
+  save_copy(layout, path, plain.text())
   if consumer is some(name) {
     roster.acknowledge(layout, name, plain.through, Mark { digest })
   }

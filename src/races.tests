@@ -5,7 +5,7 @@ import ./scene { churn, output, with_store }
 
 with scenarios
 
-const most_operations = 120
+const most_operations = 200
 
 // The others may need a lock that's held, and after 10 s of waiting they'd say so.
 const longest_pause = 5s

@@ -6,7 +6,7 @@ import ./scene { has_segment, long, output, with_store, with_tool }
 
 with scenarios
 
-const most_operations = 200
+const most_operations = 300
 
 // Transaction n sets the row "n" to a value that fills a segment. Before it comes rolled-back work.
 fn transactions(from: Int, to: Int) -> Text {

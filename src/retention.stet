@@ -2,42 +2,39 @@
 // their own page file, so a segment can go only once both files on disk are past it.
 import io
 import ./frames
-import ./layout { Layout }
+import ./layout { Layout, pages_in }
 import ./log { PageLog, Position }
 import ./snapshot
 
 // Where replay from a page file would begin. Whoever saved it may not have synced its name yet, and
 // a power cut would then bring back the older file, so this syncs it after reading.
-fn durable_start(pages: Path, id: u32) -> Position {
+fn durable_start(layout: Layout, folder: Str) -> Position {
   claim if succeeds {
-    after frames.first_value<snapshot.Header>(_, _) returned _ { io.sync_parent returned _ }
+    after frames.first_value<snapshot.Header>(_, _, _) returned _ { io.Folder.sync returned _ }
   }
 
   claim if succeeds {
-    last frames.first_value<snapshot.Header>(pages, id) returned found and result == found.position
+    last frames.first_value<snapshot.Header>(_, pages_in(folder), layout.id) returned found
+      and result == found.position
   }
 
-  claim before io.sync_parent(synced) { synced == pages }
+  claim before io.Folder.sync(_, synced) { synced == folder }
 
-  header = frames.first_value<snapshot.Header>(pages, id)
-  io.sync_parent(pages)
+  header = frames.first_value<snapshot.Header>(layout.root, pages_in(folder), layout.id)
+  layout.root.sync(folder)
   header.position
 }
 
 fn store_start(layout: Layout) -> Position {
-  claim if succeeds {
-    durable_start(layout.store_pages(), layout.id) returned result
-  }
+  claim if succeeds { durable_start(layout, layout.store_folder) returned result }
 
-  durable_start(layout.store_pages(), layout.id)
+  durable_start(layout, layout.store_folder)
 }
 
 fn decoder_start(layout: Layout) -> Position {
-  claim if succeeds {
-    durable_start(layout.decoder_pages(), layout.id) returned result
-  }
+  claim if succeeds { durable_start(layout, layout.decoder_folder) returned result }
 
-  durable_start(layout.decoder_pages(), layout.id)
+  durable_start(layout, layout.decoder_folder)
 }
 
 // If a reader is loading the table, this leaves the log for next time rather than wait.
@@ -50,7 +47,7 @@ pub fn discard_old_log(layout: Layout) {
     last store_start returned start and segment < start.segment
   }
 
-  _lock = io.lock(layout.log_folder(), wait: 0s) catch io.Error { reason: :busy, .. } { return }
+  _lock = layout.lock(layout.log.folder, wait: 0s) catch io.Error { reason: :busy, .. } { return }
   first_needed = min(store_start(layout).segment, decoder_start(layout).segment)
   for segment in layout.log.segments() {
     if segment < first_needed { layout.log.remove(segment) }
@@ -58,4 +55,4 @@ pub fn discard_old_log(layout: Layout) {
 }
 
 // Nothing is discarded until the result is dropped. It's for readers, who have no page file.
-pub fn hold_log(layout: Layout) -> io.Lock { io.lock(layout.log_folder(), shared: true) }
+pub fn hold_log(layout: Layout) -> io.Lock { layout.lock(layout.log.folder, shared: true) }

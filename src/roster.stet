@@ -44,14 +44,16 @@ pub fn empty_record(id: u32) -> List<u8> { frames.of_value(label_for(id), 0, Rec
 pub fn read(layout: Layout) -> Consumers {
   // A record that's lost or damaged is never taken for an empty one.
   claim if succeeds and layout.has_roster {
-    last frames.first_value<Record>(layout.roster(), _) returned found and result == found.consumers
+    last frames.first_value<Record>(_, layout.roster(), _) returned found
+      and result == found.consumers
   }
 
   claim if succeeds {
-    after frames.first_value<Record>(_, _) returned _ { io.sync returned _ }
+    after frames.first_value<Record>(_, _, _) returned _ { io.Folder.sync returned _ }
   }
 
   record = frames.first_value<Record>(
+    layout.root,
     layout.roster(),
     label_for(layout.id),
   ) catch io.Error { reason: :missing, .. } {
@@ -59,37 +61,40 @@ pub fn read(layout: Layout) -> Consumers {
     return Consumers()
   }
 
-  io.sync(layout.roster_folder())
+  layout.root.sync(layout.roster_folder())
   record.consumers
 }
 
 fn save(layout: Layout, consumers: Consumers) {
-  claim if succeeds { io.save returned _ }
-  claim before io.save(path, data, is_durable) {
+  claim if succeeds { io.Folder.save returned _ }
+  claim before io.Folder.save(_, path, data, _, is_durable) {
     path == layout.roster()
       and data == frames.of_value(label_for(layout.id), 0, Record { consumers })
       and is_durable
   }
 
-  io.save(layout.roster(), frames.of_value(label_for(layout.id), 0, Record { consumers }))
+  layout.root.save(layout.roster(), frames.of_value(label_for(layout.id), 0, Record { consumers }))
 }
 
 fn lost(layout: Layout) -> Damaged {
-  Damaged { file: "{layout.roster()}", problem: "the record of consumers is missing" }
+  Damaged {
+    file: layout.root.name_of(layout.roster()),
+    problem: "the record of consumers is missing",
+  }
 }
 
 // Nobody else changes the record, or trims, until this is dropped.
 pub type Turn { pub readonly consumers: Consumers, lock: io.Lock }
 
 pub fn take_turn(layout: Layout) -> Turn {
-  claim before read(_) { io.lock returned _ }
+  claim before read(_) { io.Folder.lock returned _ }
   claim before save(_, saved) { last read returned found and identical(saved, found) }
   claim if succeeds {
     last read returned found and identical(result.consumers, found)
   }
 
-  if not layout.has_roster { io.make_folders(layout.roster_folder()) }
-  lock = io.lock(layout.roster_folder()) catch io.Error { reason: :missing, .. } {
+  if not layout.has_roster { layout.root.make_folders(layout.roster_folder()) }
+  lock = layout.lock(layout.roster_folder()) catch io.Error { reason: :missing, .. } {
     fail lost(layout)
   }
 

@@ -17,7 +17,7 @@ pub data Header {
 
 pub Header is Bytes { is_saved = true }
 
-pub fn save(path: Path, id: u32, images: Images, position: Position) {
+pub fn save(root: io.Folder, path: Str, id: u32, images: Images, position: Position) {
   claim before frames.of_value<Header>(_, _, saved) {
     saved.position == position and saved.transaction == images.transaction
   }
@@ -29,7 +29,7 @@ pub fn save(path: Path, id: u32, images: Images, position: Position) {
     page_label: crc.crc32c(id, bytes.encode(Header { position })),
   }
 
-  io.save_with(path, add => {
+  root.save_with(path, add => {
     first = frames.of_value(id, 0, header)
     add(first)
     var offset = first.size
@@ -40,8 +40,8 @@ pub fn save(path: Path, id: u32, images: Images, position: Position) {
   })
 }
 
-pub fn load(path: Path, id: u32, page_size: PageSize) -> (Images, Position) {
-  file = io.open(path)
+pub fn load(root: io.Folder, path: Str, id: u32, page_size: PageSize) -> (Images, Position) {
+  file = root.open(path)
   file_size = file.size()
   var offset: Size = 0, pages = List<List<u8>>()
   header = frames.read_value<Header>(file, id, edit offset)

@@ -33,7 +33,7 @@ fn recover(layout: Layout) -> (Images, Progress) {
   decoded = layout.feed().bookmark().position
   committed = last_commit.read(layout)
 
-  (saved, position) = snapshot.load(layout.store_pages(), layout.id, layout.page_size)
+  (saved, position) = snapshot.load(layout.root, layout.store_pages(), layout.id, layout.page_size)
   var images = saved, progress = Progress(position)
   layout.log.read(
     position,
@@ -64,7 +64,7 @@ pub fn open(layout: Layout) -> Store {
     last recover returned found and last_commit.secure_log(end: found.1.next) returned _
   }
 
-  lock = io.lock(layout.store_folder())
+  lock = layout.lock(layout.store_folder)
   (images, progress) = recover(layout)
   last_commit.secure_log(layout, progress.next)
   note = last_commit.open(layout)
@@ -129,10 +129,10 @@ pub fn Store.rollback(edit self) {
 }
 
 pub fn Store.checkpoint_if_due(edit self) {
-  claim before snapshot.save(path, _, _, _) { path == (old @layout).store_pages() }
+  claim before snapshot.save(_, path, _, _, _) { path == (old @layout).store_pages() }
 
   if not @progress.is_checkpoint_due(@layout.log, @heap.images) { return }
-  @progress.checkpoint(@layout.store_pages(), @layout.id, @heap.images)
+  @progress.checkpoint(@layout.root, @layout.store_pages(), @layout.id, @heap.images)
   retention.discard_old_log(@layout)
 }
 

@@ -129,3 +129,36 @@ test "wherever a switch comes, a command does just what it would have, or stops 
     }
   })
 }
+
+test "a writer and a following decoder exit 3 if their store is removed to make way for another" {
+  with_two_stores(:rename, each(Other.all), () => {
+    other = files_in("b")
+    writer = start_command("run current")
+    follower = start_command("decode current --follow")
+    writer.type_text("put k 3\n")
+    expect becomes_true(1s, () => follower.stdout().ends_with("decoded through 4\n"))
+
+    Switch.rename.perform()
+    main_host().run_function(() => io.remove_tree("a"))
+    writer.type_text("put k 4\n")
+    expect writer.wait_for_exit(1s) == 3 and follower.wait_for_exit(1s) == 3
+    expect writer.stdout() == "committed 4\n" and files_in("current") == other
+  })
+}
+
+test "a store's folders may be links to other places in it" {
+  with_store(() => {
+    main_host().run_function(() => io.make_folders("db/disk"))
+    rename("db/log", "db/disk/log")
+    link("disk/log", "db/log")
+    rename("db/store", "db/pages")
+    link("pages", "db/store")
+    rename("db/decoder", "db/disk/feed")
+    link("/here/db/disk/feed", "db/decoder")
+
+    _ = output("run db", churn(0, 4))
+    expect output("decode db") == "decoded through 4\n"
+    expect output("mirror db copy --ack m") == "copied through 4\n"
+    expect output("trim db 4") == "trimmed through 4\n"
+  })
+}
