@@ -1,5 +1,6 @@
 #!/usr/bin/env python3
 """Runs README.md's recipes for consumers, just as they're written there."""
+import itertools
 import os
 import pathlib
 import subprocess
@@ -27,6 +28,37 @@ NOBODY = "trimmed through 0\n"
 rowfeed("init", "fund")
 rowfeed("run", "fund", script="".join(f"put m{number} x\n" for number in range(1000)))
 rowfeed("decode", "fund")
+
+# The call numbered $broken prints only the first half of its answer, and fails.
+FAULTY = """
+rowfeed() {
+  echo rowfeed >> steps
+  [ "$(grep -c rowfeed steps)" -eq "$broken" ] || { "$PROGRAM" "$@"; return; }
+  [ "$1" = ack ] || "$PROGRAM" "$@" > answer
+  head -c "$(($(wc -c < answer) / 2))" answer
+  echo failed >> steps
+  return 3
+}
+load() { echo load >> steps; }
+"""
+
+# Whichever call of any recipe fails, nothing comes after it, and the recipe fails too.
+section = README.split("\n## Consuming the feed\n")[1].split("\n## ")[0]
+recipes = [block.split("```")[0] for block in section.split("```sh\n")[1:]]
+assert len(recipes) >= 2
+for commands in recipes:
+    for broken in itertools.count(1):
+        for name in ["steps", "answer"]:
+            pathlib.Path(name).write_text("")
+        code = paste(commands, f"broken={broken}{FAULTY}")
+        steps = pathlib.Path("steps").read_text().split()
+        if "failed" not in steps:
+            assert code == 0 and broken > 1, commands
+            break
+        assert code == 3 and steps[-1] == "failed", (steps, commands)
+
+rowfeed("forget", "fund", "payroll")
+os.remove("start.txt")
 
 # A limit on file size stands in for a full disk.
 code = paste(START, f"{REAL}; ulimit -f 4")
