@@ -72,9 +72,16 @@ a name of its own. That's 1 to 64 ASCII letters, digits, `-` or `_`, beginning w
 `ack` is refused as "trimmed", a trim got in between, so take another snapshot.
 
 ```sh
-rowfeed snapshot fund > start.txt
-head -n 1 start.txt | { read -r _ number _ mark; rowfeed ack fund payroll "$number" "$mark"; }
+(
+  rowfeed snapshot fund > start.part &&
+    mv start.part start.txt &&
+    read -r _ number _ mark < start.txt &&
+    rowfeed ack fund payroll "$number" "$mark"
+)
 ```
+
+Load `start.txt` only if that succeeds. A snapshot that was cut short, as by a full disk, looks like a
+whole one and has a mark that's accepted, so only its exit code can tell you.
 
 **To go on,** resume with `feed STORE --after N --mark M`, and save each line's `transaction` and
 `mark` together with what you did with it. Ignore a last line that has no newline.
@@ -268,6 +275,7 @@ restarts, crashes and other processes is only tested.
   them, and trims are killed for real beside a writer and a decoder.
 - A command whose store is switched for another, at each of its file operations, leaves the other one
   alone. It does just what it would have done, or nothing.
+- This page's recipes for consumers stop and fail, whichever of their calls of `rowfeed` fails.
 - A store that the first build wrote still works, and can be trimmed.
 
 ## What's checked at run time
