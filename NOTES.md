@@ -62,7 +62,8 @@
 - A mistake stops a script. Earlier commits stay, and an open transaction is never committed. The
   same goes for input that ends inside a transaction, which is also what's reported if it's cut there
   partway through a `put`, `delete` or `move`.
-- A second writer, decoder or mirror waits for the first. Readers don't wait for them to finish.
+- A second writer, decoder or mirror waits for the first. Readers don't wait for them to finish,
+  and however many readers there are, a commit only waits for those that are already reading.
 - `trim`, `ack` and `forget` take turns with each other, so an `ack` may wait for a long `trim`.
 - If the record of consumers is damaged or lost, `ack`, `forget` and `consumers` exit 4 as `trim`
   does, until the store is restored. There's no way to start the record afresh.

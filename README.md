@@ -157,6 +157,8 @@ running goes on with the store that it began with, or exits with 3. So restart `
 - **The last commit** (`last_commit`) is also noted outside the log, so that a log that has lost its
   end is reported, and isn't taken for one that a crash tore. If the log goes beyond that note, its
   last segment is saved again before anything is built on it, in case a sync of it failed.
+- **Readers** take no lock on log that the note covers. For the rest they do, but a writer that has to
+  wait for them keeps new ones out meanwhile.
 - **Log is discarded** (`retention`) once the store's and the decoder's page files are both past it.
 - **A trim** (`trim`) copies the lines that it keeps to a new file, and renames that over the feed. A
   reader keeps the file that it opened, and the decoder only waits for the last of the copying. Trims
@@ -186,8 +188,8 @@ restarts, crashes and other processes is only tested.
 - The store only commits at `commit`, or after a statement that's outside a transaction. Reading the
   statements, and remembering from line to line that a transaction is open, are only tested.
 - A line with no newline never puts, deletes or moves a row. Finding the newline is only tested.
-- A reader holds a segment's lock while it reads that part of the log. That the lock keeps a writer
-  out is only tested.
+- A reader only reads log that the writer has noted as synced, or else it holds that segment's lock
+  while it reads, and syncs what it found. That the lock keeps a writer out is only tested.
 - Before a writer starts, or the bookmark moves, it's checked that the log was noted as synced that
   far, or else a segment is asked to be saved again. That the right one is then saved is only tested.
 
@@ -266,6 +268,8 @@ restarts, crashes and other processes is only tested.
 - The locks. A writer, a decoder, a mirror and a reader are each held up at every file operation
   while others overtake them, and a reader is held up at each while a writer adds a record whose
   sync then fails.
+- A crowd of readers doesn't hold up a writer, a decoder or a trim, even after a crash, and a busy
+  writer doesn't hold up a reader.
 - A changed byte, a cut file or a lost segment is either reported or makes no difference, whether or
   not the log has been decoded. So is a file from another store, or a page from an earlier save.
   NOTES.md has the cases that aren't covered.

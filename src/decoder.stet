@@ -56,8 +56,8 @@ pub fn Decoder.catch_up(edit self) {
     last last_commit.read returned noted and @bookmark.transaction >= noted
   }
 
-  committed = last_commit.read(@layout)  // Read first, as the log may grow meanwhile.
   log = copy @layout.log
+  committed = last_commit.read(log)  // Read first, as the log may grow meanwhile.
   log.read(copy @progress.next, entries => {
     var done = 0
     while done < entries.size { done += @decode(entries[done..]) }
@@ -137,7 +137,7 @@ fn Decoder.decode(edit self, entries: [Entry]) -> Int {
       fail @layout.log.damaged(@bookmark.position, "follows fewer commits than have been decoded")
     }
 
-    last_commit.secure_log(@layout, @progress.settled)
+    last_commit.secure_log(@layout.log, @progress.settled)
     @bookmark = @layout.feed().publish(@bookmark, found, @progress.settled, @images.transaction)
   } else if @images.transaction > @bookmark.transaction {
     fail @layout.log.damaged(@bookmark.position, "follows more commits than have been decoded")

@@ -118,7 +118,7 @@ pub fn Feed.publish(
 
   // The batch has these transactions, and goes just after all that's been published.
   claim before io.Folder.open_appender(path: path) { path == @path() }
-  claim before frames.append_in_turn(_, label, offset, body, _) {
+  claim before frames.append(_, label, offset, body, _) {
     label == @label
       and offset == was.feed_size
       and bytes.spells(body, Batch { previous: was.last_batch, transactions: old transactions })
@@ -129,7 +129,7 @@ pub fn Feed.publish(
     if (old transactions).is_empty() {
       saved.feed_size == was.feed_size and saved.last_batch == was.last_batch
     } else {
-      last frames.append_in_turn(offset: was.feed_size) returned end
+      last frames.append(offset: was.feed_size) returned end
         and saved.feed_size == end
         and saved.last_batch == was.feed_size
     }
@@ -151,14 +151,14 @@ pub fn Feed.publish(
 
 // The head is read in the turn, since until then a trim may replace the file.
 fn Feed.append(self, was: Bookmark, batch: [u8]) -> Size {
-  claim before frames.append_in_turn(turn, _, _, _, shift) {
+  claim before frames.append(turn, _, _, _, shift) {
     last Feed.read_head(_, file) returned found and identical(file, turn.file) and shift == found.1
   }
 
   var turn = @root.open_appender(@path())
   (head, shift) = @read_head(turn.file)
   if head.trimmed > was.transaction { fail @stale_bookmark() }
-  frames.append_in_turn(edit turn, @label, was.feed_size, batch, shift)
+  frames.append(edit turn, @label, was.feed_size, batch, shift)
 }
 
 fn Feed.stale_bookmark(self) -> Damaged {

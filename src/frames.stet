@@ -82,35 +82,8 @@ pub fn read_at(
 }
 
 // Durably adds a frame at `offset`, in place of whatever a crash left there, and returns its end.
-// The file is locked meanwhile, so a reader that takes its lock never sees a write in progress.
-pub fn append(root: io.Folder, path: Str, label: u32, offset: Size, body: [u8]) -> Size {
-  // It adds just this frame, to this file, at this offset.
-  claim before io.Folder.open_appender(path: opened) { opened == path }
-  claim before io.Appender.add(log, data) {
-    log.size == offset and data == encode(label, offset, body)
-  }
-
-  claim before io.Appender.cut_to(_, size) { size == offset }
-  claim if succeeds {
-    io.Appender.add returned _ and result == offset + header_size + body.size
-  }
-
-  claim if succeeds {
-    after io.Appender.add(_, _) returned _ { io.Appender.sync returned _ }
-  }
-
-  var log = root.open_appender(path)
-  append_in_turn(edit log, label, offset, body, 0)
-}
-
-// The same, for a caller who had to look at the locked file first.
-pub fn append_in_turn(
-  edit log: io.Appender,
-  label: u32,
-  offset: Size,
-  body: [u8],
-  shift: Int,
-) -> Size {
+pub fn append(edit log: io.Appender, label: u32, offset: Size, body: [u8], shift: Int) -> Size {
+  // It adds just this frame, at this offset.
   claim before io.Appender.add(turn, data) {
     turn.size == offset - shift and data == encode(label, offset, body)
   }

@@ -14,22 +14,26 @@ test "a frame that's cut short, or has any byte changed, is refused" {
   expect parse(7, 100, frame) is none
 }
 
+fn append_to_log(offset: Size, body: [u8]) -> Size {
+  var log = io.open_appender("log")
+  append(edit log, 7, offset, body, 0)
+}
+
 test "appending replaces a torn end" with Fs, Disk, FileInfo, FileControl = FakeDisk.new() {
-  root = io.Folder.open_to_edit(".")
-  end = append(root, "log", 7, 0, "one")
+  end = append_to_log(0, "one")
   Fs.files["log"].extend("half of a long frame that was being written")
-  size = append(root, "log", 7, end, "two")
+  size = append_to_log(end, "two")
   expect Fs.files["log"] == encode(7, 0, "one") + encode(7, end, "two")
   expect read_at(io.open("log"), size, 7, end) == "two".bytes
   expect read_at(io.open("log"), size, 7, end + 1) fails Damaged { .. }
-  expect append(root, "log", 7, size + 1, "three") fails Damaged { .. }
+  expect append_to_log(size + 1, "three") fails Damaged { .. }
 }
 
 test "frames keep their offsets when the front of their file has gone"
     with Fs, Disk, FileInfo, FileControl = FakeDisk.new() {
   Fs.files["log"] = encode(7, 500, "one") + copy "torn".bytes
   var log = io.open_appender("log")
-  expect append_in_turn(edit log, 7, 523, "two", 500) == 546
+  expect append(edit log, 7, 523, "two", 500) == 546
   expect read_at(log.file, log.size, 7, 500, 500) == "one".bytes
   expect read_at(log.file, log.size, 7, 523, 500) == "two".bytes
   expect find_at(log.file, log.size, 7, 23) is none

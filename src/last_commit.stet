@@ -6,19 +6,18 @@
 // So a power cut can tear it, and a note that can't be read just vouches for nothing.
 import io
 import ./frames
-import ./layout { Layout }
 import ./log { PageLog, Position }
 
 // The last commit, and the end of the last record that its own writer saw synced.
 data Reached { transaction: Size = 0, end: Position = Position {} }
 
 // Sets its frame apart from those of the other small files, whose freed blocks it may be given.
-fn label_in(layout: Layout) -> u32 { ~layout.id }
+fn label_in(log: PageLog) -> u32 { ~log.id }
 
 pub type Note { file: io.File, label: u32 }
 
-pub fn open(layout: Layout) -> Note {
-  Note { file: layout.root.open_to_write(layout.last_commit()), label: label_in(layout) }
+pub fn open(log: PageLog) -> Note {
+  Note { file: log.root.open_to_write(log.note), label: label_in(log) }
 }
 
 pub fn Note.write(self, transaction: Size, end: Position) {
@@ -38,16 +37,17 @@ pub fn Note.write(self, transaction: Size, end: Position) {
 pub fn Note.sync(self) { @file.sync() }
 
 // A commit that the log has to reach, if it's read after this.
-pub fn read(layout: Layout) -> Size { load(layout).transaction }
+pub fn read(log: PageLog) -> Size { load(log).transaction }
 
-fn load(layout: Layout) -> Reached {
-  file = layout.root.open(layout.last_commit()) catch io.Error { reason: :missing, .. } {
-    return Reached {}
-  }
+// The log is on the disk up to here, and no writer will take any of that back.
+pub fn synced_end(log: PageLog) -> Position { load(log).end }
+
+fn load(log: PageLog) -> Reached {
+  file = log.root.open(log.note) catch io.Error { reason: :missing, .. } { return Reached {} }
 
   // `io.read` would give up while a busy writer keeps changing the file.
   contents = file.read_exact(0, file.size()) else return Reached {}
-  parse(label_in(layout), contents) else Reached {}
+  parse(label_in(log), contents) else Reached {}
 }
 
 fn parse(label: u32, frame: [u8]) -> Reached? {
@@ -62,10 +62,10 @@ fn parse(label: u32, frame: [u8]) -> Reached? {
 // Makes sure that the log is on the disk as far as `end`, before anything is built on it. A record
 // that the note doesn't cover may have had a sync fail. It then still reads back, but no later sync
 // saves it. Each writer starts with this, so only the last record can be in that state.
-pub fn secure_log(layout: Layout, end: Position) {
+pub fn secure_log(log: PageLog, end: Position) {
   claim if succeeds {
     (last load returned noted and noted.end >= end) or PageLog.save_again(end: end) returned _
   }
 
-  if load(layout).end < end { layout.log.save_again(end) }
+  if load(log).end < end { log.save_again(end) }
 }

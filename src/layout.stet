@@ -80,15 +80,24 @@ pub fn with_open<E>(path: Path, use: fn(Layout) fails E) {
     fail NotAStore {}
   }
 
-  log_folder = real_name(root, path, "log")
+  store_folder = real_name(root, path, "store")
+  log = PageLog {
+    root,
+    folder: real_name(root, path, "log"),
+    note: "{store_folder}/last_commit",
+    gate: "settings",
+    segment_size: settings.segment_size,
+    id: settings.id,
+  }
+
   use(Layout {
     path,
     root,
-    store_folder: real_name(root, path, "store"),
+    store_folder,
     decoder_folder: real_name(root, path, "decoder"),
     id: settings.id,
     page_size: settings.page_size,
-    log: PageLog { root, folder: log_folder, segment_size: settings.segment_size, id: settings.id },
+    log,
     has_roster: settings.has_roster,
   })
 }
@@ -135,7 +144,6 @@ pub fn pages_in(folder: Str) -> Text { "{folder}/pages" }
 
 pub fn Layout.feed(self) -> Feed { Feed { root: @root, folder: @decoder_folder, label: @id } }
 pub fn Layout.store_pages(self) -> Text { pages_in(@store_folder) }
-pub fn Layout.last_commit(self) -> Text { "{@store_folder}/last_commit" }
 pub fn Layout.decoder_pages(self) -> Text { pages_in(@decoder_folder) }
 pub fn Layout.roster_folder(self) -> Text { "{@decoder_folder}/consumers" }
 pub fn Layout.roster(self) -> Text { "{@roster_folder()}/record" }

@@ -3,6 +3,7 @@ import bytes { Bytes }
 import io
 import ./frames { Damaged }
 import ./images { Record }
+import ./last_commit
 
 pub data Position { segment: Size = 0, offset: Size = 0 }
 pub Position is Ordered
@@ -10,7 +11,14 @@ pub Position is Ordered
 // A segment ends with the record that takes it to this size or beyond.
 pub type SegmentSize = Size where it > 0
 
-pub data PageLog { root: read io.Folder, folder: Text, segment_size: SegmentSize, id: u32 }
+pub data PageLog {
+  root: read io.Folder,
+  folder: Text,
+  note: Text,  // the file that says how far it's been synced
+  gate: Text,  // any other file that's always there, for its lock alone
+  segment_size: SegmentSize,
+  id: u32,
+}
 
 // A record, the bytes that it takes up, and where the next one goes.
 pub data Entry { record: Record, size: Int, next: Position }
@@ -44,16 +52,18 @@ pub fn PageLog.append(self, at: Position, take record: Record) -> Entry {
   claim if succeeds { frames.append returned _ }
 
   // What's written reads back as this record, and goes where a reader will look for it.
-  claim before frames.append(_, path, label, offset, body) {
+  claim before io.Folder.open_appender(path: opened) { opened == @path(at.segment) }
+  claim before frames.append(_, label, offset, body, shift) {
     bytes.spells(body, old record)
-      and path == @path(at.segment)
       and label == @label(at.segment)
       and offset == at.offset
+      and shift == 0
   }
 
   claim if succeeds { result.record == old record and result.next > at }
 
-  end = frames.append(@root, @path(at.segment), @label(at.segment), at.offset, bytes.encode(record))
+  var turn = @take_turn(@path(at.segment))
+  end = frames.append(edit turn, @label(at.segment), at.offset, bytes.encode(record), 0)
   Entry { record, size: end - at.offset, next: @position(at.segment, end) }
 }
 
@@ -69,7 +79,7 @@ pub fn PageLog.save_again(self, end: Position) {
 
   path = @path(if end.offset > 0 { end.segment } else { end.segment - 1 })
   if not @root.exists(path) { return }  // It's been discarded, so both page files are past it.
-  turn = @root.open_appender(path)
+  turn = @take_turn(path)
   @root.save(path, turn.file.read_all())
 }
 
@@ -134,28 +144,56 @@ fn PageLog.read_segment(self, from: Position) -> List<Entry> {
   entries
 }
 
-// Returns the rest of a segment. A writer that was killed may have left a record that isn't
-// synced. Nobody may act on it until it is, or a power cut could take back a commit that's in the
-// feed.
+// Returns the rest of a segment, as far as it went when this was called. A writer that was killed
+// may have left a record that isn't synced. Nobody may act on it until it is, or a power cut could
+// take back a commit that's in the feed.
 fn PageLog.durable_bytes(self, from: Position) -> List<u8> {
   claim if succeeds and not result.is_empty() {
-    io.File.sync returned _ and io.Folder.sync returned _
+    last PageLog.bytes_until(size: size) returned _
+      and (is_noted(Position { ..from, offset: size })
+        or (io.File.sync returned _ and io.Folder.sync returned _))
   }
 
-  // A writer whose sync fails takes its record back, so this waits for its turn to end, and keeps
-  // the next one out. A lock lasts only as long as its handle, so it's on the one that's read.
-  claim before io.File.size(measured) { holds_lock(measured) }
-  claim before io.File.read_exact(source, _, _) { holds_lock(source) }
+  // A writer whose sync fails takes its record back. So for any that it hasn't noted, this waits
+  // for its turn to end, and keeps the next one out. A lock lasts only as long as its handle, so
+  // it's on the one that's read.
+  claim before PageLog.bytes_until(_, source, _, size) {
+    is_noted(Position { ..from, offset: size }) or holds_lock(source)
+  }
 
   file = @root.open(@path(from.segment)) catch io.Error { reason: :missing, .. } {
     if from.offset > 0 { fail @damaged(from, "is in a segment that's missing") }
     return []
   }
 
-  file.lock(shared: true)
   size = file.size()
-  if size < from.offset { fail @damaged(from, "is past the end of its segment") }
-  data = file.read_exact(from.offset, size - from.offset) else fail file.error(:changed)
+  end = Position { ..from, offset: size }
+  is_locked = @wait_for_note_or_lock(file, end)
+  if is_locked {
+    if last_commit.synced_end(self) < end { return @sync_rest(file, from) }
+    file.unlock()
+  }
+
+  @bytes_until(file, from, min(size, file.size()))  // It may have had a torn end cut off.
+}
+
+// Returns whether it took the lock. A busy writer seldom leaves that free, but soon notes its
+// record.
+fn PageLog.wait_for_note_or_lock(self, file: io.File, end: Position) -> Bool {
+  claim if succeeds {
+    if result { holds_lock(file) } else { is_noted(end) }
+  }
+
+  var wait = 1ms
+  loop {
+    if last_commit.synced_end(self) >= end { return false }
+    if @try_to_share(file, wait) { return true }
+    wait = if wait < 1s { wait * 2 } else { forever }
+  }
+}
+
+fn PageLog.sync_rest(self, file: io.File, from: Position) -> List<u8> {
+  data = @bytes_until(file, from, file.size())
   if not data.is_empty() {
     file.sync()
     @root.sync(@folder)
@@ -164,6 +202,36 @@ fn PageLog.durable_bytes(self, from: Position) -> List<u8> {
   data
 }
 
+fn PageLog.bytes_until(self, file: io.File, from: Position, size: Size) -> List<u8> {
+  if size < from.offset { fail @damaged(from, "is past the end of its segment") }
+  file.read_exact(from.offset, size - from.offset) else fail file.error(:changed)
+}
+
+spec fn is_noted(end: Position) -> Bool {
+  last last_commit.synced_end returned noted and noted >= end
+}
+
 spec fn holds_lock(file: io.File) -> Bool {
   last io.File.lock(locked) returned _ and identical(locked, file) and io.File.unlock never called
+}
+
+// Locks aren't handed out in order, so readers who overlap could keep a turn from ever coming. If
+// it has to wait, this shuts the gate on new ones.
+fn PageLog.take_turn(self, path: Str) -> io.Appender {
+  @root.open_appender(path, wait: 0s) catch io.Error { reason: :busy, .. } {
+    gate = @root.open(@gate)
+    gate.lock()
+    @root.open_appender(path)
+  }
+}
+
+// Takes a reader's lock on a segment, by way of the gate.
+fn PageLog.try_to_share(self, segment: io.File, wait: Duration) -> Bool {
+  {
+    @root.open(@gate).lock(wait, shared: true)
+    segment.lock(wait, shared: true)
+    true
+  } catch io.Error { reason: :busy, .. } {
+    false
+  }
 }

@@ -33,11 +33,11 @@ claim never uses files except [
   io.Folder.open_to_edit,
   io.Folder.lock,
   io.File.lock,
+  io.File.unlock,
   io.Folder.sync,
   io.File.sync,
   layout.create,
   frames.append,
-  frames.append_in_turn,
   io.Folder.save,
   io.Folder.make_folders,
   io.Folder.remove,
@@ -78,6 +78,7 @@ claim never uses files except [
   io.File.read_all,
   io.File.read_with,
   io.File.lock,
+  io.File.unlock,
   io.File.add,
   io.File.write_at,
   io.File.sync,
@@ -101,8 +102,7 @@ claim never uses Progress.checkpoint except [
 ]
 
 // There is one way each to write the log, the feed and the bookmark, to commit and to report it.
-claim never uses frames.append except [PageLog.append]
-claim never uses frames.append_in_turn except [frames.append, Feed.publish]
+claim never uses frames.append except [PageLog.append, Feed.publish]
 claim never uses PageLog.append except [store.Store.write_record]
 claim never uses store.Store.commit except [script.run_line]
 claim never uses script.report_commit except [script.run_line]

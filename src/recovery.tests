@@ -123,7 +123,7 @@ test "a commit isn't built on a record that the disk failed to sync, and then to
       "run db",
       input: "begin\nput a {long}\ndelete b\nput c {long}\ncommit\n",
       reads: ["scan db"],
-      replay: "error(Disk.sync_yielding, 11, failed(other)), "
+      replay: "error(Disk.sync_yielding, 8, failed(other)), "
         + "error(Disk.truncate_and_reopen, 1, failed(other)), late_power_loss(after_failed_sync, 1)",
       ignored_files: ["db/log/0000000001", "db/log/0000000002", "db/store/pages"],
     )

@@ -12,7 +12,7 @@ test "a commit that's out of sequence is reported as damage" {
   }
 
   root = io.Folder.open_to_edit(".")
-  log = PageLog { root, folder: "log", segment_size: 100, id: 7 }
+  log = PageLog { root, folder: "log", note: "note", gate: "gate", segment_size: 100, id: 7 }
   expect progress.follow(log, edit pages, entry, (_, _) => {}) fails _
   expect pages.transaction == 0 and progress.next == Position {}
 }

@@ -31,7 +31,7 @@ fn recover(layout: Layout) -> (Images, Progress) {
 
   // These two are read first, as the log may grow meanwhile.
   decoded = layout.feed().bookmark().position
-  committed = last_commit.read(layout)
+  committed = last_commit.read(layout.log)
 
   (saved, position) = snapshot.load(layout.root, layout.store_pages(), layout.id, layout.page_size)
   var images = saved, progress = Progress(position)
@@ -66,8 +66,8 @@ pub fn open(layout: Layout) -> Store {
 
   lock = layout.lock(layout.store_folder)
   (images, progress) = recover(layout)
-  last_commit.secure_log(layout, progress.next)
-  note = last_commit.open(layout)
+  last_commit.secure_log(layout.log, progress.next)
+  note = last_commit.open(layout.log)
   note.write(images.transaction, progress.next)
   var store = Store { layout, heap: Heap(images), progress, note, lock }
 
