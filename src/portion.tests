@@ -204,3 +204,47 @@ test "a consumer that asks until it gets nothing has the table, with commits and
     expect rows.keys().sorted().map(key => "{key} {rows[key]}\n").join("") == output("scan db")
   })
 }
+
+// With these, a few lines make a feed that's long enough to need searching.
+table Bulk | size: Int {
+  small    | 10
+  medium   | 12_000
+  large    | 50_000
+}
+
+data Insert { bulk: Bulk, is_decoded: Bool }
+type Inserts = List<Insert> where 1 <= it.size <= 12
+
+// Any line that's read is checked, so one that's been spoiled shows whether it was.
+test "a portion reads no line that's far beyond it, with or without a mark or a trim" (
+  inserts: Inserts,
+  place: u8,
+  trim: u8,
+) {
+  with_tool(() => {
+    _ = output("init db --segment-size 1000000000")
+    for index, insert in inserts + List.filled(2, Insert { bulk: :large, is_decoded: true }) {
+      _ = output("run db", "put m{index} <{index + 1}>{"x".repeat(insert.bulk.size)}\n")
+      if insert.is_decoded { _ = output("decode db") }
+    }
+
+    after = Int(place) % inserts.size
+    commands = ["", "--marks", "--mark {mark_at(after)}"].list()
+      .map(options => "feed db --after {after} {options}")
+    expected = commands.map(command => "{output(command).lines()[0]}\n")
+    _ = output("trim db {Int(trim) % (after + 1)}")
+
+    var feed = read_file_bytes("db/decoder/feed") else panic("the decoder made a feed")
+    line_at = feed.find_bytes("<{after + 1}>xxxxxxxxxx") else panic("the line is in the feed")
+    for number in after + 2..=inserts.size + 2 {
+      at = feed.find_bytes("<{number}>xxxxxxxxxx") else panic("the line is in the feed")
+      if at - line_at > 50_000 { feed[at] ^= 0x10 }
+    }
+
+    write_file("db/decoder/feed", feed)
+    for index, command in commands {
+      expect run_command(command).exit_code == 4
+        and output("{command} --limit 1") == expected[index]
+    }
+  })
+}
