@@ -1,7 +1,7 @@
 // The feed on disk, and the bookmark that says how much of it counts.
 //
-// A batch is first synced to the feed file, and then published by saving the bookmark. Readers stop
-// at the bookmark, and the next batch is written there. So a kill between the two steps leaves
+// Batches are first synced to the feed file, and then published by saving the bookmark. Readers
+// stop at the bookmark, and the next batch is written there. So a kill between the two steps leaves
 // bytes that nobody has seen, and that the decoder replaces when it resumes.
 //
 // A trim replaces the file, in one rename, with a head and then the batches that are left. Those
@@ -39,6 +39,9 @@ pub Head is Bytes { is_saved = true }
 // With its frame. It only keeps a large first batch from being read in search of a head.
 const largest_head = 128
 
+// Where the feed ends as of a transaction, and the table's digest then.
+data End { transaction: Size, feed_size: Size, last_batch: Size, digest: u64 }
+
 pub data Bookmark {
   position: Position = Position {},  // the log has been decoded up to here
   transaction: Size = 0,             // the last commit before that
@@ -63,7 +66,7 @@ pub spec fn are_in_order(transactions: [Transaction], after: Int, through: Int) 
   }
 }
 
-pub data Feed { root: read io.Folder, folder: Str, label: u32 }
+pub data Feed { root: read io.Folder, folder: Str, label: u32, batch_size: Size = 32_768 }
 
 // A reader asked to resume from a transaction that the feed hasn't reached.
 pub data NotYetDecoded { asked: Size, decoded: Size }
@@ -116,33 +119,37 @@ pub fn Feed.publish(
     last Feed.save_bookmark(_, saved) returned _ and saved == result
   }
 
-  // The batch has these transactions, and goes just after all that's been published.
-  claim before io.Folder.open_appender(path: path) { path == @path() }
-  claim before frames.append(_, label, offset, body, _) {
-    label == @label
-      and offset == was.feed_size
-      and bytes.spells(body, Batch { previous: was.last_batch, transactions: old transactions })
+  // The bookmark never passes a transaction that isn't safely in the feed.
+  claim before Feed.append(_, end, added) {
+    end.feed_size == was.feed_size
+      and end.last_batch == was.last_batch
+      and added == old transactions
   }
 
-  // The bookmark never passes a transaction that isn't safely in the feed.
   claim before Feed.save_bookmark(_, saved) {
     if (old transactions).is_empty() {
       saved.feed_size == was.feed_size and saved.last_batch == was.last_batch
     } else {
-      last frames.append(offset: was.feed_size) returned end
-        and saved.feed_size == end
-        and saved.last_batch == was.feed_size
+      last Feed.append returned end
+        and saved.feed_size == end.feed_size
+        and saved.last_batch == end.last_batch
     }
   }
 
-  var digest = was.digest else @open_at(was).digest()
-  for each in transactions { digest = change.digest_after(digest, each.changes) }
+  var end = End {
+    transaction: was.transaction,
+    feed_size: was.feed_size,
+    last_batch: was.last_batch,
+    digest: was.digest else @open_at(was).digest(),
+  }
 
-  var now = Bookmark { ..was, position, transaction, digest }
-  if not transactions.is_empty() {
-    batch = bytes.encode(Batch { previous: was.last_batch, transactions })
-    now.feed_size = @append(was, batch)
-    now.last_batch = was.feed_size
+  if not transactions.is_empty() { end = @append(end, transactions) }
+  now = Bookmark {
+    position,
+    transaction,
+    feed_size: end.feed_size,
+    last_batch: end.last_batch,
+    digest: end.digest,
   }
 
   @save_bookmark(now)
@@ -150,15 +157,101 @@ pub fn Feed.publish(
 }
 
 // The head is read in the turn, since until then a trim may replace the file.
-fn Feed.append(self, was: Bookmark, batch: [u8]) -> Size {
-  claim before frames.append(turn, _, _, _, shift) {
-    last Feed.read_head(_, file) returned found and identical(file, turn.file) and shift == found.1
+fn Feed.append(self, was: End, take transactions: List<Transaction>) -> End {
+  claim before io.Folder.open_appender(path: path) { path == @path() }
+  claim before Feed.add_batch(_, _, shift, _, _) {
+    last Feed.read_head returned found and shift == found.1
+  }
+
+  // Each transaction is added once and in order, just after all that's been published.
+  claim before in_batches(given, _) { given == old transactions }
+  claim before Feed.add_batch(_, _, _, end, added) {
+    last in_batches returned batches
+      and added == batches[Feed.add_batch.calls.size]
+      and if Feed.add_batch never called { end == was } else { last Feed.add_batch returned end }
+  }
+
+  claim if succeeds {
+    last in_batches returned batches
+      and Feed.add_batch.calls.size == batches.size
+      and if batches.is_empty() { result == was } else { last Feed.add_batch returned result }
+  }
+
+  claim if succeeds {
+    after io.Appender.add(_, _) returned _ { io.Appender.sync returned _ }
   }
 
   var turn = @root.open_appender(@path())
   (head, shift) = @read_head(turn.file)
   if head.trimmed > was.transaction { fail @stale_bookmark() }
-  frames.append(edit turn, @label, was.feed_size, batch, shift)
+
+  var end = was
+  for done, batch in take in_batches(transactions, @batch_size) {
+    invariant Feed.add_batch.calls.size == done
+    invariant if done == 0 { end == was } else { last Feed.add_batch returned end }
+
+    end = @add_batch(edit turn, shift, end, batch)
+  }
+
+  turn.sync()
+  end
+}
+
+// A reader takes in a whole batch, so each has at most `size` bytes of rows, or just one line.
+fn in_batches(take transactions: List<Transaction>, size: Size) -> List<List<Transaction>> {
+  claim result.flat_map(batch => batch) == old transactions
+  claim every batch in result { fits(batch, size) }
+
+  var batches = List<List<Transaction>>(), batch = List<Transaction>(), filled = 0
+  for transaction in take transactions {
+    invariant every earlier in batches { fits(earlier, size) }
+    invariant filled == batch.sum(each => each.size()) and (batch.size <= 1 or filled <= size)
+
+    if not batch.is_empty() and filled + transaction.size() > size {
+      batches.push(replace(edit batch, []))
+      filled = 0
+    }
+
+    filled += transaction.size()
+    batch.push(transaction)
+  }
+
+  if not batch.is_empty() { batches.push(batch) }
+  batches
+}
+
+spec fn fits(batch: [Transaction], size: Int) -> Bool {
+  batch.size == 1 or (batch.size > 1 and batch.sum(each => each.size()) <= size)
+}
+
+fn Feed.add_batch(
+  self,
+  edit turn: io.Appender,
+  shift: Int,
+  was: End,
+  take transactions: List<Transaction>,
+) -> End {
+  claim before frames.add(_, label, offset, body, moved) {
+    label == @label
+      and offset == was.feed_size
+      and moved == shift
+      and bytes.spells(body, Batch { previous: was.last_batch, transactions: old transactions })
+  }
+
+  claim if succeeds {
+    last frames.add(offset: result.last_batch) returned result.feed_size
+  }
+
+  var end = was
+  for each in transactions {
+    end.transaction = each.number
+    end.digest = change.digest_after(end.digest, each.changes)
+  }
+
+  body = bytes.encode(Batch { previous: was.last_batch, transactions })
+  end.last_batch = end.feed_size
+  end.feed_size = frames.add(edit turn, @label, end.feed_size, body, shift)
+  end
 }
 
 fn Feed.stale_bookmark(self) -> Damaged {

@@ -81,8 +81,9 @@ pub fn read_at(
   }
 }
 
-// Durably adds a frame at `offset`, in place of whatever a crash left there, and returns its end.
-pub fn append(edit log: io.Appender, label: u32, offset: Size, body: [u8], shift: Int) -> Size {
+// Adds a frame at `offset`, in place of whatever a crash left there, and returns its end. It still
+// has to be synced.
+pub fn add(edit log: io.Appender, label: u32, offset: Size, body: [u8], shift: Int = 0) -> Size {
   // It adds just this frame, at this offset.
   claim before io.Appender.add(turn, data) {
     turn.size == offset - shift and data == encode(label, offset, body)
@@ -91,10 +92,6 @@ pub fn append(edit log: io.Appender, label: u32, offset: Size, body: [u8], shift
   claim before io.Appender.cut_to(_, size) { size == offset - shift }
   claim if succeeds {
     io.Appender.add returned _ and result == offset + header_size + body.size
-  }
-
-  claim if succeeds {
-    after io.Appender.add(_, _) returned _ { io.Appender.sync returned _ }
   }
 
   at = Size(offset - shift)
@@ -108,7 +105,6 @@ pub fn append(edit log: io.Appender, label: u32, offset: Size, body: [u8], shift
   }
 
   log.add(encode(label, offset, body))
-  log.sync()
   log.size + shift
 }
 

@@ -16,7 +16,7 @@ test "a frame that's cut short, or has any byte changed, is refused" {
 
 fn append_to_log(offset: Size, body: [u8]) -> Size {
   var log = io.open_appender("log")
-  append(edit log, 7, offset, body, 0)
+  add(edit log, 7, offset, body)
 }
 
 test "appending replaces a torn end" with Fs, Disk, FileInfo, FileControl = FakeDisk.new() {
@@ -33,7 +33,7 @@ test "frames keep their offsets when the front of their file has gone"
     with Fs, Disk, FileInfo, FileControl = FakeDisk.new() {
   Fs.files["log"] = encode(7, 500, "one") + copy "torn".bytes
   var log = io.open_appender("log")
-  expect append(edit log, 7, 523, "two", 500) == 546
+  expect add(edit log, 7, 523, "two", 500) == 546
   expect read_at(log.file, log.size, 7, 500, 500) == "one".bytes
   expect read_at(log.file, log.size, 7, 523, 500) == "two".bytes
   expect find_at(log.file, log.size, 7, 23) is none

@@ -49,11 +49,13 @@ fn PageLog.position(self, segment: Size, offset: Size) -> Position {
 
 // Durably writes a record. `at` has to be the end of the log, and there may be only one writer.
 pub fn PageLog.append(self, at: Position, take record: Record) -> Entry {
-  claim if succeeds { frames.append returned _ }
+  claim if succeeds {
+    frames.add returned _ and after io.Appender.add(_, _) returned _ { io.Appender.sync returned _ }
+  }
 
   // What's written reads back as this record, and goes where a reader will look for it.
   claim before io.Folder.open_appender(path: opened) { opened == @path(at.segment) }
-  claim before frames.append(_, label, offset, body, shift) {
+  claim before frames.add(_, label, offset, body, shift) {
     bytes.spells(body, old record)
       and label == @label(at.segment)
       and offset == at.offset
@@ -63,7 +65,8 @@ pub fn PageLog.append(self, at: Position, take record: Record) -> Entry {
   claim if succeeds { result.record == old record and result.next > at }
 
   var turn = @take_turn(@path(at.segment))
-  end = frames.append(edit turn, @label(at.segment), at.offset, bytes.encode(record), 0)
+  end = frames.add(edit turn, @label(at.segment), at.offset, bytes.encode(record))
+  turn.sync()
   Entry { record, size: end - at.offset, next: @position(at.segment, end) }
 }
 

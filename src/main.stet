@@ -36,8 +36,9 @@ claim never uses files except [
   io.File.unlock,
   io.Folder.sync,
   io.File.sync,
+  io.Appender.sync,
   layout.create,
-  frames.append,
+  frames.add,
   io.Folder.save,
   io.Folder.make_folders,
   io.Folder.remove,
@@ -102,7 +103,7 @@ claim never uses Progress.checkpoint except [
 ]
 
 // There is one way each to write the log, the feed and the bookmark, to commit and to report it.
-claim never uses frames.append except [PageLog.append, Feed.publish]
+claim never uses frames.add except [PageLog.append, Feed.publish]
 claim never uses PageLog.append except [store.Store.write_record]
 claim never uses store.Store.commit except [script.run_line]
 claim never uses script.report_commit except [script.run_line]

@@ -213,12 +213,11 @@ table Bulk | size: Int {
 }
 
 data Insert { bulk: Bulk, is_decoded: Bool }
-type Inserts = List<Insert> where 1 <= it.size <= 12
+type Inserts = List<Insert> where 2 <= it.size <= 8
 
 // Any line that's read is checked, so one that's been spoiled shows whether it was.
 test "a portion reads no line that's far beyond it, with or without a mark or a trim" (
   inserts: Inserts,
-  place: u8,
   trim: u8,
 ) {
   with_tool(() => {
@@ -228,23 +227,30 @@ test "a portion reads no line that's far beyond it, with or without a mark or a 
       if insert.is_decoded { _ = output("decode db") }
     }
 
-    after = Int(place) % inserts.size
-    commands = ["", "--marks", "--mark {mark_at(after)}"].list()
-      .map(options => "feed db --after {after} {options}")
-    expected = commands.map(command => "{output(command).lines()[0]}\n")
-    _ = output("trim db {Int(trim) % (after + 1)}")
-
-    var feed = read_file_bytes("db/decoder/feed") else panic("the decoder made a feed")
-    line_at = feed.find_bytes("<{after + 1}>xxxxxxxxxx") else panic("the line is in the feed")
-    for number in after + 2..=inserts.size + 2 {
-      at = feed.find_bytes("<{number}>xxxxxxxxxx") else panic("the line is in the feed")
-      if at - line_at > 50_000 { feed[at] ^= 0x10 }
-    }
-
-    write_file("db/decoder/feed", feed)
-    for index, command in commands {
-      expect run_command(command).exit_code == 4
-        and output("{command} --limit 1") == expected[index]
-    }
+    trimmed = Int(trim) % inserts.size / 2
+    _ = output("trim db {trimmed}")
+    for after in trimmed..inserts.size { check_portion_reads_little(after, inserts.size + 2) }
   })
+}
+
+fn check_portion_reads_little(after: Int, last: Int) {
+  resumptions: List<Text> = ["", "--marks", "--mark {mark_at(after)}"]
+  commands = resumptions.map(options => "feed db --after {after} {options}")
+  expected = commands.map(command => "{output(command).lines()[0]}\n")
+
+  whole = read_file_bytes("db/decoder/feed") else panic("the decoder made a feed")
+  var spoiled = copy whole
+  line_at = whole.find_bytes("<{after + 1}>xxxxxxxxxx") else panic("the line is in the feed")
+  for number in after + 2..=last {
+    at = whole.find_bytes("<{number}>xxxxxxxxxx") else panic("the line is in the feed")
+    if at - line_at > 50_000 { spoiled[at] ^= 0x10 }
+  }
+
+  write_file("db/decoder/feed", spoiled)
+  for index, command in commands {
+    expect run_command(command).exit_code == 4
+    expect output("{command} --limit 1") == expected[index]
+  }
+
+  write_file("db/decoder/feed", whole)
 }
