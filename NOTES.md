@@ -32,6 +32,8 @@
 18. A number or mark that's refused without `--limit` is refused in the same way with it.
 19. A command stays with the store that it began with, or exits 3, wherever that store's path comes
     to lead. So a reported commit is in that store, and no other store is harmed.
+20. A portion's time doesn't grow in step with the feed that's left after it, apart from lines that
+    were decoded before there were signposts.
 
 ## Other rules
 - A row is a key and a value, so one that's given another key is a deletion and an insert.
@@ -84,7 +86,7 @@
 - A portion ends before the first line that doesn't fit, even if a later one would. `--limit` may be
   as large as you like.
 - `feed --limit` stops reading once its portion is complete, so damage further on may only be
-  reported by a later portion.
+  reported by a later portion. Without a limit, the lines before the damage may be printed first.
 - The empty table's mark is 0000000000000000. `--mark` without `--after` is checked against that.
 - A mark has 64 bits, and guards against accidents. Rows could be crafted to give two tables the
   same one.

@@ -103,9 +103,9 @@ while true; do
 done
 ```
 
-This acknowledges nothing. Each call still reads the feed after its number, to find its place and
-check the mark, which takes about 1 s for each gigabyte that's left. So when you're far behind, a few
-large portions are quicker than many small ones.
+This acknowledges nothing. A call takes a few milliseconds more than its own lines do, however much
+feed is left, so a million changes take about 7 s in portions of 1,000. The exception is lines that an
+earlier build decoded, where each call reads the rest of those, at about 1 s for each gigabyte.
 
 **To acknowledge,** run `ack STORE NAME N MARK` once that's safely saved, and never before, since the
 lines up to N may then be discarded. It only holds trims back, so always resume with your own saved
@@ -154,6 +154,8 @@ running goes on with the store that it began with, or exits with 3. So restart `
   reassembles the rows whose cells differ, before and after, and compares them by key.
 - **The feed** (`feed`) is synced first, and then published by saving the bookmark. Readers stop at
   the bookmark, so a kill between the two steps shows nothing twice.
+- **Signposts** (`signposts`) are about 32 KB apart in the feed, and each has the mark at that point.
+  A reader searches them from the bookmark, and only walks back from the nearest one.
 - **The last commit** (`last_commit`) is also noted outside the log, so that a log that has lost its
   end is reported, and isn't taken for one that a crash tore. If the log goes beyond that note, its
   last segment is saved again before anything is built on it, in case a sync of it failed.
@@ -204,13 +206,15 @@ restarts, crashes and other processes is only tested.
 - Applying those events to the old table succeeds, and gives exactly the new one.
 
 **The feed**
-- For every commit that the bookmark passes, the decoder compares the rows. The batch that it writes
-  has just the commits that changed one, each once, in order and under its own number.
-- A batch goes where the published feed ends, and is synced before its bookmark is saved. Without its
-  last transaction, its rows take fewer bytes than a segment of log. Measuring them is only tested.
+- For every commit that the bookmark passes, the decoder compares the rows. The batches that it
+  writes have just the commits that changed one, each once, in order and under its own number.
+- They go where the published feed ends, and are synced before their bookmark is saved. Without their
+  last transaction, their rows take fewer bytes than a segment of log. Each has one transaction, or
+  rows within the size set for a batch. Measuring them is only tested.
 - The decoder starts from the bookmark that it read, and goes on from the one that it saved. Each
   one that it saves is further on in the log, and its transaction and feed size are no lower.
-- Reading the feed back, `--after`, the JSON and `mirror`'s file are only tested.
+- Reading the feed back, `--after`, what the signposts say, the JSON and `mirror`'s file are only
+  tested.
 
 **Marks**
 - The table's checksum depends on its rows alone. Adding a transaction's events to it gives the next
@@ -261,6 +265,8 @@ restarts, crashes and other processes is only tested.
 - A portion is what a model cuts from the whole feed, and a number or mark is refused in the same way
   with a limit as without. A consumer that asks until it gets nothing ends up with the decoded table,
   with commits and trims between its portions.
+- A portion reads no line that's far beyond it. From any number, the signposts lead to a model's lines
+  and marks, after trims and in a feed that began without them.
 - A script that's cut at any byte has just its whole statements carried out.
 - No transaction is lost, repeated or skipped. That's tried with a simulated kill, power cut or disk
   error at each file operation, with a kill and then a failed sync, with several commands at once,
@@ -287,5 +293,6 @@ restarts, crashes and other processes is only tested.
 Checksums, the order of commits and the shape of each row. Also that the log reaches the last commit
 that was noted, and that the log and the decoder's page file agree with the bookmark. `mirror`
 checks its whole copy against a checksum of the table, which the bookmark carries, and `feed`
-checks a consumer's mark against the same. `snapshot` checks the decoded table against it too, and
-then that each change that it undoes left the row that it finds.
+checks a consumer's mark against the same, or the one in the next signpost. If it prints marks as far
+as the feed's end, it checks the last against the bookmark's. `snapshot` checks the decoded table
+against that too, and then that each change that it undoes left the row that it finds.

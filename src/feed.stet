@@ -13,6 +13,7 @@ import ./change { Change }
 import ./frames { Damaged }
 import ./log { Position }
 import ./mark { Mark }
+import ./signposts { End, Signpost }
 
 pub data Transaction { number: Size, changes: List<Change> }
 
@@ -23,8 +24,9 @@ pub fn Transaction.size(self) -> Int {
   )
 }
 
-// `previous` is the offset of the batch before, which lets a reader start from the end.
-data Batch { previous: Size, transactions: List<Transaction> }
+// `previous` is the offset of the last lines before it, which lets a reader start from the end. A
+// batch has either lines, or the children of the signpost that's at its offset.
+data Batch { previous: Size, transactions: List<Transaction>, signposts: List<Signpost> = [] }
 Batch is Bytes { is_saved = true }
 
 // What's left of the lines that have been discarded. A feed that was never trimmed has none saved.
@@ -39,15 +41,13 @@ pub Head is Bytes { is_saved = true }
 // With its frame. It only keeps a large first batch from being read in search of a head.
 const largest_head = 128
 
-// Where the feed ends as of a transaction, and the table's digest then.
-data End { transaction: Size, feed_size: Size, last_batch: Size, digest: u64 }
-
 pub data Bookmark {
   position: Position = Position {},  // the log has been decoded up to here
   transaction: Size = 0,             // the last commit before that
   feed_size: Size = 0,
   last_batch: Size = 0,
-  digest: u64? = none,  // of the table at this point, unless it's still to be worked out
+  digest: u64? = none,             // of the table at this point, unless it's still to be worked out
+  signposts: List<Signpost> = [],  // their roots
 }
 
 pub Bookmark is Bytes { is_saved = true }
@@ -120,7 +120,7 @@ pub fn Feed.publish(
   }
 
   // The bookmark never passes a transaction that isn't safely in the feed.
-  claim before Feed.append(_, end, added) {
+  claim before Feed.append(_, end, _, added) {
     end.feed_size == was.feed_size
       and end.last_batch == was.last_batch
       and added == old transactions
@@ -140,16 +140,18 @@ pub fn Feed.publish(
     transaction: was.transaction,
     feed_size: was.feed_size,
     last_batch: was.last_batch,
-    digest: was.digest else @open_at(was).digest(),
+    digest: was.digest else @open_at(copy was).digest(),
   }
 
-  if not transactions.is_empty() { end = @append(end, transactions) }
+  var roots = copy was.signposts
+  if not transactions.is_empty() { end = @append(end, edit roots, transactions) }
   now = Bookmark {
     position,
     transaction,
     feed_size: end.feed_size,
     last_batch: end.last_batch,
     digest: end.digest,
+    signposts: roots,
   }
 
   @save_bookmark(now)
@@ -157,15 +159,20 @@ pub fn Feed.publish(
 }
 
 // The head is read in the turn, since until then a trim may replace the file.
-fn Feed.append(self, was: End, take transactions: List<Transaction>) -> End {
+fn Feed.append(
+  self,
+  was: End,
+  edit roots: List<Signpost>,
+  take transactions: List<Transaction>,
+) -> End {
   claim before io.Folder.open_appender(path: path) { path == @path() }
-  claim before Feed.add_batch(_, _, shift, _, _) {
+  claim before Feed.add_batch(_, _, shift, _, _, _) {
     last Feed.read_head returned found and shift == found.1
   }
 
   // Each transaction is added once and in order, just after all that's been published.
   claim before in_batches(given, _) { given == old transactions }
-  claim before Feed.add_batch(_, _, _, end, added) {
+  claim before Feed.add_batch(_, _, _, end, _, added) {
     last in_batches returned batches
       and added == batches[Feed.add_batch.calls.size]
       and if Feed.add_batch never called { end == was } else { last Feed.add_batch returned end }
@@ -190,7 +197,7 @@ fn Feed.append(self, was: End, take transactions: List<Transaction>) -> End {
     invariant Feed.add_batch.calls.size == done
     invariant if done == 0 { end == was } else { last Feed.add_batch returned end }
 
-    end = @add_batch(edit turn, shift, end, batch)
+    end = @add_batch(edit turn, shift, end, edit roots, batch)
   }
 
   turn.sync()
@@ -229,17 +236,36 @@ fn Feed.add_batch(
   edit turn: io.Appender,
   shift: Int,
   was: End,
+  edit roots: List<Signpost>,
   take transactions: List<Transaction>,
 ) -> End {
-  claim before frames.add(_, label, offset, body, moved) {
+  // The frames follow on from the feed's end, and from each other.
+  claim before frames.add(_, label, offset, _, moved) {
     label == @label
-      and offset == was.feed_size
       and moved == shift
+      and if frames.add never called {
+        offset == was.feed_size
+      } else {
+        last frames.add returned offset
+      }
+  }
+
+  // The last has these lines, and any before it has none.
+  claim if succeeds {
+    last frames.add(_, _, offset, body, _) returned end
+      and offset == result.last_batch
+      and end == result.feed_size
       and bytes.spells(body, Batch { previous: was.last_batch, transactions: old transactions })
   }
 
-  claim if succeeds {
-    last frames.add(offset: result.last_batch) returned result.feed_size
+  claim before frames.add(_, _, _, _, _) {
+    every frames.add(_, _, _, body, _) returned _ {
+      last signposts.plant returned children and bytes.spells(body, Batch {
+        previous: was.last_batch,
+        transactions: [],
+        signposts: children,
+      })
+    }
   }
 
   var end = was
@@ -249,6 +275,17 @@ fn Feed.add_batch(
   }
 
   body = bytes.encode(Batch { previous: was.last_batch, transactions })
+
+  // Between two signposts there's about a batch's size of feed at most, or else a single batch.
+  since_signpost = was.feed_size - (roots.last()?.end.feed_size else 0)
+  if since_signpost > 0 and since_signpost + body.size > @batch_size {
+    children = signposts.plant(edit roots, was)
+    if not children.is_empty() {
+      list = Batch { previous: was.last_batch, transactions: [], signposts: children }
+      end.feed_size = frames.add(edit turn, @label, end.feed_size, bytes.encode(list), shift)
+    }
+  }
+
   end.last_batch = end.feed_size
   end.feed_size = frames.add(edit turn, @label, end.feed_size, body, shift)
   end
@@ -298,7 +335,7 @@ pub fn Feed.open(self) -> Published {
   }
 }
 
-fn Feed.open_at(self, bookmark: Bookmark) -> Published {
+fn Feed.open_at(self, take bookmark: Bookmark) -> Published {
   if bookmark.feed_size == 0 { return Published { bookmark, label: @label } }
 
   file = @root.open(@path())
@@ -330,8 +367,12 @@ pub fn Published.read<E>(self, after: Size, visit: fn(Transaction) fails E) {
     fail NotYetDecoded { asked: after, decoded: @bookmark.transaction }
   }
 
-  var offset = if after == @head.trimmed { @head.start } else { @batch_to_resume_from(after) }
-  while offset < @bookmark.feed_size {
+  @read_until(after, @bookmark.feed_size, visit)
+}
+
+fn Published.read_until<E>(self, after: Size, end: Size, visit: fn(Transaction) fails E) {
+  var offset = @offset_after(after)
+  while offset < end {
     for transaction in @read_batch(edit offset).transactions {
       if transaction.number > after { visit(transaction) }
     }
@@ -395,12 +436,21 @@ pub fn Published.read_with_marks<E>(
     digest = change.digest_after(digest, transaction.changes)
     visit(transaction, Mark { digest })
   })
+
+  // The mark was only checked against a signpost, so this is what ties it to the decoded table.
+  if @bookmark.digest is some(decoded) and decoded != digest {
+    fail Damaged { file: @batches().name, problem: "its lines don't lead to the decoded table" }
+  }
 }
 
-// Takes what has changed since then off the bookmark's digest, so the feed before it isn't read.
+// Takes what has changed since then off the next signpost's digest, or else the bookmark's.
 fn Published.digest_as_of(self, number: Size) -> u64 {
   if number == @head.trimmed { return @head.digest }
-  @digest() -% @digest_change(number)
+  end = @signpost_for(number) else return @digest() -% @digest_change(number)
+
+  var sum: u64 = 0
+  @read_until(number, end.feed_size, each => { sum = change.digest_after(sum, each.changes) })
+  end.digest -% sum
 }
 
 // What the transactions after `after` have added to the digest.
@@ -410,9 +460,25 @@ fn Published.digest_change(self, after: Size) -> u64 {
   sum
 }
 
-// Walks back from the end, so that a reader who is nearly up to date reads very little.
+// `number` has to be above the trim.
+fn Published.signpost_for(self, number: Size) -> End? {
+  signposts.find(@bookmark.signposts, number, end => {
+    var offset = end.feed_size
+    @read_batch(edit offset).signposts
+  })
+}
+
+// Every line after `after` is at this offset or beyond it.
+fn Published.offset_after(self, after: Size) -> Size {
+  if after == @head.trimmed { return @head.start }
+  if @signpost_for(after) is some(end) and end.transaction == after { return end.feed_size }
+  @batch_to_resume_from(after)
+}
+
+// Walks back from the next signpost, or else from the end. That's only far among lines that were
+// decoded before there were signposts.
 fn Published.batch_to_resume_from(self, after: Size) -> Size {
-  var start = @bookmark.last_batch
+  var start = @signpost_for(after)?.last_batch else @bookmark.last_batch
   while start > @head.start {
     var offset = start
     batch = @read_batch(edit offset)

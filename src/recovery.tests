@@ -164,3 +164,22 @@ test "wherever a writer is killed, and the next sync fails, what's reported late
     check_recovery(acknowledged, output("feed db"))
   })
 }
+
+// Each of these lines is a batch, so one bookmark publishes several, and signposts between them.
+test "whatever befalls a decoder that writes signposts, the feed resumes from each number" {
+  with_tool(() => {
+    _ = output("init db")
+    value = "x".repeat(17_000)
+    _ = output("run db", List.filled_by(5, n => "put m{n} {value}\n").join(""))
+    simulate(() => { _ = run_command("decode db") })
+    power_loss()
+
+    expect output("decode db") == "decoded through 5\n"
+    lines = output("feed db --marks").lines()
+    expect lines.size == 5
+    for after in 1..5 {
+      mark = lines[after - 1].trim_suffix("\"}").last_bytes(16)
+      expect output("feed db --after {after} --mark {mark} --limit 1").lines() == [lines[after]]
+    }
+  })
+}
