@@ -216,7 +216,7 @@ data Insert { bulk: Bulk, is_decoded: Bool }
 type Inserts = List<Insert> where 2 <= it.size <= 8
 
 // Any line that's read is checked, so one that's been spoiled shows whether it was.
-test "a portion reads no line that's far beyond it, with or without a mark or a trim" (
+test "a portion or an ack reads no line that's far beyond it, with or without a mark or a trim" (
   inserts: Inserts,
   trim: u8,
 ) {
@@ -234,7 +234,8 @@ test "a portion reads no line that's far beyond it, with or without a mark or a 
 }
 
 fn check_portion_reads_little(after: Int, last: Int) {
-  resumptions: List<Text> = ["", "--marks", "--mark {mark_at(after)}"]
+  mark = mark_at(after)
+  resumptions: List<Text> = ["", "--marks", "--mark {mark}"]
   commands = resumptions.map(options => "feed db --after {after} {options}")
   expected = commands.map(command => "{output(command).lines()[0]}\n")
 
@@ -252,5 +253,6 @@ fn check_portion_reads_little(after: Int, last: Int) {
     expect output("{command} --limit 1") == expected[index]
   }
 
+  expect output("ack db a {after} {mark}") == "a at {after}\n"
   write_file("db/decoder/feed", whole)
 }
