@@ -87,6 +87,7 @@
   as large as you like.
 - `feed --limit` stops reading once its portion is complete, so damage further on may only be
   reported by a later portion. Without a limit, the lines before the damage may be printed first.
+  `ack` reads as much as a portion of one line does.
 - The empty table's mark is 0000000000000000. `--mark` without `--after` is checked against that.
 - A mark has 64 bits, and guards against accidents. Rows could be crafted to give two tables the
   same one.

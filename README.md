@@ -109,8 +109,8 @@ earlier build decoded, where each call reads the rest of those, at about 1 s for
 
 **To acknowledge,** run `ack STORE NAME N MARK` once that's safely saved, and never before, since the
 lines up to N may then be discarded. It only holds trims back, so always resume with your own saved
-number and mark. An `ack` may move back as well as forward, and is refused whenever that `feed` would
-be. `mirror STORE FILE --ack NAME` does all of this for a plain copy.
+number and mark. An `ack` may move back as well as forward, and is refused whenever a portion from there
+would be. `mirror STORE FILE --ack NAME` does all of this for a plain copy.
 
 **To retire a consumer,** stop it and run `forget STORE NAME`. Until then it holds back every trim.
 
@@ -265,8 +265,8 @@ restarts, crashes and other processes is only tested.
 - A portion is what a model cuts from the whole feed, and a number or mark is refused in the same way
   with a limit as without. A consumer that asks until it gets nothing ends up with the decoded table,
   with commits and trims between its portions.
-- A portion reads no line that's far beyond it. From any number, the signposts lead to a model's lines
-  and marks, after trims and in a feed that began without them.
+- A portion or an `ack` reads no line that's far beyond it. From any number, the signposts lead to a
+  model's lines and marks, after trims and in a feed that began without them.
 - A script that's cut at any byte has just its whole statements carried out.
 - No transaction is lost, repeated or skipped. That's tried with a simulated kill, power cut or disk
   error at each file operation, with a kill and then a failed sync, with several commands at once,

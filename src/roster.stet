@@ -8,6 +8,7 @@ import ./feed { Feed, Published }
 import ./frames { Damaged }
 import ./layout { Layout }
 import ./mark { Mark }
+import ./portion { Complete }
 
 pub data Name { spelling: Text }
 
@@ -104,7 +105,7 @@ pub fn take_turn(layout: Layout) -> Turn {
   Turn { consumers, lock }
 }
 
-// It's refused just when the feed would refuse to resume from there.
+// It's refused just when the feed would refuse a portion from there.
 pub fn acknowledge(layout: Layout, name: Name, number: Size, mark: Mark) {
   // It only succeeds with the mark for that number, and once the record has been saved with it.
   claim if succeeds { Published.digest_as_of(number: number) returned mark.digest }
@@ -121,7 +122,10 @@ pub fn acknowledge(layout: Layout, name: Name, number: Size, mark: Mark) {
     }
   }
 
-  layout.feed().open().read_with_marks(number, mark, (_, _) => {})
+  // Only a line that reads back shows that the feed's head isn't damaged, and one is enough.
+  layout.feed()
+    .open()
+    .read_with_marks(number, mark, (_, _) => fail Complete {}) catch Complete(_) {}
 
   turn = take_turn(layout)
   layout.feed().open().check_has_lines_after(number)  // A trim may have come first.
