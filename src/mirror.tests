@@ -1,5 +1,7 @@
-import server/scenarios { power_loss, read_file, run_command, write_file }
-import ./scene { expect_trimmed, output, with_store }
+import io
+import system { any_path }
+import server/scenarios { main_host, power_loss, read_file, run_command, write_file }
+import ./scene { back_up, expect_trimmed, link, output, with_store }
 
 // What a file may say of one row.
 type Held = missing | one | two
@@ -38,6 +40,56 @@ test "a copy can't be put among the store's own files" with scenarios {
     expect run_command("mirror db db/{name}").exit_code == 1 and read_file("db/{name}") is none
     expect output("mirror db db/copy") == "copied through 0\n"
     expect output("run db", "put a 1\n") == "committed 1\n"
+  })
+}
+
+// Makes "copy" lead to `target`, which is below the working folder.
+fn link_copy_to(target: Str) {
+  main_host().run_function(() => io.make_folders("links"))
+  match each(0..4) {
+    0 => link(any_path(target), "copy")
+    1 => link(any_path("/here/{target}"), "copy")
+    2 => {
+      link("links/next", "copy")
+      link("last", "links/next")
+      link(any_path("../{target}"), "links/last")
+    }
+    else => {
+      link("..", "links/up")
+      link(any_path("links/up/{target}"), "copy")
+    }
+  }
+}
+
+test "nor can it be put there through any chain of links" with scenarios {
+  target = each(
+    "db/log/20270109",
+    "db/log/0000000000",
+    "db/store/new",
+    "db/decoder/feed.draft",
+    "db/decoder/consumers/new",
+  )
+  with_store(() => {
+    _ = output("run db", "put a 1\n")
+    _ = output("decode db")
+    link_copy_to(target)
+    files = back_up()
+    refused = run_command("mirror db copy")
+    expect refused.exit_code == 1 and refused == run_command("mirror db {target}")
+    expect back_up() == files and output("get db a") == "1\n"
+  })
+}
+
+test "a link to anywhere else is followed, whether or not the copy is there yet" with scenarios {
+  target = each("members", "db/members", "db/log.txt")
+  with_store(() => {
+    link_copy_to(target)
+    for number in 1..=2 {
+      _ = output("run db", "put a {number}\n")
+      _ = output("decode db")
+      expect output("mirror db copy") == "copied through {number}\n"
+      expect read_file(target) == "through {number}\na {number}\n"
+    }
   })
 }
 

@@ -1,4 +1,5 @@
 // Helpers for the tests that run the real main on a simulated machine.
+import file_details
 import server/scenarios { main_host, read_file_bytes, remove_file, run_command, write_file }
 import ./main
 
@@ -43,6 +44,10 @@ pub fn has_segment(number: Int) -> Bool {
 // Each of these transactions fills a segment, and leaves the table as small as it was.
 pub fn churn(from: Int, to: Int) -> Text {
   List.filled_by(to - from, n => "put a {"{(from + n) % 10}".repeat(250)}\n").join("")
+}
+
+pub fn link(target: Path, name: Path) {
+  main_host().run_function(() => file_details.make_symlink(target, name))
 }
 
 // Every file in the store's folder.

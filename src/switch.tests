@@ -1,9 +1,8 @@
 // A store's name is given to another store while a command is using it.
-import file_details
 import io
 import sim
 import server/scenarios { becomes_true, main_host, run_command, start_command }
-import ./scene { back_up, churn, mark_at, output, restore, with_store }
+import ./scene { back_up, churn, link, mark_at, output, restore, with_store }
 
 with scenarios
 
@@ -37,10 +36,6 @@ fn with_two_stores(switch: Switch, other: Other, scene: fn()) {
 }
 
 fn rename(from: Path, to: Path) { main_host().run_function(() => io.rename(from, to)) }
-
-fn link(target: Path, name: Path) {
-  main_host().run_function(() => file_details.make_symlink(target, name))
-}
 
 // Afterward, the first store is "a", and the other one is "current".
 fn Switch.perform(self) {
