@@ -92,7 +92,8 @@
 - A mark has 64 bits, and guards against accidents. Rows could be crafted to give two tables the
   same one.
 - `mirror` leaves its file alone if it isn't a copy, or wouldn't end up as the decoded table. Remove
-  the file to start afresh. It can't be in the store's log/, store/ or decoder/.
+  the file to start afresh. It can't be in the store's log/, store/ or decoder/, even through links.
+  A link into a folder that doesn't exist exits 3, wherever that would be.
 - If its store is moved or switched before the copy is saved, `mirror` exits 3 and saves nothing.
 - A store's log/, store/ and decoder/ may be links to other places in its folder. No other name in
   it can be a link.

@@ -55,8 +55,8 @@ claim never uses files except [
 claim never uses files except [
   layout.create,
   layout.with_open,
-  Layout.is_reserved,
   Layout.check_in_place,
+  mirror.destination,
   mirror.read_copy,
   mirror.save_copy,
   io.Folder.stat,

@@ -3,6 +3,7 @@
 //
 //     through 7
 //     KEY VALUE
+import file_details
 import io
 import ./change { Table }
 import ./feed { Published }
@@ -42,6 +43,14 @@ fn PlainCopy.text(self) -> Text {
   text
 }
 
+// The file that a save to `given` would write. It needn't exist, even at the end of some links.
+fn destination(layout: Layout, given: Path) -> Path {
+  if layout.is_reserved(given) { fail InsideStore {} }
+  path = file_details.resolve_link(given)
+  if layout.is_reserved(path) { fail InsideStore {} }
+  path
+}
+
 // The copy's path may go through the store's, and so lead into another store once that's switched.
 fn read_copy(layout: Layout, path: Path) -> List<u8>? {
   contents: List<u8>? = io.read(path) catch io.Error { reason: :missing, .. } { none }
@@ -75,14 +84,15 @@ fn begin(layout: Layout) -> (PlainCopy, Published) {
 
 // Applies what the copy hasn't seen, and returns the last transaction in it. Once the copy is
 // saved, that transaction is acknowledged for `consumer`.
-pub fn update(layout: Layout, path: Path, consumer: Name?) -> Size {
+pub fn update(layout: Layout, given: Path, consumer: Name?) -> Size {
   // Nothing is acknowledged until the copy is safely saved.
   claim before roster.acknowledge(_, _, _, _) {
-    last io.save_with(saved, is_durable, _) returned _ and saved == path and is_durable
+    last io.save_with(saved, is_durable, _) returned _
+      and destination(_, given) returned saved
+      and is_durable
   }
 
-  if layout.is_reserved(path) { fail InsideStore {} }
-
+  path = destination(layout, given)
   _lock = layout.root.lock()  // Or a slow run could save over a newer copy.
   (found, published) = load(layout, path)
   var plain = found
