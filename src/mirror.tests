@@ -93,6 +93,19 @@ test "a link to anywhere else is followed, whether or not the copy is there yet"
   })
 }
 
+test "a copy or a store that's put in another store's log isn't taken for a segment"
+    with scenarios {
+  command = each("mirror other", "init")
+  name = each("7", "20270109", "00000000001")
+  with_store(() => {
+    _ = output("init other")
+    _ = output("run db", "put a 1\n")
+    _ = output("{command} db/log/{name}")
+    expect output("run db", "put b 2\n") == "committed 2\n"
+    expect output("decode db") == "decoded through 2\n"
+  })
+}
+
 test "with --ack, a copy that's saved is acknowledged, and one that's refused isn't"
     with scenarios {
   with_store(() => {
