@@ -1,11 +1,10 @@
 # Notes
 
 ## Open questions
-- What should `feed --limit K` do when the very next transaction has more than K changes? It prints
-  that one line whole, and exits 0, so that portion is over the ticket's "at most K". A consumer can
-  only resume after a whole transaction. Part of a line would lose it the rest, and printing nothing
-  would tell it that it's up to date, so rule 8 wins. Refusing would stop its loop at a good mark,
-  against rule 9. So a monthly update that's one transaction still comes as one portion.
+- Should `mirror` and `init` refuse a place in *another* store's log/, store/ or decoder/? They'd have
+  to look at folders that the command line doesn't name, which package.stet doesn't allow, so they
+  don't. That store passes over what they leave, unless it's in log/ and named as a segment is, with
+  ten digits or more. Then it's reported as damaged until that's removed.
 
 ## Rules that must always hold
 1. Applying the feed to a plain copy gives exactly the committed table. Once the feed has been

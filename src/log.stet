@@ -23,13 +23,20 @@ pub data PageLog {
 // A record, the bytes that it takes up, and where the next one goes.
 pub data Entry { record: Record, size: Int, next: Position }
 
-pub fn PageLog.path(self, segment: Size) -> Text { "{@folder}/{segment.zero_pad(10)}" }
+fn name_of(segment: Size) -> Text { segment.zero_pad(10) }
+
+pub fn PageLog.path(self, segment: Size) -> Text { "{@folder}/{name_of(segment)}" }
 
 fn PageLog.label(self, segment: Size) -> u32 { @id ^ u32.wrap(segment) }
 
-// The numbers of the segments that are on the disk, in order.
+// The numbers of the segments that are on the disk, in order. Other files there are passed over.
 pub fn PageLog.segments(self) -> List<Size> {
-  @root.list_names(@folder).filter_map(name => Size.of(try name.parse_digits(10))).sorted()
+  @root.list_names(@folder).filter_map(name => segment_named(name)).sorted()
+}
+
+fn segment_named(name: Str) -> Size? {
+  segment = try Size.of(try name.parse_digits(10))
+  if name_of(segment) == name { segment } else { none }
 }
 
 // A segment that comes back after a power cut does no harm, so this isn't synced.
