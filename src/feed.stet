@@ -166,6 +166,10 @@ fn Feed.append(
   take transactions: List<Transaction>,
 ) -> End {
   claim before io.Folder.open_appender(path: path) { path == @path() }
+  claim before Feed.read_head(_, file) {
+    any io.Folder.open_appender(path: _) returned turn { identical(file, turn.file) }
+  }
+
   claim before Feed.add_batch(_, _, shift, _, _, _) {
     last Feed.read_head returned found and shift == found.1
   }
@@ -184,6 +188,7 @@ fn Feed.append(
       and if batches.is_empty() { result == was } else { last Feed.add_batch returned result }
   }
 
+  claim if succeeds { result.feed_size >= was.feed_size }
   claim if succeeds {
     after io.Appender.add(_, _) returned _ { io.Appender.sync returned _ }
   }
@@ -211,7 +216,6 @@ fn in_batches(take transactions: List<Transaction>, size: Size) -> List<List<Tra
 
   var batches = List<List<Transaction>>(), batch = List<Transaction>(), filled = 0
   for transaction in take transactions {
-    invariant every earlier in batches { fits(earlier, size) }
     invariant filled == batch.sum(each => each.size()) and (batch.size <= 1 or filled <= size)
 
     if not batch.is_empty() and filled + transaction.size() > size {
@@ -249,6 +253,8 @@ fn Feed.add_batch(
         last frames.add returned offset
       }
   }
+
+  claim if succeeds { result.feed_size > was.feed_size }
 
   // The last has these lines, and any before it has none.
   claim if succeeds {

@@ -171,6 +171,8 @@ fn PageLog.durable_bytes(self, from: Position) -> List<u8> {
     is_noted(Position { ..from, offset: size }) or holds_lock(source)
   }
 
+  claim never uses io.File.read_exact except [PageLog.bytes_until, last_commit.synced_end]
+
   file = @root.open(@path(from.segment)) catch io.Error { reason: :missing, .. } {
     if from.offset > 0 { fail @damaged(from, "is in a segment that's missing") }
     return []
@@ -213,6 +215,10 @@ fn PageLog.sync_rest(self, file: io.File, from: Position) -> List<u8> {
 }
 
 fn PageLog.bytes_until(self, file: io.File, from: Position, size: Size) -> List<u8> {
+  claim before io.File.read_exact(source, at, count) {
+    identical(source, file) and at + count == size
+  }
+
   if size < from.offset { fail @damaged(from, "is past the end of its segment") }
   file.read_exact(from.offset, size - from.offset) else fail file.error(:changed)
 }
