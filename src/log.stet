@@ -39,7 +39,7 @@ fn segment_named(name: Str) -> Size? {
   if name_of(segment) == name { segment } else { none }
 }
 
-// A segment that comes back after a power cut does no harm, so this isn't synced.
+// This isn't synced, so that one sync can do for many.
 pub fn PageLog.remove(self, segment: Size) {
   claim before io.Folder.remove(_, removed, _) { removed == @path(segment) }
 

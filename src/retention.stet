@@ -49,9 +49,9 @@ pub fn discard_old_log(layout: Layout) {
 
   _lock = layout.lock(layout.log.folder, wait: 0s) catch io.Error { reason: :busy, .. } { return }
   first_needed = min(store_start(layout).segment, decoder_start(layout).segment)
-  for segment in layout.log.segments() {
-    if segment < first_needed { layout.log.remove(segment) }
-  }
+  unneeded = layout.log.segments().filter(segment => segment < first_needed)
+  for segment in unneeded { layout.log.remove(segment) }
+  if not unneeded.is_empty() { layout.root.sync(layout.log.folder) }
 }
 
 // Nothing is discarded until the result is dropped. It's for readers, who have no page file.
