@@ -89,6 +89,10 @@ test "a writer, two decoders and readers can all work at once" {
     commands: List<Text> = [
       "run db", "decode db", "decode db", "feed db", "scan db", "mirror db copy",
     ]
+
+    // That's time for any other command to finish. Longer pauses can add up to 10 s, and then the
+    // second decoder rightly says that it's waiting.
+    sim.set_max_delay(400ms)
     printed = simulate(only: [], () => tasks.map_index(commands.size, index => {
       _ = tasks.sleep(1ms * Sim.below(60))
       output(commands[index], if index == 0 { transactions(3, 5) } else { "" })
