@@ -109,8 +109,8 @@ earlier build decoded, where each call reads the rest of those, at about 1 s for
 
 **To acknowledge,** run `ack STORE NAME N MARK` once that's safely saved, and never before, since the
 lines up to N may then be discarded. It only holds trims back, so always resume with your own saved
-number and mark. An `ack` may move back as well as forward, and is refused whenever a portion from there
-would be. `mirror STORE FILE --ack NAME` does all of this for a plain copy.
+number and mark. An `ack` may move back as well as forward, and is refused whenever a portion from
+there would be. `mirror STORE FILE --ack NAME` does all of this for a plain copy.
 
 **To retire a consumer,** stop it and run `forget STORE NAME`. Until then it holds back every trim.
 
@@ -191,7 +191,8 @@ restarts, crashes and other processes is only tested.
   statements, and remembering from line to line that a transaction is open, are only tested.
 - A line with no newline never puts, deletes or moves a row. Finding the newline is only tested.
 - A reader only reads log that the writer has noted as synced, or else it holds that segment's lock
-  while it reads, and syncs what it found. That the lock keeps a writer out is only tested.
+  while it reads, and syncs what it found. Loading the note, and that the lock keeps a writer out, are
+  only tested.
 - Before a writer starts, or the bookmark moves, it's checked that the log was noted as synced that
   far, or else a segment is asked to be saved again. That the right one is then saved is only tested.
 

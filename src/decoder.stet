@@ -67,7 +67,7 @@ pub fn Decoder.catch_up(edit self) {
   log.check_has_commit(@progress.next, @images.transaction, committed)
 }
 
-// Publishes one batch, from the first of these entries, and returns how many of them it took.
+// Moves the bookmark once, from the first of these entries, and returns how many of them it took.
 fn Decoder.decode(edit self, entries: [Entry]) -> Int {
   proved require @has_published_all_it_read()
   claim if succeeds { @has_published_all_it_read() }
@@ -99,7 +99,7 @@ fn Decoder.decode(edit self, entries: [Entry]) -> Int {
     row_diff.changes.calls.size == through - was.transaction and has_all_found(batch)
   }
 
-  // However little log its rows took, a batch is no larger than a segment and one transaction.
+  // However little log its rows took, it publishes no more than a segment and one transaction.
   claim before Feed.publish(_, _, batch, _, _) {
     batch.is_empty()
       or batch[..batch.size - 1].sum(each => each.size()) < old @layout.log.segment_size

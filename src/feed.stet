@@ -175,7 +175,7 @@ fn Feed.append(
   }
 
   // Each transaction is added once and in order, just after all that's been published.
-  claim before in_batches(given, _) { given == old transactions }
+  claim before in_batches(given, size) { given == old transactions and size == @batch_size }
   claim before Feed.add_batch(_, _, _, end, _, added) {
     last in_batches returned batches
       and added == batches[Feed.add_batch.calls.size]
