@@ -22,7 +22,8 @@ rowfeed feed fund
 rowfeed mirror fund members.txt
 ```
 
-`feed` prints a line for each transaction that changed a row. Transaction 2 only moved one.
+`feed` prints a line for each transaction that changed a row. Every commit takes the next number, so
+the feed's numbers have gaps. Transaction 2 only moved a row.
 
 ```json
 {"transaction":1,"changes":[{"op":"insert","key":"m1","before":null,"after":"Ann,41000"}]}
@@ -49,6 +50,7 @@ rowfeed mirror fund members.txt
 The statements are `begin`, `commit`, `rollback`, `put KEY VALUE`, `delete KEY`, `move KEY`, which
 relocates a row, and `tidy`, which packs every page. Outside `begin`, each is a transaction of its
 own. A key has no spaces, and the value is the rest of the line. Both are UTF-8, of any length.
+Blank lines are skipped, and so are comments, which begin with `#`. A line may end in CR LF.
 
 A `put`, `delete` or `move` needs a newline after it, even on the last line, since it may otherwise
 have been cut short. Without one it's a mistake, and isn't carried out. A carriage return alone isn't
@@ -61,7 +63,8 @@ used, and 4 if one is damaged.
 ## Consuming the feed
 
 With `--marks` or `--mark`, each line of `feed` ends with a `mark` of 16 hexadecimal digits, which is
-a checksum of the whole table after that transaction, and depends on those rows alone.
+a checksum of the whole table after that transaction, and depends on those rows alone. The empty
+table's is 0000000000000000.
 
 ```json
 {"transaction":1,"changes":[{"op":"insert","key":"a","before":null,"after":"1"}],"mark":"fdbaac19ed354597"}
@@ -145,6 +148,19 @@ with the rest, so have each of them `ack` again before the next trim.
 You can point a link at another store, or rename a store's folder, at any time. A command that's
 running goes on with the store that it began with, or exits with 3. So restart `run` and
 `decode --follow` to move them to the other one.
+
+## Limits
+
+- Stop a store's commands before you take a backup. A copy of a busy store can be damaged even though
+  `cp` succeeds.
+- The log grows for as long as the decoder isn't run, and the feed grows until you trim it.
+- Readers whose calls keep overlapping keep old log from being discarded. With three of them, it grew
+  to 720 MB in four updates of a million members. It fell to 11 MB at the first `decode` after they
+  stopped.
+- Tiny segments decode slowly. With `--segment-size 1`, 20,000 commits took 13 s.
+- `mirror` needs an ordinary file. If it's given a pipe, it hangs.
+- A carriage return alone doesn't end a comment. So if a script has only those for line endings and
+  begins with a comment, it does nothing, and exits with 0.
 
 ## How it works
 
