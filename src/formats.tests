@@ -1,6 +1,7 @@
 // Stores that earlier builds wrote have to go on working.
 import server/scenarios {
-  check_all_or_nothing, check_concurrent, read_file, remove_file, run_command, write_file,
+  check_all_or_nothing, check_concurrent, read_file, read_file_bytes, remove_file, run_command,
+  write_file,
 }
 import ./scene { ack, back_up, churn, expect_trimmed, mark_at, output, with_tool }
 
@@ -100,5 +101,24 @@ test "it can be trimmed, and keeps its marks before and after the next commit is
     expect output("decode db") == "decoded through 5\n"
     expect output(readers[0]).starts_with(printed[0]) and output(readers[1]) == printed[1]
     expect output("snapshot db").cut('\n').1 == output("scan db")
+  })
+}
+
+// It has every kind of file, with a trimmed feed. Transaction 8 is only in its log.
+const trimmed_store = embed "../test/samples/trimmed-store/"
+
+test "a store that an earlier build trimmed keeps its consumers, marks and last commit"
+    with scenarios {
+  with_tool(() => {
+    for (name, contents) in trimmed_store { write_file("db/{name}", contents) }
+    expect output("scan db") == "a 4\nc 6\nd 7\n"
+    expect output("consumers db") == "trimmed through 5\npayroll at 5\n"
+    expect output("snapshot db --as-of 5") == "through 5 mark 54ab424d81e10dde\na 4\nb 5\nc 3\n"
+    expect output("feed db --after 5 --mark 54ab424d81e10dde").ends_with("db91d1edd5d9f9bd\"}\n")
+
+    // Only the note of the last commit tells this from a log that a crash tore.
+    segment = read_file_bytes("db/log/0000000002") else panic("the store has that file")
+    write_file("db/log/0000000002", segment[..segment.size - 1])
+    expect run_command("scan db").exit_code == 4
   })
 }

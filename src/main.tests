@@ -273,3 +273,51 @@ test "mirror refuses a copy that has work which the store lost when it was resto
     expect read_file("copy") == "through 2\na 1\nlost 1\n"
   })
 }
+
+// Its rows span pages, and differ only in their last byte.
+fn with_long_addresses(scene: fn(Text)) {
+  with_tool(() => {
+    _ = output("init db --page-size 64")
+    ann = "Ann,41000," + "12 Long Lane;".repeat(9)
+    script = "# opening balances\r\nput m1 {ann}A\r\n\nput m2 Bo \"Zoë\" \\ 38000\n"
+      + "begin\ndelete m1\nput m9 gone\nrollback\n"
+      + "begin\nput m1 short\nput m1 {ann}A\nput m3 brief\ndelete m3\ncommit\n"
+      + "put m1 {ann}B\ndelete nobody\ntidy\n"
+    expect output("run db", script)
+      == "committed 1\ncommitted 2\nrolled back\ncommitted 3\ncommitted 4\ncommitted 5\ncommitted 6\n"
+    expect output("scan db") == "m1 {ann}B\nm2 Bo \"Zoë\" \\ 38000\n"
+    expect output("decode db") == "decoded through 6\n"
+    scene(ann)
+  })
+}
+
+test "work that changes no row takes a number, but has no line and doesn't move a copy"
+    with scenarios {
+  with_long_addresses(ann => {
+    expect output("feed db --after 1 --marks").lines() == [
+      `{"transaction":2,"changes":[{"op":"insert","key":"m2","before":null,`
+        + `"after":"Bo \"Zoë\" \\ 38000"}],"mark":"6600e14e3180b66b"}`,
+      `{"transaction":4,"changes":[{"op":"update","key":"m1",`
+        + "\"before\":\"{ann}A\",\"after\":\"{ann}B\"}],\"mark\":\"7048e568b630d9e4\"}",
+    ]
+    expect output("mirror db members.txt --ack valuation") == "copied through 4\n"
+  })
+}
+
+test "a number beyond the feed is refused, in words that suit the command" with scenarios {
+  with_long_addresses(_ => {
+    write_file("copy", "through 7\n")
+    for (command, problem) in [
+      ("feed db --after 7", "can't resume after transaction 7"),
+      ("feed db --after 7 --marks", "can't resume after transaction 7"),
+      ("mirror db copy", "can't resume after transaction 7"),
+      ("snapshot db --as-of 7", "transaction 7 isn't decoded yet"),
+      ("trim db 7", "transaction 7 isn't decoded yet"),
+    ] {
+      expect run_command(command) == CommandResult {
+        exit_code: 1,
+        stderr: "rowfeed: {problem}, since the feed only reaches 6\n",
+      }
+    }
+  })
+}
