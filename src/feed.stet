@@ -8,7 +8,6 @@
 // keep their offsets, so the bookmark stays as it is, and the decoder needn't be told.
 import bytes { Bytes }
 import io
-import json { Json }
 import ./change { Change }
 import ./frames { Damaged }
 import ./log { Position }
@@ -567,25 +566,4 @@ pub fn Feed.remove_draft(self) {
   claim before io.Folder.remove(_, removed, _) { removed == @draft_path() }
 
   @root.remove(@draft_path())
-}
-
-type Kind = insert | update | delete
-data Event { op: Kind, key: Str, before: Str?, after: Str? }
-data Line { transaction: Size, changes: List<Event>, mark: Mark? }
-Event is Json { writes_null = true }
-Line is Json
-
-fn kind_of(change: Change) -> Kind {
-  if change.before is none { :insert } else if change.after is none { :delete } else { :update }
-}
-
-pub fn Transaction.json(self, mark: Mark? = none) -> Text {
-  changes = @changes.map(change => Event {
-    op: kind_of(change),
-    key: change.key,
-    before: change.before,
-    after: change.after,
-  })
-
-  json.encode(Line { transaction: @number, changes, mark })
 }

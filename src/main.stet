@@ -7,7 +7,8 @@ import system
 import tasks
 import ./change { Mismatch }
 import ./decoder
-import ./feed { BeyondFeed, Feed, NotYetDecoded, Published, Transaction, Trimmed, WrongMark }
+import ./feed { BeyondFeed, Feed, NotYetDecoded, Trimmed, WrongMark }
+import ./feed_output { Resume }
 import ./frames { Damaged }
 import ./history
 import ./last_commit
@@ -16,7 +17,6 @@ import ./log { PageLog, SegmentSize }
 import ./mark { Mark }
 import ./mirror { InsideStore, NotACopy, WrongRows }
 import ./page { PageSize }
-import ./portion { Complete, Limit, Portion }
 import ./replay { Progress }
 import ./retention
 import ./roster { Name, UnknownConsumer }
@@ -149,13 +149,6 @@ data Decode {
   follow: Bool,  // keep decoding as the log grows, until stopped
 }
 
-data Resume {
-  after: Size = 0,  // start after this transaction
-  mark: Mark?,      // refuse unless the table had this mark then, and print marks
-  marks: Bool,      // print the table's mark after each transaction
-  limit: Limit?,    // print whole lines with at most K changes in all, or else just the first line
-}
-
 data AsOf {
   as_of: Size?,  // this transaction, and not the last one that's been decoded
 }
@@ -167,7 +160,6 @@ data Mirror {
 Command is cli.Cli
 Init is cli.Cli
 Decode is cli.Cli
-Resume is cli.Cli { mark as "--mark M", limit as "--limit K" }
 AsOf is cli.Cli { as_of as "--as-of N" }
 Mirror is cli.Cli { ack as "--ack NAME" }
 
@@ -180,7 +172,7 @@ fn perform(command: Command) {
     :get(folder, key) => with_open(folder.path(), files => print_value(files, key))
     :scan(folder) => with_open(folder.path(), files => print_table(files))
     :decode(folder, options) => with_open(folder.path(), files => decode(files, options.follow))
-    :feed(folder, resume) => with_open(folder.path(), files => print_feed(files, resume))
+    :feed(folder, resume) => with_open(folder.path(), files => feed_output.print(files, resume))
     :snapshot(folder, options) =>
       with_open(folder.path(), files => print_snapshot(files, options.as_of))
     :mirror(folder, file, options) => with_open(folder.path(), files => {
@@ -235,70 +227,6 @@ fn decode(files: Layout, keeps_following: Bool) {
     reported = through
     if not keeps_following or tasks.sleep(poll_interval) is not :woke { return }
   }
-}
-
-fn print_feed(files: Layout, resume: Resume) {
-  // A consumer that gives a mark gets no line, and no success, unless it's the one for its number.
-  claim before Transaction.json(_, _) { has_checked_mark(resume) }
-  claim if succeeds { has_checked_mark(resume) }
-
-  // Nor does anyone, if the feed says that a line after their number has been discarded.
-  claim before Transaction.json(_, _) { is_untrimmed_after(resume.after) }
-  claim if succeeds { is_untrimmed_after(resume.after) }
-
-  // Each line that's printed has been counted, whole, against the limit that was asked for.
-  claim before Transaction.json(line, _) {
-    last Portion.admit(changes: line.changes.size) returned true
-  }
-
-  claim before Portion.admit(portion, _) {
-    portion.limit == resume.limit and portion.lines == Transaction.json.calls.size
-  }
-
-  // No line is passed over for a later one.
-  claim before Transaction.json(_, _) { not Portion.admit returned false }
-
-  published = files.feed().open()
-  var portion = Portion(resume.limit)
-  io.with_stdout(add => {
-    if resume.marks or resume.mark is not none {
-      published.read_with_marks(resume.after, resume.mark, (transaction, mark) => {
-        print_line(edit portion, transaction, mark, add)
-      }) catch Complete(_) {}
-    } else {
-      published.read(resume.after, transaction => {
-        print_line(edit portion, transaction, none, add)
-      }) catch Complete(_) {}
-    }
-  })
-}
-
-fn print_line(
-  edit portion: Portion,
-  transaction: Transaction,
-  mark: Mark?,
-  add: fn([u8]) fails io.Error,
-) {
-  // The reading only stops early once there's a line, and this one is over the limit or reaches it.
-  claim if fails Complete(_) {
-    portion.lines > 0
-      and portion.limit is some(limit)
-      and old portion.changes + transaction.changes.size >= limit.changes
-  }
-
-  if not portion.admit(transaction.changes.size) { fail Complete {} }
-  add("{transaction.json(mark)}\n")
-  if portion.is_full() { fail Complete {} }
-}
-
-spec fn has_checked_mark(resume: Resume) -> Bool {
-  if resume.mark is some(saved) {
-    Published.digest_as_of(number: resume.after) returned saved.digest
-  }
-}
-
-spec fn is_untrimmed_after(number: Size) -> Bool {
-  Feed.open returned _ and every Feed.open(_) returned found { found.head.trimmed <= number }
 }
 
 fn print_snapshot(files: Layout, number: Size?) {
