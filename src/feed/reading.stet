@@ -1,0 +1,110 @@
+// Reads the lines that have been published, forward or back.
+part of feed
+
+// A reader asked to resume from a transaction that the feed hasn't reached.
+pub data NotYetDecoded { asked: Size, decoded: Size }
+
+// The same, for a command that isn't resuming.
+pub data BeyondFeed { asked: Size, decoded: Size }
+
+// A line that it needs has been discarded.
+pub data Trimmed { through: Size }
+
+// The feed as far as one bookmark. Its file stays open, so a later trim takes nothing from it.
+pub type Published {
+  pub readonly bookmark: Bookmark,
+  pub readonly head: Head = Head {},
+  label: u32,
+  file: io.File? = none,  // none until there's a batch
+  shift: Int = 0,
+}
+
+pub fn Feed.open(self) -> Published {
+  loop {
+    published = @open_at(@bookmark())
+    if published.head.trimmed <= published.bookmark.transaction { return published }
+
+    // The decoder and then a trim may have got in between the bookmark and the file.
+    if @bookmark() == published.bookmark { fail @stale_bookmark() }
+  }
+}
+
+fn Feed.open_at(self, take bookmark: Bookmark) -> Published {
+  if bookmark.feed_size == 0 { return Published { bookmark, label: @label } }
+
+  file = @root.open(@path())
+  (head, shift) = @read_head(file)
+  Published { bookmark, head, label: @label, file, shift }
+}
+
+// The last line that's ever been discarded, or 0.
+pub fn Published.trimmed(self) -> Size {
+  // Only a first batch shows that there was no head, and not a damaged one.
+  var offset: Size = 0
+  if @head.trimmed == 0 and @bookmark.feed_size > 0 { _ = @read_batch(edit offset) }
+  @head.trimmed
+}
+
+pub fn Published.check_has_lines_after(self, after: Size) {
+  if after < @head.trimmed { fail Trimmed { through: @head.trimmed } }
+}
+
+// Passes on, in order, each transaction that's after `after`.
+pub fn Published.read<E>(self, after: Size, visit: fn(Transaction) fails E) {
+  @check_has_lines_after(after)
+  if after > @bookmark.transaction {
+    fail NotYetDecoded { asked: after, decoded: @bookmark.transaction }
+  }
+
+  @read_until(after, @bookmark.feed_size, visit)
+}
+
+fn Published.read_until<E>(self, after: Size, end: Size, visit: fn(Transaction) fails E) {
+  var offset = @offset_after(after)
+  while offset < end {
+    for transaction in @read_batch(edit offset).transactions {
+      if transaction.number > after { visit(transaction) }
+    }
+  }
+}
+
+// Passes on the same transactions as `read`, but from the newest to the oldest. Returns the
+// number of the line before them, or 0.
+pub fn Published.read_back<E>(self, after: Size, visit: fn(Transaction) fails E) -> Size {
+  claim if succeeds { @head.trimmed <= after and result <= after }
+
+  @check_has_lines_after(after)
+  if after > @bookmark.transaction {
+    fail BeyondFeed { asked: after, decoded: @bookmark.transaction }
+  }
+
+  var start: Size = max(@bookmark.last_batch, @head.start)
+  while start < @bookmark.feed_size {
+    var offset = start
+    batch = @read_batch(edit offset)
+    for _, transaction in reverse batch.transactions {
+      if transaction.number <= after { return transaction.number }
+      visit(transaction)
+    }
+
+    if start == @head.start { break }
+    start = max(batch.previous, @head.start)
+  }
+
+  @head.trimmed
+}
+
+// The last line that's numbered `through` or lower, or the last that's been discarded if it's
+// later.
+pub fn Published.last_line(self, through: Size) -> Size {
+  @read_back(max(through, @head.trimmed), _ => {})
+}
+
+// Moves `offset` past it.
+fn Published.read_batch(self, edit offset: Size) -> Batch {
+  frames.read_value<Batch>(@batches(), @label, edit offset, @shift)
+}
+
+fn Published.batches(self) -> read io.File {
+  @file else panic("a feed that has a batch has a file")
+}
