@@ -27,13 +27,16 @@ data Batch { previous: Size, transactions: List<Transaction>, signposts: List<Si
 Batch is Bytes { is_saved = true }
 
 // What's left of the lines that have been discarded. A feed that was never trimmed has none saved.
-pub data Head {
+data Head {
   trimmed: Size = 0,  // the last of those lines
   digest: u64 = 0,    // of the table after it
   start: Size = 0,    // the offset of the first batch that's left, which stands for any before it
 }
 
-pub Head is Bytes { is_saved = true }
+Head is Bytes { is_saved = true }
+
+// How the feed's file begins. Each batch is `shift` bytes earlier in it than its offset.
+data Front { head: Head = Head {}, shift: Int = 0 }
 
 // With its frame. It only keeps a large first batch from being read in search of a head.
 const largest_head = 128
@@ -82,13 +85,12 @@ fn Feed.stale_bookmark(self) -> Damaged {
 // Sets the head's frame apart from a first batch's.
 fn Feed.head_label(self) -> u32 { @label ^ 0x4000_0000 }
 
-// Also returns the shift of the frames after it. A head that's damaged is taken for none, and then
-// the batches aren't where they should be.
-fn Feed.read_head(self, file: io.File) -> (Head, Int) {
-  body = frames.find_at(file, largest_head, @head_label(), 0) else return (Head {}, 0)
+// A head that's damaged is taken for none, and then the batches aren't where they should be.
+fn Feed.read_front(self, file: io.File) -> Front {
+  body = frames.find_at(file, largest_head, @head_label(), 0) else return Front {}
   head = bytes.try_decode<Head>(body)
     else fail Damaged { file: file.name, problem: "its head has an unknown format" }
-  (head, head.start - (frames.header_size + body.size))
+  Front { head, shift: head.start - (frames.header_size + body.size) }
 }
 
 fn Feed.save_bookmark(self, bookmark: Bookmark) {

@@ -76,7 +76,7 @@ spec fn has_checked_mark(resume: Resume) -> Bool {
 }
 
 spec fn is_untrimmed_after(number: Size) -> Bool {
-  Feed.open returned _ and every Feed.open(_) returned found { found.head.trimmed <= number }
+  Feed.open returned _ and every Feed.open(_) returned found { found.says_untrimmed_after(number) }
 }
 
 type Kind = insert | update | delete

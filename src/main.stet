@@ -7,7 +7,7 @@ import system
 import tasks
 import ./change { Mismatch }
 import ./decoder
-import ./feed { BeyondFeed, Feed, NotYetDecoded, Trimmed, WrongMark }
+import ./feed { Feed, NotYetDecoded, Trimmed, WrongMark }
 import ./feed_output { Resume }
 import ./frames { Damaged }
 import ./history
@@ -238,7 +238,7 @@ fn print_snapshot(files: Layout, number: Size?) {
 }
 
 fn print_consumers(files: Layout) {
-  trimmed = files.feed().open().trimmed()  // Read first, so that it's never past a consumer.
+  trimmed = files.feed().open().last_trimmed()  // Read first, so that it's never past a consumer.
   print_positions(trimmed, roster.read(files), "")
 }
 
@@ -265,6 +265,14 @@ fn print_status(files: Layout) {
   })
 }
 
+fn refusal(gap: NotYetDecoded) -> Text {
+  if gap.is_resuming {
+    "can't resume after transaction {gap.asked}"
+  } else {
+    "transaction {gap.asked} isn't decoded yet"
+  }
+}
+
 fn report(exit_code: u8, message: Str) -> u8 {
   io.report(exit_code, "rowfeed: {system.unquoted_line(message)}")
 }
@@ -275,14 +283,7 @@ pub fn main() -> u8 {
     return match failure {
       Mistake(mistake) => report(1, "line {mistake.line_number}: {mistake.problem.message}")
       NoSuchRow(_) => report(1, "no row has that key")
-      NotYetDecoded(gap) => report(
-        1,
-        "can't resume after transaction {gap.asked}, since the feed only reaches {gap.decoded}",
-      )
-      BeyondFeed(gap) => report(
-        1,
-        "transaction {gap.asked} isn't decoded yet, since the feed only reaches {gap.decoded}",
-      )
+      NotYetDecoded(gap) => report(1, "{refusal(gap)}, since the feed only reaches {gap.decoded}")
       WrongMark(gap) => report(
         1,
         "the feed reaches transaction {gap.decoded} and doesn't have that mark at {gap.asked}, "

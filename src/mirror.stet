@@ -76,7 +76,7 @@ fn load(layout: Layout, path: Path) -> (PlainCopy, Published) {
 // If the feed no longer starts from the empty table, a new copy starts from the decoded one.
 fn begin(layout: Layout) -> (PlainCopy, Published) {
   whole = layout.feed().open()
-  if whole.head.trimmed == 0 { return (PlainCopy {}, whole) }
+  if whole.may_have_line(1) { return (PlainCopy {}, whole) }
 
   (rows, published) = history.decoded_table(layout)
   (PlainCopy { through: published.last_line(published.bookmark.transaction), rows }, published)

@@ -118,7 +118,7 @@ pub fn acknowledge(layout: Layout, name: Name, number: Size, mark: Mark) {
   // The lines that it needs were all there, at a time when no trim could start.
   claim if succeeds {
     after take_turn(_) returned _ {
-      any Feed.open(_) returned found { found.head.trimmed <= number }
+      any Feed.open(_) returned found { found.says_untrimmed_after(number) }
     }
   }
 

@@ -31,6 +31,6 @@ pub fn through(layout: Layout, number: Size) -> Outcome {
   trimmed = if holders.values().min() is some(at) { published.last_line(at) } else { wanted }
 
   layout.feed().remove_draft()
-  if trimmed > published.head.trimmed { layout.feed().discard_through(published, trimmed) }
+  if published.may_have_line(trimmed) { layout.feed().discard_through(published, trimmed) }
   Outcome { trimmed, holders }
 }

@@ -72,12 +72,12 @@ fn Feed.append(
   take transactions: List<Transaction>,
 ) -> End {
   claim before io.Folder.open_appender(path: path) { path == @path() }
-  claim before Feed.read_head(_, file) {
+  claim before Feed.read_front(_, file) {
     any io.Folder.open_appender(path: _) returned turn { identical(file, turn.file) }
   }
 
   claim before Feed.add_batch(_, _, shift, _, _, _) {
-    last Feed.read_head returned found and shift == found.1
+    last Feed.read_front returned front and shift == front.shift
   }
 
   // Each transaction is added once and in order, just after all that's been published.
@@ -100,15 +100,15 @@ fn Feed.append(
   }
 
   var turn = @root.open_appender(@path())
-  (head, shift) = @read_head(turn.file)
-  if head.trimmed > was.transaction { fail @stale_bookmark() }
+  front = @read_front(turn.file)
+  if front.head.trimmed > was.transaction { fail @stale_bookmark() }
 
   var end = was
   for done, batch in take in_batches(transactions, @batch_size) {
     invariant Feed.add_batch.calls.size == done
     invariant if done == 0 { end == was } else { last Feed.add_batch returned end }
 
-    end = @add_batch(edit turn, shift, end, edit roots, batch)
+    end = @add_batch(edit turn, front.shift, end, edit roots, batch)
   }
 
   turn.sync()

@@ -1,11 +1,9 @@
 // Reads the lines that have been published, forward or back.
 part of feed
 
-// A reader asked to resume from a transaction that the feed hasn't reached.
-pub data NotYetDecoded { asked: Size, decoded: Size }
-
-// The same, for a command that isn't resuming.
-pub data BeyondFeed { asked: Size, decoded: Size }
+// A reader asked for a transaction that the feed hasn't reached, to resume after it or to look
+// back.
+pub data NotYetDecoded { asked: Size, decoded: Size, is_resuming: Bool }
 
 // A line that it needs has been discarded.
 pub data Trimmed { through: Size }
@@ -13,7 +11,7 @@ pub data Trimmed { through: Size }
 // The feed as far as one bookmark. Its file stays open, so a later trim takes nothing from it.
 pub type Published {
   pub readonly bookmark: Bookmark,
-  pub readonly head: Head = Head {},
+  head: Head = Head {},  // not to be believed until a batch has been read
   label: u32,
   file: io.File? = none,  // none until there's a batch
   shift: Int = 0,
@@ -33,29 +31,37 @@ fn Feed.open_at(self, take bookmark: Bookmark) -> Published {
   if bookmark.feed_size == 0 { return Published { bookmark, label: @label } }
 
   file = @root.open(@path())
-  (head, shift) = @read_head(file)
+  Front { head, shift } = @read_front(file)
   Published { bookmark, head, label: @label, file, shift }
 }
 
 // The last line that's ever been discarded, or 0.
-pub fn Published.trimmed(self) -> Size {
+pub fn Published.last_trimmed(self) -> Size {
   // Only a first batch shows that there was no head, and not a damaged one.
   var offset: Size = 0
   if @head.trimmed == 0 and @bookmark.feed_size > 0 { _ = @read_batch(edit offset) }
   @head.trimmed
 }
 
+// This reads nothing, so it's also true if the head is damaged. Reading any line reports that.
+pub fn Published.may_have_line(self, number: Size) -> Bool { number > @head.trimmed }
+
+pub spec fn Published.says_untrimmed_after(self, number: Size) -> Bool { @head.trimmed <= number }
+
 pub fn Published.check_has_lines_after(self, after: Size) {
   if after < @head.trimmed { fail Trimmed { through: @head.trimmed } }
 }
 
+fn Published.check_covers(self, number: Size, is_resuming: Bool) {
+  @check_has_lines_after(number)
+  if number > @bookmark.transaction {
+    fail NotYetDecoded { asked: number, decoded: @bookmark.transaction, is_resuming }
+  }
+}
+
 // Passes on, in order, each transaction that's after `after`.
 pub fn Published.read<E>(self, after: Size, visit: fn(Transaction) fails E) {
-  @check_has_lines_after(after)
-  if after > @bookmark.transaction {
-    fail NotYetDecoded { asked: after, decoded: @bookmark.transaction }
-  }
-
+  @check_covers(after, is_resuming: true)
   @read_until(after, @bookmark.feed_size, visit)
 }
 
@@ -73,11 +79,7 @@ fn Published.read_until<E>(self, after: Size, end: Size, visit: fn(Transaction) 
 pub fn Published.read_back<E>(self, after: Size, visit: fn(Transaction) fails E) -> Size {
   claim if succeeds { @head.trimmed <= after and result <= after }
 
-  @check_has_lines_after(after)
-  if after > @bookmark.transaction {
-    fail BeyondFeed { asked: after, decoded: @bookmark.transaction }
-  }
-
+  @check_covers(after, is_resuming: false)
   var start: Size = max(@bookmark.last_batch, @head.start)
   while start < @bookmark.feed_size {
     var offset = start
