@@ -52,14 +52,12 @@ fn Model.trim(edit self, feed: Feed, back: Few) {
 
 fn Model.mark(self, number: Size) -> Mark { Mark { digest: change.digest(@tables[number]) } }
 
-fn Model.lines_after(self, after: Size) -> List<(Transaction, Mark)> {
+fn Model.lines_after(self, after: Size) -> List<(Transaction, Mark?)> {
   @lines.filter(line => line.number > after).map(line => (line, @mark(line.number)))
 }
 
-fn resumed(feed: Feed, after: Size, saved: Mark?) -> List<(Transaction, Mark)> {
-  var found = List<(Transaction, Mark)>()
-  feed.open().read_with_marks(after, saved, (line, mark) => found.push((line, mark)))
-  found
+fn resumed(feed: Feed, after: Size, saved: Mark?) -> List<(Transaction, Mark?)> {
+  feed.open().resume(after, saved, wants_marks: true).list()
 }
 
 fn Model.check(self, feed: Feed) {

@@ -3,10 +3,10 @@ import cli
 import io
 import json { Json }
 import ./change { Change }
-import ./feed { Feed, Published, Transaction }
+import ./feed { Feed, Published, Resumed, Transaction }
 import ./layout { Layout }
 import ./mark { Mark }
-import ./portion { Complete, Limit, Portion }
+import ./portion { Limit, Portion }
 
 pub data Resume {
   after: Size = 0,  // start after this transaction
@@ -36,37 +36,29 @@ pub fn print(files: Layout, resume: Resume) {
   // No line is passed over for a later one.
   claim before json_line(_, _) { not Portion.admit returned false }
 
+  // The reading only stops early once there's a line, and the last one read reaches the limit.
+  claim if succeeds {
+    (last Resumed.next returned none) or has_reached(resume.limit)
+  }
+
   published = files.feed().open()
   var portion = Portion(resume.limit)
   io.with_stdout(add => {
-    if resume.marks or resume.mark is not none {
-      published.read_with_marks(resume.after, resume.mark, (transaction, mark) => {
-        print_line(edit portion, transaction, mark, add)
-      }) catch Complete(_) {}
-    } else {
-      published.read(resume.after, transaction => {
-        print_line(edit portion, transaction, none, add)
-      }) catch Complete(_) {}
+    for (transaction, mark) in published.resume(resume.after, resume.mark, resume.marks) {
+      if not portion.admit(transaction.changes.size) { break }
+      add("{json_line(transaction, mark)}\n")
+      if portion.is_full() { break }
     }
   })
 }
 
-fn print_line(
-  edit portion: Portion,
-  transaction: Transaction,
-  mark: Mark?,
-  add: fn([u8]) fails io.Error,
-) {
-  // The reading only stops early once there's a line, and this one is over the limit or reaches it.
-  claim if fails Complete(_) {
-    portion.lines > 0
-      and portion.limit is some(limit)
-      and old portion.changes + transaction.changes.size >= limit.changes
-  }
-
-  if not portion.admit(transaction.changes.size) { fail Complete {} }
-  add("{json_line(transaction, mark)}\n")
-  if portion.is_full() { fail Complete {} }
+// The portion has a line, and either has all the changes that it may, or had no room for the next.
+spec fn has_reached(limit: Limit?) -> Bool {
+  limit is some(most)
+    and any Portion.admit(portion, changes) returned was_admitted {
+      portion.lines > 0
+        and portion.changes + (if was_admitted { 0 } else { changes }) >= most.changes
+    }
 }
 
 spec fn has_checked_mark(resume: Resume) -> Bool {

@@ -96,10 +96,10 @@ pub fn update(layout: Layout, given: Path, consumer: Name?) -> Size {
   _lock = layout.root.lock()  // Or a slow run could save over a newer copy.
   (found, published) = load(layout, path)
   var plain = found
-  published.read(copy plain.through, transaction => {
+  for transaction in published.lines_after(plain.through) {
     change.apply(edit plain.rows, transaction.changes)
     plain.through = transaction.number
-  })
+  }
 
   digest = change.digest(plain.rows)
   if digest != published.digest() { fail WrongRows {} }

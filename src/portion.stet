@@ -31,9 +31,6 @@ pub type Portion {
   claim if @limit is some(limit) { @changes <= limit.changes or @lines == 1 }
   claim @lines >= 0 and if @lines == 0 { @changes == 0 }
 
-// Stops the reading of the feed, once the portion can take no more of it.
-pub data Complete {}
-
 pub fn Portion.new(limit: Limit?) -> Portion { Portion { limit } }
 
 // Counts the next line in, unless it has to wait for the next portion.

@@ -8,7 +8,6 @@ import ./feed { Feed, Published }
 import ./frames { Damaged }
 import ./layout { Layout }
 import ./mark { Mark }
-import ./portion { Complete }
 
 pub data Name { spelling: Text }
 
@@ -123,9 +122,7 @@ pub fn acknowledge(layout: Layout, name: Name, number: Size, mark: Mark) {
   }
 
   // Only a line that reads back shows that the feed's head isn't damaged, and one is enough.
-  layout.feed()
-    .open()
-    .read_with_marks(number, mark, (_, _) => fail Complete {}) catch Complete(_) {}
+  _ = layout.feed().open().resume(number, mark).first()
 
   turn = take_turn(layout)
   layout.feed().open().check_has_lines_after(number)  // A trim may have come first.

@@ -6,17 +6,27 @@ pub data WrongMark { asked: Size, decoded: Size }
 
 // The digest of the table that the feed leads to. The first builds didn't save it.
 pub fn Published.digest(self) -> u64 {
-  @bookmark.digest else (@head.digest +% @digest_change(@head.trimmed))
+  @bookmark.digest else (@head.digest +% digest_change(@lines_after(@head.trimmed)))
 }
 
-// Reads as `read` does, with the table's mark after each transaction. If the reader has `saved` a
-// mark, it gets nothing unless that's the table's as of `after`.
-pub fn Published.read_with_marks<E>(
-  self,
-  after: Size,
-  saved: Mark?,
-  visit: fn(Transaction, Mark) fails E,
-) {
+// A consumer's lines, each with the table's mark after it if marks were asked for.
+pub type Resumed { lines: Lines, digest: u64? }
+
+pub Resumed is Iterator {
+  fn next(edit self) -> (Transaction, Mark?)? fails Damaged | io.Error {
+    transaction = @lines.next() else {
+      if @digest is some(digest) { @lines.published.check_ends_with(digest) }
+      return none
+    }
+
+    @digest = @digest.map(digest => change.digest_after(digest, transaction.changes))
+    (transaction, @digest.map(digest => Mark { digest }))
+  }
+}
+
+// A consumer that has `saved` a mark gets nothing unless that's the table's as of `after`, and then
+// always gets marks.
+pub fn Published.resume(self, after: Size, saved: Mark?, wants_marks: Bool = false) -> Resumed {
   // A mark that's right isn't refused.
   claim if fails WrongMark(_) {
     saved is some(mark)
@@ -24,18 +34,20 @@ pub fn Published.read_with_marks<E>(
         or (last Published.digest_as_of(number: after) returned found and found != mark.digest))
   }
 
+  if saved is none and not wants_marks {
+    return Resumed { lines: @lines_after(after), digest: none }
+  }
+
   @check_has_lines_after(after)
   wrong_mark = WrongMark { asked: after, decoded: @bookmark.transaction }
   if saved is not none and after > @bookmark.transaction { fail wrong_mark }
-  var digest = @digest_as_of(after)
+  digest = @digest_as_of(after)
   if saved is some(mark) and mark.digest != digest { fail wrong_mark }
+  Resumed { lines: @lines_after(after), digest }
+}
 
-  @read(after, transaction => {
-    digest = change.digest_after(digest, transaction.changes)
-    visit(transaction, Mark { digest })
-  })
-
-  // The mark was only checked against a signpost, so this is what ties it to the decoded table.
+// A mark is only checked against a signpost, so this is what ties it to the decoded table.
+fn Published.check_ends_with(self, digest: u64) {
   if @bookmark.digest is some(decoded) and decoded != digest {
     fail Damaged { file: @batches().name, problem: "its lines don't lead to the decoded table" }
   }
@@ -44,16 +56,13 @@ pub fn Published.read_with_marks<E>(
 // Takes what has changed since then off the next signpost's digest, or else the bookmark's.
 fn Published.digest_as_of(self, number: Size) -> u64 {
   if number == @head.trimmed { return @head.digest }
-  end = @signpost_for(number) else return @digest() -% @digest_change(number)
-
-  var sum: u64 = 0
-  @read_until(number, end.feed_size, each => { sum = change.digest_after(sum, each.changes) })
-  end.digest -% sum
+  end = @signpost_for(number) else return @digest() -% digest_change(@lines_after(number))
+  end.digest -% digest_change(@lines_until(number, end.feed_size))
 }
 
-// What the transactions after `after` have added to the digest.
-fn Published.digest_change(self, after: Size) -> u64 {
+// What these lines add to the digest.
+fn digest_change(take lines: Lines) -> u64 {
   var sum: u64 = 0
-  @read(after, transaction => { sum = change.digest_after(sum, transaction.changes) })
+  for transaction in take lines { sum = change.digest_after(sum, transaction.changes) }
   sum
 }

@@ -59,22 +59,39 @@ fn Published.check_covers(self, number: Size, is_resuming: Bool) {
   }
 }
 
-// Passes on, in order, each transaction that's after `after`.
-pub fn Published.read<E>(self, after: Size, visit: fn(Transaction) fails E) {
-  @check_covers(after, is_resuming: true)
-  @read_until(after, @bookmark.feed_size, visit)
+// Gives transactions in order, and reads a batch only when it needs one. So a loop that leaves
+// early reads no further.
+pub type Lines {
+  published: read Published,
+  after: Size,
+  offset: Size,
+  end: Size,
+  waiting: List<Transaction> = [],  // the rest of the last batch, backward
 }
 
-fn Published.read_until<E>(self, after: Size, end: Size, visit: fn(Transaction) fails E) {
-  var offset = @offset_after(after)
-  while offset < end {
-    for transaction in @read_batch(edit offset).transactions {
-      if transaction.number > after { visit(transaction) }
+pub Lines is Iterator {
+  fn next(edit self) -> Transaction? fails Damaged | io.Error {
+    while @waiting.is_empty() and @offset < @end {
+      var transactions = @published.read_batch(edit @offset).transactions
+      transactions.retain(each => each.number > @after)
+      transactions.reverse()
+      @waiting = transactions
     }
+
+    @waiting.pop()
   }
 }
 
-// Passes on the same transactions as `read`, but from the newest to the oldest. Returns the
+pub fn Published.lines_after(self, after: Size) -> Lines {
+  @lines_until(after, @bookmark.feed_size)
+}
+
+fn Published.lines_until(self, after: Size, end: Size) -> Lines {
+  @check_covers(after, is_resuming: true)
+  Lines { published: self, after, offset: @offset_after(after), end }
+}
+
+// Passes on the same transactions as `lines_after`, but from the newest to the oldest. Returns the
 // number of the line before them, or 0.
 pub fn Published.read_back<E>(self, after: Size, visit: fn(Transaction) fails E) -> Size {
   claim if succeeds { @head.trimmed <= after and result <= after }
