@@ -58,10 +58,10 @@ pub fn Decoder.catch_up(edit self) {
 
   log = copy @layout.log
   committed = last_commit.read(log)  // Read first, as the log may grow meanwhile.
-  log.read(copy @progress.next, entries => {
+  for entries in log.read(copy @progress.next) {
     var done = 0
     while done < entries.size { done += @decode(entries[done..]) }
-  })
+  }
 
   log.check_reaches(@progress.settled, @bookmark.position)
   log.check_has_commit(@progress.next, @images.transaction, committed)

@@ -43,19 +43,16 @@ pub fn decoded_table(layout: Layout) -> (Table, Published) {
   (rows, published)
 }
 
-data Arrived {}
-
 // The log may go on far beyond `end`, and that part isn't read.
 fn replay_between(layout: Layout, edit images: Images, start: Position, end: Position) {
   if start >= end { return }
   var progress = Progress(start)
-  layout.log.read(
-    start,
-    entries => for entry in entries {
+  for entries in layout.log.read(start) {
+    for entry in entries {
       progress.follow(layout.log, edit images, entry, (_, _) => {})
-      if progress.settled >= end { fail Arrived {} }
-    },
-  ) catch Arrived(_) {}
+      if progress.settled >= end { return }
+    }
+  }
 
   layout.log.check_reaches(progress.settled, end)
 }

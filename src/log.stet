@@ -93,23 +93,27 @@ pub fn PageLog.save_again(self, end: Position) {
   @root.save(path, turn.file.read_all())
 }
 
-// Passes on the records from `from` to the end of the log, a segment at a time. They've all
-// been synced by then. It's safe to call while the writer is at work.
-pub fn PageLog.read<E>(self, from: Position, visit: fn([Entry]) fails E) {
+// Gives the log's records a segment at a time, and reads each only when it's asked for. They've all
+// been synced by then. It's safe to use while the writer is at work.
+pub type Reader { log: read PageLog, at: Position, newest: Size, is_at_end: Bool = false }
+
+pub fn PageLog.read(self, from: Position) -> Reader {
   // This is looked up first, since a segment is only sure to be whole once a later one exists.
-  newest = @segments().last() else 0
-  var at = from
-  loop {
-    entries = @read_segment(at)
-    end = entries.last()?.next else at
-    is_whole = end.segment > at.segment
-    if not is_whole and newest > at.segment {
-      fail @damaged(end, "is missing or damaged, though later segments exist")
+  Reader { log: self, at: from, newest: @segments().last() else 0 }
+}
+
+pub Reader is Iterator {
+  fn next(edit self) -> List<Entry>? fails Damaged | io.Error {
+    if @is_at_end { return none }
+    entries = @log.read_segment(@at)
+    end = entries.last()?.next else @at
+    @is_at_end = end.segment == @at.segment
+    if @is_at_end and @newest > @at.segment {
+      fail @log.damaged(end, "is missing or damaged, though later segments exist")
     }
 
-    if not entries.is_empty() { visit(entries) }
-    if not is_whole { return }
-    at = end
+    @at = end
+    if entries.is_empty() { none } else { entries }
   }
 }
 

@@ -26,7 +26,7 @@ fn written(root: io.Folder, count: Int) -> (PageLog, Position) {
 
 fn entries_from(log: PageLog, from: Position) -> List<Entry> {
   var all = List<Entry>()
-  log.read(from, entries => all.extend(entries))
+  for entries in log.read(from) { all.extend(entries) }
   all
 }
 

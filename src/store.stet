@@ -35,12 +35,11 @@ fn recover(layout: Layout) -> (Images, Progress) {
 
   (saved, position) = snapshot.load(layout.root, layout.store_pages(), layout.id, layout.page_size)
   var images = saved, progress = Progress(position)
-  layout.log.read(
-    position,
-    entries => for entry in entries {
+  for entries in layout.log.read(position) {
+    for entry in entries {
       progress.follow(layout.log, edit images, entry, (_, _) => {})
-    },
-  )
+    }
+  }
 
   layout.log.check_reaches(progress.settled, decoded)
   layout.log.check_has_commit(progress.next, images.transaction, committed)
