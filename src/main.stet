@@ -12,7 +12,7 @@ import ./feed_output { Resume }
 import ./frames { Damaged }
 import ./history
 import ./last_commit
-import ./layout { Layout, NotAStore, Switched, with_open }
+import ./layout { Layout, NotAStore, Switched }
 import ./log { PageLog, SegmentSize }
 import ./mark { Mark }
 import ./mirror { InsideStore, NotACopy, WrongRows }
@@ -168,29 +168,45 @@ data NoSuchRow {}
 fn perform(command: Command) {
   match command {
     :init(folder, sizes) => layout.create(folder.path(), sizes.page_size, sizes.segment_size)
-    :run(folder) => with_open(folder.path(), files => run(files))
-    :get(folder, key) => with_open(folder.path(), files => print_value(files, key))
-    :scan(folder) => with_open(folder.path(), files => print_table(files))
-    :decode(folder, options) => with_open(folder.path(), files => decode(files, options.follow))
-    :feed(folder, resume) => with_open(folder.path(), files => feed_output.print(files, resume))
-    :snapshot(folder, options) =>
-      with_open(folder.path(), files => print_snapshot(files, options.as_of))
-    :mirror(folder, file, options) => with_open(folder.path(), files => {
+    :run(folder)
+      | :get(folder, _)
+      | :scan(folder)
+      | :decode(folder, _)
+      | :feed(folder, _)
+      | :snapshot(folder, _)
+      | :mirror(folder, _, _)
+      | :ack(folder, _, _, _)
+      | :forget(folder, _)
+      | :consumers(folder)
+      | :trim(folder, _)
+      | :status(folder) => layout.with_open(folder.path(), files => perform_on(files, command))
+  }
+}
+
+fn perform_on(files: Layout, command: Command) {
+  match command {
+    :init(_, _) => panic("init has no store to open")
+    :run(_) => run(files)
+    :get(_, key) => print_value(files, key)
+    :scan(_) => print_table(files)
+    :decode(_, options) => decode(files, options.follow)
+    :feed(_, resume) => feed_output.print(files, resume)
+    :snapshot(_, options) => print_snapshot(files, options.as_of)
+    :mirror(_, file, options) => {
       through = mirror.update(files, file.path(), options.ack)
       io.write_stdout("copied through {through}\n")
-    })
-    :ack(folder, name, number, mark) => with_open(folder.path(), files => {
+    }
+    :ack(_, name, number, mark) => {
       roster.acknowledge(files, name, number, mark)
       io.write_stdout("{name} at {number}\n")
-    })
-    :forget(folder, name) => with_open(folder.path(), files => {
+    }
+    :forget(_, name) => {
       roster.forget(files, name)
       io.write_stdout("forgot {name}\n")
-    })
-    :consumers(folder) => with_open(folder.path(), files => print_consumers(files))
-    :trim(folder, number) =>
-      with_open(folder.path(), files => print_trim(trim.through(files, number)))
-    :status(folder) => with_open(folder.path(), files => print_status(files))
+    }
+    :consumers(_) => print_consumers(files)
+    :trim(_, number) => print_trim(trim.through(files, number))
+    :status(_) => print_status(files)
   }
 }
 
