@@ -23,7 +23,7 @@ pub type Decoder {
   }
 
 pub spec fn Decoder.has_published_all_it_read(self) -> Bool {
-  @images.transaction <= @bookmark.transaction
+  @images.transaction <= @bookmark.end.transaction
 }
 
 // Waits for any other decoder to finish.
@@ -40,7 +40,7 @@ pub fn open(layout: Layout) -> Decoder {
   bookmark = layout.feed().bookmark()
   (images, position) =
     snapshot.load(layout.root, layout.decoder_pages(), layout.id, layout.page_size)
-  if position > bookmark.position or images.transaction > bookmark.transaction {
+  if position > bookmark.position or images.transaction > bookmark.end.transaction {
     fail layout.feed().damaged_bookmark("it's older than the decoder's page file")
   }
 
@@ -53,7 +53,7 @@ pub fn Decoder.catch_up(edit self) {
   proved require @has_published_all_it_read()
   claim if succeeds { @has_published_all_it_read() }
   claim if succeeds {
-    last last_commit.read returned noted and @bookmark.transaction >= noted
+    last last_commit.read returned noted and @bookmark.end.transaction >= noted
   }
 
   log = copy @layout.log
@@ -96,7 +96,7 @@ fn Decoder.decode(edit self, entries: [Entry]) -> Int {
 
   // No commit is skipped: each one that the bookmark passes is compared, and published as found.
   claim before Feed.publish(_, was, batch, _, through) {
-    row_diff.changes.calls.size == through - was.transaction and has_all_found(batch)
+    row_diff.changes.calls.size == through - was.end.transaction and has_all_found(batch)
   }
 
   // However little log its rows took, it publishes no more than a segment and one transaction.
@@ -107,7 +107,7 @@ fn Decoder.decode(edit self, entries: [Entry]) -> Int {
 
   // The pages that are compared are the very ones that are then committed.
   claim before Images.conclude(images, outcome) {
-    if outcome is :commit(number) and number > old @bookmark.transaction {
+    if outcome is :commit(number) and number > old @bookmark.end.transaction {
       last row_diff.changes(compared) returned _ and identical(compared, images)
     }
   }
@@ -115,13 +115,13 @@ fn Decoder.decode(edit self, entries: [Entry]) -> Int {
   var found = List<Transaction>(), found_size = 0, taken = 0
   while taken < entries.size and found_size < @layout.log.segment_size {
     // Each commit since the bookmark has been compared, and `found` has those that changed a row.
-    invariant row_diff.changes.calls.size == max(@images.transaction - @bookmark.transaction, 0)
+    invariant row_diff.changes.calls.size == max(@images.transaction - @bookmark.end.transaction, 0)
     invariant has_all_found(found)
     invariant found_size == found.sum(each => each.size())
 
     @progress.follow(@layout.log, edit @images, entries[taken], (number, images) => {
       // The page file is older than the bookmark. Up to there, the log only brings it up to date.
-      if number <= @bookmark.transaction { return }
+      if number <= @bookmark.end.transaction { return }
       changes = row_diff.changes(images)
       if changes.is_empty() { return }
       transaction = Transaction { number, changes }
@@ -133,13 +133,13 @@ fn Decoder.decode(edit self, entries: [Entry]) -> Int {
   }
 
   if @progress.settled > @bookmark.position {
-    if @images.transaction < @bookmark.transaction {
+    if @images.transaction < @bookmark.end.transaction {
       fail @layout.log.damaged(@bookmark.position, "follows fewer commits than have been decoded")
     }
 
     last_commit.secure_log(@layout.log, @progress.settled)
     @bookmark = @layout.feed().publish(@bookmark, found, @progress.settled, @images.transaction)
-  } else if @images.transaction > @bookmark.transaction {
+  } else if @images.transaction > @bookmark.end.transaction {
     fail @layout.log.damaged(@bookmark.position, "follows more commits than have been decoded")
   }
 

@@ -43,20 +43,48 @@ const largest_head = 128
 
 pub data Bookmark {
   position: Position = Position {},  // the log has been decoded up to here
-  transaction: Size = 0,             // the last commit before that
-  feed_size: Size = 0,
-  last_batch: Size = 0,
-  digest: u64? = none,             // of the table at this point, unless it's still to be worked out
+  end: End = End { transaction: 0, feed_size: 0, last_batch: 0, digest: none },  // as of there
   signposts: List<Signpost> = [],  // their roots
 }
 
-pub Bookmark is Bytes { is_saved = true }
+// Stores have always saved the end's fields as the bookmark's own. Only its file has this form.
+data SavedBookmark {
+  position: Position = Position {},
+  transaction: Size = 0,
+  feed_size: Size = 0,
+  last_batch: Size = 0,
+  digest: u64? = none,
+  signposts: List<Signpost> = [],
+}
+
+SavedBookmark is Bytes { is_saved = true }
+
+fn Bookmark.saved(self) -> SavedBookmark {
+  claim result.restored() == self
+
+  End { transaction, feed_size, last_batch, digest } = @end
+  SavedBookmark {
+    position: @position,
+    transaction,
+    feed_size,
+    last_batch,
+    digest,
+    signposts: @signposts,
+  }
+}
+
+fn SavedBookmark.restored(self) -> Bookmark {
+  SavedBookmark { position, transaction, feed_size, last_batch, digest, signposts } = self
+  Bookmark { position, end: End { transaction, feed_size, last_batch, digest }, signposts }
+}
 
 pub spec fn Bookmark.is_past(self, earlier: Bookmark) -> Bool {
   @position > earlier.position
-    and @transaction >= earlier.transaction
-    and @feed_size >= earlier.feed_size
+    and @end.transaction >= earlier.end.transaction
+    and @end.feed_size >= earlier.end.feed_size
 }
+
+pub fn first_bookmark(label: u32) -> List<u8> { frames.of_value(label, 0, SavedBookmark {}) }
 
 pub data Feed { root: read io.Folder, folder: Str, label: u32, batch_size: Size = 32_768 }
 
@@ -70,12 +98,12 @@ pub fn Feed.damaged_bookmark(self, problem: Str) -> Damaged {
 // A decoder may have been killed before its bookmark's name was synced, so this syncs it.
 pub fn Feed.bookmark(self) -> Bookmark {
   claim if succeeds {
-    after frames.first_value<Bookmark>(_, _, _) returned _ { io.Folder.sync returned _ }
+    after frames.first_value<SavedBookmark>(_, _, _) returned _ { io.Folder.sync returned _ }
   }
 
-  bookmark = frames.first_value<Bookmark>(@root, @bookmark_path(), @label)
+  saved = frames.first_value<SavedBookmark>(@root, @bookmark_path(), @label)
   @root.sync(@folder)
-  bookmark
+  saved.restored()
 }
 
 fn Feed.stale_bookmark(self) -> Damaged {
@@ -96,8 +124,8 @@ fn Feed.read_front(self, file: io.File) -> Front {
 fn Feed.save_bookmark(self, bookmark: Bookmark) {
   claim if succeeds { io.Folder.save returned _ }
   claim before io.Folder.save(_, path, data, _, is_durable) {
-    path == @bookmark_path() and data == frames.of_value(@label, 0, bookmark) and is_durable
+    path == @bookmark_path() and data == frames.of_value(@label, 0, bookmark.saved()) and is_durable
   }
 
-  @root.save(@bookmark_path(), frames.of_value(@label, 0, bookmark))
+  @root.save(@bookmark_path(), frames.of_value(@label, 0, bookmark.saved()))
 }

@@ -17,7 +17,7 @@ pub data Snapshot { through: Size, mark: Mark, rows: Table }
 // With no number, it's as of the last transaction that's been decoded.
 pub fn table_as_of(layout: Layout, number: Size?) -> Snapshot {
   (decoded, published) = decoded_table(layout)
-  through = number else published.bookmark.transaction
+  through = number else published.bookmark.end.transaction
   var rows = decoded
   _ = published.read_back(
     through,
@@ -37,7 +37,7 @@ pub fn decoded_table(layout: Layout) -> (Table, Published) {
 
   var images = saved
   replay_between(layout, edit images, start, published.bookmark.position)
-  if images.transaction != published.bookmark.transaction { fail misfit(layout) }
+  if images.transaction != published.bookmark.end.transaction { fail misfit(layout) }
   rows = Heap(images).table()
   if change.digest(rows) != published.digest() { fail misfit(layout) }
   (rows, published)

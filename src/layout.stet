@@ -12,7 +12,7 @@ import bytes { Bytes }
 import file_trees
 import io
 import system
-import ./feed { Bookmark, Feed }
+import ./feed { Feed }
 import ./frames
 import ./log { PageLog, SegmentSize }
 import ./page { PageSize }
@@ -64,7 +64,7 @@ pub fn create(folder: Path, page_size: PageSize, segment_size: SegmentSize) {
     tree.add_file("settings", add => add(frames.of_value(settings_label, 0, settings)))
     tree.add_file("store/pages", add => add(no_pages))
     tree.add_file("decoder/pages", add => add(no_pages))
-    tree.add_file("decoder/bookmark", add => add(frames.of_value(id, 0, Bookmark {})))
+    tree.add_file("decoder/bookmark", add => add(feed.first_bookmark(id)))
     tree.add_file("decoder/consumers/record", add => add(roster.empty_record(id)))
   })
 }

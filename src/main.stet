@@ -238,7 +238,7 @@ fn decode(files: Layout, keeps_following: Bool) {
   var follower = decoder.open(files), reported: Size? = none
   loop {
     follower.catch_up()
-    through = follower.bookmark.transaction
+    through = follower.bookmark.end.transaction
     if reported != through { io.write_stdout("decoded through {through}\n") }
     reported = through
     if not keeps_following or tasks.sleep(poll_interval) is not :woke { return }
@@ -270,7 +270,7 @@ fn print_positions(trimmed: Size, consumers: roster.Consumers, prefix: Str) {
 }
 
 fn print_status(files: Layout) {
-  decoded = files.feed().bookmark().transaction  // Read first, so that it's never the larger.
+  decoded = files.feed().bookmark().end.transaction  // Read first, so that it's never the larger.
   rows = store.committed_table(files)
   io.with_stdout(add => {
     add("committed through {rows.images.transaction}\n")

@@ -79,7 +79,7 @@ fn begin(layout: Layout) -> (PlainCopy, Published) {
   if whole.may_have_line(1) { return (PlainCopy {}, whole) }
 
   (rows, published) = history.decoded_table(layout)
-  (PlainCopy { through: published.last_line(published.bookmark.transaction), rows }, published)
+  (PlainCopy { through: published.last_line(published.bookmark.end.transaction), rows }, published)
 }
 
 // Applies what the copy hasn't seen, and returns the last transaction in it. Once the copy is

@@ -5,11 +5,19 @@
 // names. So the lists are short, a search reads few of them, and none is ever changed. A trim needs
 // no care either, since a search only goes to signposts that are beyond its number.
 
-// Where the feed ends as of a transaction, and the table's digest then.
-pub data End { transaction: Size, feed_size: Size, last_batch: Size, digest: u64 }
+// Where the feed ends as of a transaction, and the table's digest then. A bookmark lacks that until
+// it first moves, and the first builds never saved one.
+pub data End { transaction: Size, feed_size: Size, last_batch: Size, digest: u64? }
 
 // Its children are all between it and the signpost before it in its own list.
 pub data Signpost { end: End, children: Size }
+
+// Whether one has to go at `end`, before `adding` more bytes. That leaves about `spacing` bytes at
+// most between two of them, or else a single batch.
+pub fn is_due(roots: [Signpost], end: End, adding: Int, spacing: Size) -> Bool {
+  since_last = end.feed_size - (roots.last()?.end.feed_size else 0)
+  since_last > 0 and since_last + adding > spacing
+}
 
 // Adds a root, and returns those that become its children.
 pub fn plant(edit roots: List<Signpost>, end: End) -> List<Signpost> {

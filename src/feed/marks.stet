@@ -4,9 +4,11 @@ part of feed
 // Its mark isn't the table's as of that transaction, or the feed no longer reaches that far.
 pub data WrongMark { asked: Size, decoded: Size }
 
-// The digest of the table that the feed leads to. The first builds didn't save it.
-pub fn Published.digest(self) -> u64 {
-  @bookmark.digest else (@head.digest +% digest_change(@lines_after(@head.trimmed)))
+// The digest of the table that the feed leads to.
+pub fn Published.digest(self) -> u64 { @digest_at(@bookmark.end) }
+
+fn Published.digest_at(self, end: End) -> u64 {
+  end.digest else (@head.digest +% @digest_change(@head.trimmed, end))
 }
 
 // A consumer's lines, each with the table's mark after it if marks were asked for.
@@ -30,7 +32,7 @@ pub fn Published.resume(self, after: Size, saved: Mark?, wants_marks: Bool = fal
   // A mark that's right isn't refused.
   claim if fails WrongMark(_) {
     saved is some(mark)
-      and (after > @bookmark.transaction
+      and (after > @bookmark.end.transaction
         or (last Published.digest_as_of(number: after) returned found and found != mark.digest))
   }
 
@@ -39,8 +41,8 @@ pub fn Published.resume(self, after: Size, saved: Mark?, wants_marks: Bool = fal
   }
 
   @check_has_lines_after(after)
-  wrong_mark = WrongMark { asked: after, decoded: @bookmark.transaction }
-  if saved is not none and after > @bookmark.transaction { fail wrong_mark }
+  wrong_mark = WrongMark { asked: after, decoded: @bookmark.end.transaction }
+  if saved is not none and after > @bookmark.end.transaction { fail wrong_mark }
   digest = @digest_as_of(after)
   if saved is some(mark) and mark.digest != digest { fail wrong_mark }
   Resumed { lines: @lines_after(after), digest }
@@ -48,21 +50,21 @@ pub fn Published.resume(self, after: Size, saved: Mark?, wants_marks: Bool = fal
 
 // A mark is only checked against a signpost, so this is what ties it to the decoded table.
 fn Published.check_ends_with(self, digest: u64) {
-  if @bookmark.digest is some(decoded) and decoded != digest {
+  if @bookmark.end.digest is some(decoded) and decoded != digest {
     fail Damaged { file: @batches().name, problem: "its lines don't lead to the decoded table" }
   }
 }
 
-// Takes what has changed since then off the next signpost's digest, or else the bookmark's.
+// Takes what has changed since then off the digest at the nearest end.
 fn Published.digest_as_of(self, number: Size) -> u64 {
   if number == @head.trimmed { return @head.digest }
-  end = @signpost_for(number) else return @digest() -% digest_change(@lines_after(number))
-  end.digest -% digest_change(@lines_until(number, end.feed_size))
+  end = @nearest_end(number)
+  @digest_at(end) -% @digest_change(number, end)
 }
 
-// What these lines add to the digest.
-fn digest_change(take lines: Lines) -> u64 {
+// What the lines from just after `after` to `end` add to the digest.
+fn Published.digest_change(self, after: Size, end: End) -> u64 {
   var sum: u64 = 0
-  for transaction in take lines { sum = change.digest_after(sum, transaction.changes) }
+  for each in @lines_until(after, end.feed_size) { sum = change.digest_after(sum, each.changes) }
   sum
 }

@@ -14,11 +14,11 @@ pub fn Feed.publish(
   transaction: Size,
 ) -> Bookmark {
   // Nothing is published that the old bookmark covered, or that the new one doesn't.
-  proved require are_in_order(transactions, was.transaction, transaction)
+  proved require are_in_order(transactions, was.end.transaction, transaction)
 
   // The bookmark that's saved is the one that was asked for, and the one that's returned.
   claim before Feed.save_bookmark(feed, saved) {
-    identical(feed, self) and saved.position == position and saved.transaction == transaction
+    identical(feed, self) and saved.position == position and saved.end.transaction == transaction
   }
 
   claim if succeeds {
@@ -27,39 +27,25 @@ pub fn Feed.publish(
 
   // The bookmark never passes a transaction that isn't safely in the feed.
   claim before Feed.append(_, end, _, added) {
-    end.feed_size == was.feed_size
-      and end.last_batch == was.last_batch
+    end.feed_size == was.end.feed_size
+      and end.last_batch == was.end.last_batch
       and added == old transactions
   }
 
   claim before Feed.save_bookmark(_, saved) {
     if (old transactions).is_empty() {
-      saved.feed_size == was.feed_size and saved.last_batch == was.last_batch
+      saved.end.feed_size == was.end.feed_size and saved.end.last_batch == was.end.last_batch
     } else {
       last Feed.append returned end
-        and saved.feed_size == end.feed_size
-        and saved.last_batch == end.last_batch
+        and saved.end.feed_size == end.feed_size
+        and saved.end.last_batch == end.last_batch
     }
   }
 
-  var end = End {
-    transaction: was.transaction,
-    feed_size: was.feed_size,
-    last_batch: was.last_batch,
-    digest: was.digest else @open_at(copy was).digest(),
-  }
-
-  var roots = copy was.signposts
+  var end = was.end, roots = copy was.signposts
+  if end.digest is none { end.digest = @open_at(copy was).digest() }
   if not transactions.is_empty() { end = @append(end, edit roots, transactions) }
-  now = Bookmark {
-    position,
-    transaction,
-    feed_size: end.feed_size,
-    last_batch: end.last_batch,
-    digest: end.digest,
-    signposts: roots,
-  }
-
+  now = Bookmark { position, end: End { ..end, transaction }, signposts: roots }
   @save_bookmark(now)
   now
 }
@@ -183,14 +169,12 @@ fn Feed.add_batch(
   var end = was
   for each in transactions {
     end.transaction = each.number
-    end.digest = change.digest_after(end.digest, each.changes)
+    end.digest = end.digest.map(digest => change.digest_after(digest, each.changes))
   }
 
   body = bytes.encode(Batch { previous: was.last_batch, transactions })
 
-  // Between two signposts there's about a batch's size of feed at most, or else a single batch.
-  since_signpost = was.feed_size - (roots.last()?.end.feed_size else 0)
-  if since_signpost > 0 and since_signpost + body.size > @batch_size {
+  if signposts.is_due(roots, was, body.size, @batch_size) {
     children = signposts.plant(edit roots, was)
     if not children.is_empty() {
       list = Batch { previous: was.last_batch, transactions: [], signposts: children }

@@ -20,7 +20,7 @@ pub type Published {
 pub fn Feed.open(self) -> Published {
   loop {
     published = @open_at(@bookmark())
-    if published.head.trimmed <= published.bookmark.transaction { return published }
+    if published.head.trimmed <= published.bookmark.end.transaction { return published }
 
     // The decoder and then a trim may have got in between the bookmark and the file.
     if @bookmark() == published.bookmark { fail @stale_bookmark() }
@@ -28,7 +28,7 @@ pub fn Feed.open(self) -> Published {
 }
 
 fn Feed.open_at(self, take bookmark: Bookmark) -> Published {
-  if bookmark.feed_size == 0 { return Published { bookmark, label: @label } }
+  if bookmark.end.feed_size == 0 { return Published { bookmark, label: @label } }
 
   file = @root.open(@path())
   Front { head, shift } = @read_front(file)
@@ -39,7 +39,7 @@ fn Feed.open_at(self, take bookmark: Bookmark) -> Published {
 pub fn Published.last_trimmed(self) -> Size {
   // Only a first batch shows that there was no head, and not a damaged one.
   var offset: Size = 0
-  if @head.trimmed == 0 and @bookmark.feed_size > 0 { _ = @read_batch(edit offset) }
+  if @head.trimmed == 0 and @bookmark.end.feed_size > 0 { _ = @read_batch(edit offset) }
   @head.trimmed
 }
 
@@ -54,8 +54,8 @@ pub fn Published.check_has_lines_after(self, after: Size) {
 
 fn Published.check_covers(self, number: Size, is_resuming: Bool) {
   @check_has_lines_after(number)
-  if number > @bookmark.transaction {
-    fail NotYetDecoded { asked: number, decoded: @bookmark.transaction, is_resuming }
+  if number > @bookmark.end.transaction {
+    fail NotYetDecoded { asked: number, decoded: @bookmark.end.transaction, is_resuming }
   }
 }
 
@@ -83,7 +83,7 @@ pub Lines is Iterator {
 }
 
 pub fn Published.lines_after(self, after: Size) -> Lines {
-  @lines_until(after, @bookmark.feed_size)
+  @lines_until(after, @bookmark.end.feed_size)
 }
 
 fn Published.lines_until(self, after: Size, end: Size) -> Lines {
@@ -97,8 +97,8 @@ pub fn Published.read_back<E>(self, after: Size, visit: fn(Transaction) fails E)
   claim if succeeds { @head.trimmed <= after and result <= after }
 
   @check_covers(after, is_resuming: false)
-  var start: Size = max(@bookmark.last_batch, @head.start)
-  while start < @bookmark.feed_size {
+  var start: Size = max(@bookmark.end.last_batch, @head.start)
+  while start < @bookmark.end.feed_size {
     var offset = start
     batch = @read_batch(edit offset)
     for _, transaction in reverse batch.transactions {

@@ -9,6 +9,9 @@ fn Published.signpost_for(self, number: Size) -> End? {
   })
 }
 
+// The next signpost's place, or else the bookmark's.
+fn Published.nearest_end(self, number: Size) -> End { @signpost_for(number) else @bookmark.end }
+
 // Every line after `after` is at this offset or beyond it.
 fn Published.offset_after(self, after: Size) -> Size {
   if after == @head.trimmed { return @head.start }
@@ -16,10 +19,9 @@ fn Published.offset_after(self, after: Size) -> Size {
   @batch_to_resume_from(after)
 }
 
-// Walks back from the next signpost, or else from the end. That's only far among lines that were
-// decoded before there were signposts.
+// This only walks far among lines that were decoded before there were signposts.
 fn Published.batch_to_resume_from(self, after: Size) -> Size {
-  var start = @signpost_for(after)?.last_batch else @bookmark.last_batch
+  var start = @nearest_end(after).last_batch
   while start > @head.start {
     var offset = start
     batch = @read_batch(edit offset)

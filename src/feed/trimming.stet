@@ -49,7 +49,7 @@ fn Feed.replace_front(self, published: Published, end: Size, front: [u8]) {
   draft.add(front)
 
   // What's been published never changes, so the decoder can go on while that's copied.
-  published_end = published.bookmark.feed_size
+  published_end = published.bookmark.end.feed_size
   published.batches().read_with(
     at: Size(end - published.shift),
     max_bytes: Size(published_end - end),
