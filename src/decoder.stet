@@ -2,9 +2,9 @@
 import io
 import ./feed { Bookmark, Feed, Transaction }
 import ./images { Images }
-import ./last_commit
+import ./last_commit { Note }
 import ./layout { Layout }
-import ./log { Entry }
+import ./log { Entry, PageLog }
 import ./replay { Progress }
 import ./retention
 import ./row_diff
@@ -53,11 +53,11 @@ pub fn Decoder.catch_up(edit self) {
   proved require @has_published_all_it_read()
   claim if succeeds { @has_published_all_it_read() }
   claim if succeeds {
-    last last_commit.read returned noted and @bookmark.end.transaction >= noted
+    last Note.transaction returned noted and @bookmark.end.transaction >= noted
   }
 
   log = copy @layout.log
-  committed = last_commit.read(log)  // Read first, as the log may grow meanwhile.
+  committed = log.note.transaction()  // Read first, as the log may grow meanwhile.
   for entries in log.read(copy @progress.next) {
     var done = 0
     while done < entries.size { done += @decode(entries[done..]) }
@@ -83,9 +83,7 @@ fn Decoder.decode(edit self, entries: [Entry]) -> Int {
   claim before Feed.save_bookmark(_, saved) { saved.is_past(old @bookmark) }
 
   // It never passes a record that a power cut could take back.
-  claim before Feed.publish(_, _, _, position, _) {
-    last_commit.secure_log(end: position) returned _
-  }
+  claim before Feed.publish(_, _, _, position, _) { PageLog.secure(end: position) returned _ }
 
   // The decoder goes on from the bookmark that it saved.
   claim if succeeds {
@@ -137,7 +135,7 @@ fn Decoder.decode(edit self, entries: [Entry]) -> Int {
       fail @layout.log.damaged(@bookmark.position, "follows fewer commits than have been decoded")
     }
 
-    last_commit.secure_log(@layout.log, @progress.settled)
+    @layout.log.secure(@progress.settled)
     @bookmark = @layout.feed().publish(@bookmark, found, @progress.settled, @images.transaction)
   } else if @images.transaction > @bookmark.end.transaction {
     fail @layout.log.damaged(@bookmark.position, "follows more commits than have been decoded")

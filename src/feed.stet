@@ -8,8 +8,8 @@ import bytes { Bytes }
 import io
 import ./change { Change }
 import ./frames { Damaged }
-import ./log { Position }
 import ./mark { Mark }
+import ./position { Position }
 import ./signposts { End, Signpost }
 
 pub data Transaction { number: Size, changes: List<Change> }

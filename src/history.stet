@@ -6,8 +6,8 @@ import ./frames { Damaged }
 import ./heap { Heap }
 import ./images { Images }
 import ./layout { Layout }
-import ./log { Position }
 import ./mark { Mark }
+import ./position { Position }
 import ./replay { Progress }
 import ./retention
 import ./snapshot

@@ -6,21 +6,23 @@
 // So a power cut can tear it, and a note that can't be read just vouches for nothing.
 import io
 import ./frames
-import ./log { PageLog, Position }
+import ./position { Position }
 
 // The last commit, and the end of the last record that its own writer saw synced.
 data Reached { transaction: Size = 0, end: Position = Position {} }
 
+pub data Note { root: read io.Folder, path: Text, id: u32 }
+
 // Sets its frame apart from those of the other small files, whose freed blocks it may be given.
-fn label_in(log: PageLog) -> u32 { ~log.id }
+fn Note.label(self) -> u32 { ~@id }
 
-pub type Note { file: io.File, label: u32 }
+pub type NoteWriter { file: io.File, label: u32 }
 
-pub fn open(log: PageLog) -> Note {
-  Note { file: log.root.open_to_write(log.note), label: label_in(log) }
+pub fn Note.open(self) -> NoteWriter {
+  NoteWriter { file: @root.open_to_write(@path), label: @label() }
 }
 
-pub fn Note.write(self, transaction: Size, end: Position) {
+pub fn NoteWriter.write(self, transaction: Size, end: Position) {
   // A note that didn't read back would be ignored without a word.
   claim if succeeds { io.File.write_at returned _ }
   claim before io.File.write_at(_, at, frame) {
@@ -34,20 +36,20 @@ pub fn Note.write(self, transaction: Size, end: Position) {
   @file.write_at(0, frames.encode(@label, 0, body))
 }
 
-pub fn Note.sync(self) { @file.sync() }
+pub fn NoteWriter.sync(self) { @file.sync() }
 
 // A commit that the log has to reach, if it's read after this.
-pub fn read(log: PageLog) -> Size { load(log).transaction }
+pub fn Note.transaction(self) -> Size { @load().transaction }
 
 // The log is on the disk up to here, and no writer will take any of that back.
-pub fn synced_end(log: PageLog) -> Position { load(log).end }
+pub fn Note.synced_end(self) -> Position { @load().end }
 
-fn load(log: PageLog) -> Reached {
-  file = log.root.open(log.note) catch io.Error { reason: :missing, .. } { return Reached {} }
+fn Note.load(self) -> Reached {
+  file = @root.open(@path) catch io.Error { reason: :missing, .. } { return Reached {} }
 
   // `io.read` would give up while a busy writer keeps changing the file.
   contents = file.read_exact(0, file.size()) else return Reached {}
-  parse(label_in(log), contents) else Reached {}
+  parse(@label(), contents) else Reached {}
 }
 
 fn parse(label: u32, frame: [u8]) -> Reached? {
@@ -57,15 +59,4 @@ fn parse(label: u32, frame: [u8]) -> Reached? {
 
   end = Position { segment: try Size.of(try body.le64(8)), offset: try Size.of(try body.le64(16)) }
   Reached { transaction, end }
-}
-
-// Makes sure that the log is on the disk as far as `end`, before anything is built on it. A record
-// that the note doesn't cover may have had a sync fail. It then still reads back, but no later sync
-// saves it. Each writer starts with this, so only the last record can be in that state.
-pub fn secure_log(log: PageLog, end: Position) {
-  claim if succeeds {
-    (last load returned noted and noted.end >= end) or PageLog.save_again(end: end) returned _
-  }
-
-  if load(log).end < end { log.save_again(end) }
 }

@@ -14,6 +14,7 @@ import io
 import system
 import ./feed { Feed }
 import ./frames
+import ./last_commit { Note }
 import ./log { PageLog, SegmentSize }
 import ./page { PageSize }
 import ./roster
@@ -84,7 +85,7 @@ pub fn with_open<E>(path: Path, use: fn(Layout) fails E) {
   log = PageLog {
     root,
     folder: real_name(root, path, "log"),
-    note: "{store_folder}/last_commit",
+    note: Note { root, path: "{store_folder}/last_commit", id: settings.id },
     gate: "settings",
     segment_size: settings.segment_size,
     id: settings.id,

@@ -3,10 +3,8 @@ import bytes { Bytes }
 import io
 import ./frames { Damaged }
 import ./images { Record }
-import ./last_commit
-
-pub data Position { segment: Size = 0, offset: Size = 0 }
-pub Position is Ordered
+import ./last_commit { Note }
+import ./position { Position }
 
 // A segment ends with the record that takes it to this size or beyond.
 pub type SegmentSize = Size where it > 0
@@ -14,7 +12,7 @@ pub type SegmentSize = Size where it > 0
 pub data PageLog {
   root: read io.Folder,
   folder: Text,
-  note: Text,  // the file that says how far it's been synced
+  note: Note,  // says how far it's been synced
   gate: Text,  // any other file that's always there, for its lock alone
   segment_size: SegmentSize,
   id: u32,
@@ -77,9 +75,18 @@ pub fn PageLog.append(self, at: Position, take record: Record) -> Entry {
   Entry { record, size: end - at.offset, next: @position(at.segment, end) }
 }
 
+// Makes sure that the log is on the disk as far as `end`, before anything is built on it. A record
+// that the note doesn't cover may have had a sync fail. It then still reads back, but no later sync
+// saves it. Each writer starts with this, so only the last record can be in that state.
+pub fn PageLog.secure(self, end: Position) {
+  claim if succeeds { is_noted(end) or PageLog.save_again(end: end) returned _ }
+
+  if @note.synced_end() < end { @save_again(end) }
+}
+
 // Replaces the segment of the record that ends at `end` with a fresh copy, which is durable
 // whatever became of earlier syncs. Appends wait meanwhile, and then go to the copy.
-pub fn PageLog.save_again(self, end: Position) {
+fn PageLog.save_again(self, end: Position) {
   claim before io.Folder.save(_, path, contents, _, is_durable) {
     is_durable
       and io.Folder.open_appender(path: path) returned _
@@ -175,7 +182,7 @@ fn PageLog.durable_bytes(self, from: Position) -> List<u8> {
     is_noted(Position { ..from, offset: size }) or holds_lock(source)
   }
 
-  claim never uses io.File.read_exact except [PageLog.bytes_until, last_commit.synced_end]
+  claim never uses io.File.read_exact except [PageLog.bytes_until, Note.synced_end]
 
   file = @root.open(@path(from.segment)) catch io.Error { reason: :missing, .. } {
     if from.offset > 0 { fail @damaged(from, "is in a segment that's missing") }
@@ -186,7 +193,7 @@ fn PageLog.durable_bytes(self, from: Position) -> List<u8> {
   end = Position { ..from, offset: size }
   is_locked = @wait_for_note_or_lock(file, end)
   if is_locked {
-    if last_commit.synced_end(self) < end { return @sync_rest(file, from) }
+    if @note.synced_end() < end { return @sync_rest(file, from) }
     file.unlock()
   }
 
@@ -202,7 +209,7 @@ fn PageLog.wait_for_note_or_lock(self, file: io.File, end: Position) -> Bool {
 
   var wait = 1ms
   loop {
-    if last_commit.synced_end(self) >= end { return false }
+    if @note.synced_end() >= end { return false }
     if @try_to_share(file, wait) { return true }
     wait = if wait < 1s { wait * 2 } else { forever }
   }
@@ -227,9 +234,7 @@ fn PageLog.bytes_until(self, file: io.File, from: Position, size: Size) -> List<
   file.read_exact(from.offset, size - from.offset) else fail file.error(:changed)
 }
 
-spec fn is_noted(end: Position) -> Bool {
-  last last_commit.synced_end returned noted and noted >= end
-}
+spec fn is_noted(end: Position) -> Bool { last Note.synced_end returned noted and noted >= end }
 
 spec fn holds_lock(file: io.File) -> Bool {
   last io.File.lock(locked) returned _ and identical(locked, file) and io.File.unlock never called

@@ -13,7 +13,7 @@ fn written(root: io.Folder, count: Int) -> (PageLog, Position) {
   log = PageLog {
     root,
     folder: "log",
-    note: "note",
+    note: Note { root, path: "note", id: 7 },
     gate: "gate",
     segment_size: 3 * (frames.header_size + bytes.encode(commit(1)).size),
     id: 7,
@@ -87,7 +87,7 @@ fn append_in_vain(log: PageLog, at: Position, record: Record) {
 test "a reader never sees a record that its writer may still take back" {
   root = io.Folder.open_to_edit(".")
   (log, end) = written(root, 1)
-  if each(true, false) { last_commit.open(log).write(1, end) }
+  if each(true, false) { log.note.open().write(1, end) }
   (_, seen) = tasks.all(
     () => append_in_vain(log, end, commit(2)),
     () => {
@@ -104,7 +104,7 @@ const most_operations = 80
 test "nor does one that's held up at any step while the writer adds that record" {
   root = io.Folder.open_to_edit(".")
   (log, end) = written(root, 1)
-  if each(true, false) { last_commit.open(log).write(1, end) }
+  if each(true, false) { log.note.open().write(1, end) }
   operation = each(1..=most_operations)
   (exit_code, writer) = sim.pause_at_file_operation(
     operation,

@@ -11,7 +11,7 @@ import ./feed { Feed, NotYetDecoded, Trimmed, WrongMark }
 import ./feed_output { Resume }
 import ./frames { Damaged }
 import ./history
-import ./last_commit
+import ./last_commit { Note, NoteWriter }
 import ./layout { Layout, NotAStore, Switched }
 import ./log { PageLog, SegmentSize }
 import ./mark { Mark }
@@ -46,8 +46,8 @@ claim never uses files except [
   mirror.save_copy,
   Feed.replace_front,
   snapshot.save,
-  last_commit.open,
-  last_commit.Note.write,
+  Note.open,
+  NoteWriter.write,
 ]
 
 // A path may lead to another store at any moment. So once a store has been opened, its files are

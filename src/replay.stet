@@ -1,7 +1,8 @@
 // How far a set of page images has followed the log, and when to save them.
 import io
 import ./images { Images }
-import ./log { Entry, PageLog, Position }
+import ./log { Entry, PageLog }
+import ./position { Position }
 import ./snapshot
 
 pub type Progress {

@@ -1,5 +1,6 @@
 import system { FakeDisk }
 import ./images { Record }
+import ./last_commit { Note }
 
 with Fs, Disk, FileInfo, FileControl = FakeDisk.new()
 
@@ -12,7 +13,8 @@ test "a commit that's out of sequence is reported as damage" {
   }
 
   root = io.Folder.open_to_edit(".")
-  log = PageLog { root, folder: "log", note: "note", gate: "gate", segment_size: 100, id: 7 }
+  note = Note { root, path: "note", id: 7 }
+  log = PageLog { root, folder: "log", note, gate: "gate", segment_size: 100, id: 7 }
   expect progress.follow(log, edit pages, entry, (_, _) => {}) fails _
   expect pages.transaction == 0 and progress.next == Position {}
 }

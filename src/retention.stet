@@ -3,7 +3,8 @@
 import io
 import ./frames
 import ./layout { Layout, pages_in }
-import ./log { PageLog, Position }
+import ./log { PageLog }
+import ./position { Position }
 import ./snapshot
 
 // Where replay from a page file would begin. Whoever saved it may not have synced its name yet, and

@@ -5,8 +5,8 @@ import crc
 import io
 import ./frames { Damaged }
 import ./images { Images }
-import ./log { Position }
 import ./page { PageSize }
+import ./position { Position }
 
 pub data Header {
   position: Position = Position {},  // always between two transactions

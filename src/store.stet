@@ -3,7 +3,7 @@ import io
 import ./feed { Feed }
 import ./heap { Heap }
 import ./images { Images, Outcome }
-import ./last_commit
+import ./last_commit { Note, NoteWriter }
 import ./layout { Layout }
 import ./log { PageLog }
 import ./replay { Progress }
@@ -11,18 +11,12 @@ import ./retention
 import ./snapshot
 
 // The one writer. After any failure it's ahead of its log, and has to be dropped.
-pub type Store {
-  layout: Layout,
-  heap: Heap,
-  progress: Progress,
-  note: last_commit.Note,
-  lock: io.Lock,
-}
+pub type Store { layout: Layout, heap: Heap, progress: Progress, note: NoteWriter, lock: io.Lock }
 
 fn recover(layout: Layout) -> (Images, Progress) {
   // It never gives a table that's older than the last commit noted, or than the feed.
   claim if succeeds {
-    last last_commit.read returned noted and result.0.transaction >= noted
+    last Note.transaction returned noted and result.0.transaction >= noted
   }
 
   claim if succeeds {
@@ -31,7 +25,7 @@ fn recover(layout: Layout) -> (Images, Progress) {
 
   // These two are read first, as the log may grow meanwhile.
   decoded = layout.feed().bookmark().position
-  committed = last_commit.read(layout.log)
+  committed = layout.log.note.transaction()
 
   (saved, position) = snapshot.load(layout.root, layout.store_pages(), layout.id, layout.page_size)
   var images = saved, progress = Progress(position)
@@ -59,14 +53,14 @@ pub fn open(layout: Layout) -> Store {
   claim before PageLog.append(_, _, record) { record.outcome is :rollback }
 
   // Nor is a record that it left taken to be on the disk.
-  claim before last_commit.Note.write(_, _, _) {
-    last recover returned found and last_commit.secure_log(end: found.1.next) returned _
+  claim before NoteWriter.write(_, _, _) {
+    last recover returned found and PageLog.secure(end: found.1.next) returned _
   }
 
   lock = layout.lock(layout.store_folder)
   (images, progress) = recover(layout)
-  last_commit.secure_log(layout.log, progress.next)
-  note = last_commit.open(layout.log)
+  layout.log.secure(progress.next)
+  note = layout.log.note.open()
   note.write(images.transaction, progress.next)
   var store = Store { layout, heap: Heap(images), progress, note, lock }
 
@@ -109,11 +103,11 @@ pub fn Store.commit(edit self) -> Size {
   }
 
   claim if succeeds {
-    has_logged(:commit(result)) and last_commit.Note.write(transaction: result) returned _
+    has_logged(:commit(result)) and NoteWriter.write(transaction: result) returned _
   }
 
   // The note is never ahead of the log, or a kill would leave a sound store looking damaged.
-  claim before last_commit.Note.write(_, noted, _) { has_logged(:commit(noted)) }
+  claim before NoteWriter.write(_, noted, _) { has_logged(:commit(noted)) }
 
   transaction = Size(@heap.images.transaction + 1)
   @write_record(:commit(transaction))
@@ -156,7 +150,7 @@ fn Store.write_record(edit self, outcome: Outcome) {
     last PageLog.append returned entry and @progress.next == entry.next
   }
 
-  claim before last_commit.Note.write(_, _, end) {
+  claim before NoteWriter.write(_, _, end) {
     last PageLog.append returned entry and end == entry.next
   }
 
