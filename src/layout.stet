@@ -86,7 +86,7 @@ pub fn with_open<E>(path: Path, use: fn(Layout) fails E) {
     root,
     folder: real_name(root, path, "log"),
     note: Note { root, path: "{store_folder}/last_commit", id: settings.id },
-    gate: "settings",
+    gate: "settings",  // log/locking.stet says why this will do
     segment_size: settings.segment_size,
     id: settings.id,
   }

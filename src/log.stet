@@ -1,4 +1,6 @@
 // The page log on disk: numbered segment files, each a run of frames that hold one record.
+part log/locking
+
 import bytes { Bytes }
 import io
 import ./frames { Damaged }
@@ -13,7 +15,7 @@ pub data PageLog {
   root: read io.Folder,
   folder: Text,
   note: Note,  // says how far it's been synced
-  gate: Text,  // any other file that's always there, for its lock alone
+  gate: Text,  // a file that's used for its lock alone, as log/locking.stet explains
   segment_size: SegmentSize,
   id: u32,
 }
@@ -69,7 +71,7 @@ pub fn PageLog.append(self, at: Position, take record: Record) -> Entry {
 
   claim if succeeds { result.record == old record and result.next > at }
 
-  var turn = @take_turn(@path(at.segment))
+  var turn = @lock_to_write(@path(at.segment))
   end = frames.add(edit turn, @label(at.segment), at.offset, bytes.encode(record))
   turn.sync()
   Entry { record, size: end - at.offset, next: @position(at.segment, end) }
@@ -96,7 +98,7 @@ fn PageLog.save_again(self, end: Position) {
 
   path = @path(if end.offset > 0 { end.segment } else { end.segment - 1 })
   if not @root.exists(path) { return }  // It's been discarded, so both page files are past it.
-  turn = @take_turn(path)
+  turn = @lock_to_write(path)
   @root.save(path, turn.file.read_all())
 }
 
@@ -163,100 +165,4 @@ fn PageLog.read_segment(self, from: Position) -> List<Entry> {
   }
 
   entries
-}
-
-// Returns the rest of a segment, as far as it went when this was called. A writer that was killed
-// may have left a record that isn't synced. Nobody may act on it until it is, or a power cut could
-// take back a commit that's in the feed.
-fn PageLog.durable_bytes(self, from: Position) -> List<u8> {
-  claim if succeeds and not result.is_empty() {
-    last PageLog.bytes_until(size: size) returned _
-      and (is_noted(Position { ..from, offset: size })
-        or (io.File.sync returned _ and io.Folder.sync returned _))
-  }
-
-  // A writer whose sync fails takes its record back. So for any that it hasn't noted, this waits
-  // for its turn to end, and keeps the next one out. A lock lasts only as long as its handle, so
-  // it's on the one that's read.
-  claim before PageLog.bytes_until(_, source, _, size) {
-    is_noted(Position { ..from, offset: size }) or holds_lock(source)
-  }
-
-  claim never uses io.File.read_exact except [PageLog.bytes_until, Note.synced_end]
-
-  file = @root.open(@path(from.segment)) catch io.Error { reason: :missing, .. } {
-    if from.offset > 0 { fail @damaged(from, "is in a segment that's missing") }
-    return []
-  }
-
-  size = file.size()
-  end = Position { ..from, offset: size }
-  is_locked = @wait_for_note_or_lock(file, end)
-  if is_locked {
-    if @note.synced_end() < end { return @sync_rest(file, from) }
-    file.unlock()
-  }
-
-  @bytes_until(file, from, min(size, file.size()))  // It may have had a torn end cut off.
-}
-
-// Returns whether it took the lock. A busy writer seldom leaves that free, but soon notes its
-// record.
-fn PageLog.wait_for_note_or_lock(self, file: io.File, end: Position) -> Bool {
-  claim if succeeds {
-    if result { holds_lock(file) } else { is_noted(end) }
-  }
-
-  var wait = 1ms
-  loop {
-    if @note.synced_end() >= end { return false }
-    if @try_to_share(file, wait) { return true }
-    wait = if wait < 1s { wait * 2 } else { forever }
-  }
-}
-
-fn PageLog.sync_rest(self, file: io.File, from: Position) -> List<u8> {
-  data = @bytes_until(file, from, file.size())
-  if not data.is_empty() {
-    file.sync()
-    @root.sync(@folder)
-  }
-
-  data
-}
-
-fn PageLog.bytes_until(self, file: io.File, from: Position, size: Size) -> List<u8> {
-  claim before io.File.read_exact(source, at, count) {
-    identical(source, file) and at + count == size
-  }
-
-  if size < from.offset { fail @damaged(from, "is past the end of its segment") }
-  file.read_exact(from.offset, size - from.offset) else fail file.error(:changed)
-}
-
-spec fn is_noted(end: Position) -> Bool { last Note.synced_end returned noted and noted >= end }
-
-spec fn holds_lock(file: io.File) -> Bool {
-  last io.File.lock(locked) returned _ and identical(locked, file) and io.File.unlock never called
-}
-
-// Locks aren't handed out in order, so readers who overlap could keep a turn from ever coming. If
-// it has to wait, this shuts the gate on new ones.
-fn PageLog.take_turn(self, path: Str) -> io.Appender {
-  @root.open_appender(path, wait: 0s) catch io.Error { reason: :busy, .. } {
-    gate = @root.open(@gate)
-    gate.lock()
-    @root.open_appender(path)
-  }
-}
-
-// Takes a reader's lock on a segment, by way of the gate.
-fn PageLog.try_to_share(self, segment: io.File, wait: Duration) -> Bool {
-  {
-    @root.open(@gate).lock(wait, shared: true)
-    segment.lock(wait, shared: true)
-    true
-  } catch io.Error { reason: :busy, .. } {
-    false
-  }
 }

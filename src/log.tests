@@ -105,6 +105,7 @@ test "nor does one that's held up at any step while the writer adds that record"
   root = io.Folder.open_to_edit(".")
   (log, end) = written(root, 1)
   if each(true, false) { log.note.open().write(1, end) }
+  replaces_gate = each(false, true)
   operation = each(1..=most_operations)
   (exit_code, writer) = sim.pause_at_file_operation(
     operation,
@@ -113,7 +114,10 @@ test "nor does one that's held up at any step while the writer adds that record"
       expect entries_from(log, Position {}).map(entry => entry.record) == [commit(1)]
       0
     }),
-    _ => append_in_vain(log, end, commit(2)),
+    _ => {
+      if replaces_gate { io.save("gate", "") }  // As `note_roster` may.
+      append_in_vain(log, end, commit(2))
+    },
   )
 
   expect exit_code == 0
@@ -121,4 +125,23 @@ test "nor does one that's held up at any step while the writer adds that record"
   // The reader really is held up, and none of its operations is left out.
   if operation == 1 { expect writer is not none }
   if operation == most_operations { expect writer is none }
+}
+
+test "a writer that's waiting for a reader goes on waiting if the gate is replaced" {
+  root = io.Folder.open_to_edit(".")
+  (log, end) = written(root, 1)
+  reader = root.open(log.path(0))
+  expect log.try_lock_to_read(reader, 0s)
+  (entry, _) = tasks.all(
+    () => log.append(end, commit(2)),
+    () => {
+      _ = tasks.sleep(500ms)
+      io.save("gate", "")
+      _ = tasks.sleep(500ms)
+      expect Fs.files[log.path(0)].size == end.offset
+      reader.unlock()
+    },
+  )
+
+  expect entries_from(log, end) == [entry]
 }
