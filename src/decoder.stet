@@ -5,10 +5,10 @@ import ./images { Images }
 import ./last_commit { Note }
 import ./layout { Layout }
 import ./log { Entry, PageLog }
+import ./page_file
 import ./replay { Progress }
 import ./retention
 import ./row_diff
-import ./snapshot
 
 // After any failure it may be ahead of its bookmark, and has to be dropped.
 pub type Decoder {
@@ -39,7 +39,7 @@ pub fn open(layout: Layout) -> Decoder {
   lock = layout.lock(layout.decoder_folder)
   bookmark = layout.feed().bookmark()
   (images, position) =
-    snapshot.load(layout.root, layout.decoder_pages(), layout.id, layout.page_size)
+    page_file.load(layout.root, layout.decoder_pages(), layout.id, layout.page_size)
   if position > bookmark.position or images.transaction > bookmark.end.transaction {
     fail layout.feed().damaged_bookmark("it's older than the decoder's page file")
   }
@@ -162,7 +162,7 @@ spec fn has_all_found(batch: [Transaction]) -> Bool {
 fn Decoder.checkpoint_if_due(edit self) {
   // The page file never passes the bookmark, so the log that's kept covers all that's undecoded.
   proved require @progress.settled <= @bookmark.position
-  claim before snapshot.save(_, path, _, _, position) {
+  claim before page_file.save(_, path, _, _, position) {
     path == (old @layout).decoder_pages() and position <= old @bookmark.position
   }
 

@@ -7,10 +7,10 @@ import ./heap { Heap }
 import ./images { Images }
 import ./layout { Layout }
 import ./mark { Mark }
+import ./page_file
 import ./position { Position }
 import ./replay { Progress }
 import ./retention
-import ./snapshot
 
 pub data Snapshot { through: Size, mark: Mark, rows: Table }
 
@@ -32,7 +32,7 @@ pub fn table_as_of(layout: Layout, number: Size?) -> Snapshot {
 // Returns that table, and the feed that ends there. It doesn't wait for the decoder.
 pub fn decoded_table(layout: Layout) -> (Table, Published) {
   _hold = retention.hold_log(layout)
-  (saved, start) = snapshot.load(layout.root, layout.decoder_pages(), layout.id, layout.page_size)
+  (saved, start) = page_file.load(layout.root, layout.decoder_pages(), layout.id, layout.page_size)
   published = layout.feed().open()  // Opened second, so that it's never behind the page file.
 
   var images = saved

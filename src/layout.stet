@@ -17,8 +17,8 @@ import ./frames
 import ./last_commit { Note }
 import ./log { PageLog, SegmentSize }
 import ./page { PageSize }
+import ./page_file
 import ./roster
-import ./snapshot
 
 // Stores that were made before there were ids, or named consumers, have those defaults.
 data Settings {
@@ -53,7 +53,7 @@ pub data Switched {}
 pub fn create(folder: Path, page_size: PageSize, segment_size: SegmentSize) {
   id = u32(Random.below(1 << 32))
   settings = Settings { page_size, segment_size, id, has_roster: true }
-  no_pages = frames.of_value(id, 0, snapshot.Header {})
+  no_pages = frames.of_value(id, 0, page_file.Header {})
   options = system.TreeOptions {
     max_total_bytes: Size.largest(),
     mode: 0o666,

@@ -17,11 +17,11 @@ import ./log { PageLog, SegmentSize }
 import ./mark { Mark }
 import ./mirror { InsideStore, NotACopy, WrongRows }
 import ./page { PageSize }
+import ./page_file
 import ./replay { Progress }
 import ./retention
 import ./roster { Name, UnknownConsumer }
 import ./script { Mistake }
-import ./snapshot
 import ./store
 import ./trim
 
@@ -45,7 +45,7 @@ claim never uses files except [
   io.Folder.open_appender,
   mirror.save_copy,
   Feed.replace_front,
-  snapshot.save,
+  page_file.save,
   Note.open,
   NoteWriter.write,
 ]
@@ -95,7 +95,7 @@ claim never uses io.Folder.remove except [PageLog.remove, Feed.remove_draft]
 claim never uses PageLog.remove except [retention.discard_old_log]
 
 // The page files say what that is, and each is only saved by its owner.
-claim never uses snapshot.save except [Progress.checkpoint]
+claim never uses page_file.save except [Progress.checkpoint]
 
 claim never uses Progress.checkpoint except [
   store.Store.checkpoint_if_due,

@@ -2,8 +2,8 @@
 import io
 import ./images { Images }
 import ./log { Entry, PageLog }
+import ./page_file
 import ./position { Position }
-import ./snapshot
 
 pub type Progress {
   pub readonly next: Position,     // where the next record is
@@ -35,9 +35,11 @@ pub fn Progress.is_checkpoint_due(self, log: PageLog, images: Images) -> Bool {
 }
 
 pub fn Progress.checkpoint(edit self, root: io.Folder, pages: Str, id: u32, images: Images) {
-  claim before snapshot.save(_, path, _, _, position) { path == pages and position == old @settled }
+  claim before page_file.save(_, path, _, _, position) {
+    path == pages and position == old @settled
+  }
 
-  snapshot.save(root, pages, id, images, @settled)
+  page_file.save(root, pages, id, images, @settled)
   @settled_bytes = 0
 }
 

@@ -4,24 +4,24 @@ import io
 import ./frames
 import ./layout { Layout, pages_in }
 import ./log { PageLog }
+import ./page_file
 import ./position { Position }
-import ./snapshot
 
 // Where replay from a page file would begin. Whoever saved it may not have synced its name yet, and
 // a power cut would then bring back the older file, so this syncs it after reading.
 fn durable_start(layout: Layout, folder: Str) -> Position {
   claim if succeeds {
-    after frames.first_value<snapshot.Header>(_, _, _) returned _ { io.Folder.sync returned _ }
+    after frames.first_value<page_file.Header>(_, _, _) returned _ { io.Folder.sync returned _ }
   }
 
   claim if succeeds {
-    last frames.first_value<snapshot.Header>(_, pages_in(folder), layout.id) returned found
+    last frames.first_value<page_file.Header>(_, pages_in(folder), layout.id) returned found
       and result == found.position
   }
 
   claim before io.Folder.sync(_, synced) { synced == folder }
 
-  header = frames.first_value<snapshot.Header>(layout.root, pages_in(folder), layout.id)
+  header = frames.first_value<page_file.Header>(layout.root, pages_in(folder), layout.id)
   layout.root.sync(folder)
   header.position
 }

@@ -6,9 +6,9 @@ import ./images { Images, Outcome }
 import ./last_commit { Note, NoteWriter }
 import ./layout { Layout }
 import ./log { PageLog }
+import ./page_file
 import ./replay { Progress }
 import ./retention
-import ./snapshot
 
 // The one writer. After any failure it's ahead of its log, and has to be dropped.
 pub type Store { layout: Layout, heap: Heap, progress: Progress, note: NoteWriter, lock: io.Lock }
@@ -27,7 +27,7 @@ fn recover(layout: Layout) -> (Images, Progress) {
   decoded = layout.feed().bookmark().position
   committed = layout.log.note.transaction()
 
-  (saved, position) = snapshot.load(layout.root, layout.store_pages(), layout.id, layout.page_size)
+  (saved, position) = page_file.load(layout.root, layout.store_pages(), layout.id, layout.page_size)
   var images = saved, progress = Progress(position)
   for entries in layout.log.read(position) {
     for entry in entries {
@@ -122,7 +122,7 @@ pub fn Store.rollback(edit self) {
 }
 
 pub fn Store.checkpoint_if_due(edit self) {
-  claim before snapshot.save(_, path, _, _, _) { path == (old @layout).store_pages() }
+  claim before page_file.save(_, path, _, _, _) { path == (old @layout).store_pages() }
 
   if not @progress.is_checkpoint_due(@layout.log, @heap.images) { return }
   @progress.checkpoint(@layout.root, @layout.store_pages(), @layout.id, @heap.images)
