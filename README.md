@@ -181,7 +181,7 @@ running goes on with the store that it began with, or exits with 3. So restart `
 - **A trim** (`trim`) copies the lines that it keeps to a new file, and renames that over the feed. A
   reader keeps the file that it opened, and the decoder only waits for the last of the copying. Trims
   take turns with changes to the record of consumers (`roster`).
-- **A snapshot** (`history`) needs no copy of its own. It's the decoder's page file, with the log
+- **A snapshot** (`snapshot`) needs no copy of its own. It's the decoder's page file, with the log
   replayed up to the bookmark, and the feed's later changes undone.
 
 The store and the decoder load their pages into memory at each start. A transaction has to fit there

@@ -10,7 +10,6 @@ import ./decoder
 import ./feed { Feed, NotYetDecoded, Trimmed, WrongMark }
 import ./feed_output { Resume }
 import ./frames { Damaged }
-import ./history
 import ./last_commit { Note, NoteWriter }
 import ./layout { Layout, NotAStore, Switched }
 import ./log { PageLog, SegmentSize }
@@ -22,6 +21,7 @@ import ./replay { Progress }
 import ./retention
 import ./roster { Name, UnknownConsumer }
 import ./script { Mistake }
+import ./snapshot
 import ./store
 import ./trim
 
@@ -246,7 +246,7 @@ fn decode(files: Layout, keeps_following: Bool) {
 }
 
 fn print_snapshot(files: Layout, number: Size?) {
-  found = history.table_as_of(files, number)
+  found = snapshot.table_as_of(files, number)
   io.with_stdout(add => {
     add("through {found.through} mark {found.mark}\n")
     for key in found.rows.keys().sorted() { add("{key} {found.rows[key]}\n") }

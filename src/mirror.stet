@@ -7,10 +7,10 @@ import file_details
 import io
 import ./change { Table }
 import ./feed { Published }
-import ./history
 import ./layout { Layout }
 import ./mark { Mark }
 import ./roster { Name }
+import ./snapshot
 
 data PlainCopy { through: Size = 0, rows: Table = Map() }
 
@@ -78,7 +78,7 @@ fn begin(layout: Layout) -> (PlainCopy, Published) {
   whole = layout.feed().open()
   if whole.may_have_line(1) { return (PlainCopy {}, whole) }
 
-  (rows, published) = history.decoded_table(layout)
+  (rows, published) = snapshot.decoded_table(layout)
   (PlainCopy { through: published.last_line(published.bookmark.end.transaction), rows }, published)
 }
 
