@@ -3,7 +3,7 @@ import io
 import ./feed { Bookmark, Feed, Transaction }
 import ./images { Images }
 import ./last_commit { Note }
-import ./layout { Layout }
+import ./layout { OpenStore }
 import ./log { Entry, PageLog }
 import ./page_file
 import ./replay { Progress }
@@ -12,7 +12,7 @@ import ./row_diff
 
 // After any failure it may be ahead of its bookmark, and has to be dropped.
 pub type Decoder {
-  layout: Layout,
+  store: OpenStore,
   images: Images,
   progress: Progress,
   pub readonly bookmark: Bookmark,
@@ -27,7 +27,7 @@ pub spec fn Decoder.has_published_all_it_read(self) -> Bool {
 }
 
 // Waits for any other decoder to finish.
-pub fn open(layout: Layout) -> Decoder {
+pub fn open(store: OpenStore) -> Decoder {
   claim if succeeds {
     last Feed.bookmark returned saved and result.bookmark == saved
   }
@@ -36,16 +36,15 @@ pub fn open(layout: Layout) -> Decoder {
   claim if succeeds { result.progress.next <= result.bookmark.position }
   claim if succeeds { result.has_published_all_it_read() }
 
-  lock = layout.lock(layout.decoder_folder)
-  bookmark = layout.feed().bookmark()
-  (images, position) =
-    page_file.load(layout.root, layout.decoder_pages(), layout.id, layout.page_size)
+  lock = store.lock(store.decoder_folder)
+  bookmark = store.feed().bookmark()
+  (images, position) = page_file.load(store.root, store.decoder_pages(), store.id, store.page_size)
   if position > bookmark.position or images.transaction > bookmark.end.transaction {
-    fail layout.feed().damaged_bookmark("it's older than the decoder's page file")
+    fail store.feed().damaged_bookmark("it's older than the decoder's page file")
   }
 
-  retention.discard_old_log(layout)
-  Decoder { layout, images, progress: Progress(position), bookmark, lock }
+  retention.discard_old_log(store)
+  Decoder { store, images, progress: Progress(position), bookmark, lock }
 }
 
 // Publishes every transaction that has been committed so far.
@@ -56,7 +55,7 @@ pub fn Decoder.catch_up(edit self) {
     last Note.transaction returned noted and @bookmark.end.transaction >= noted
   }
 
-  log = copy @layout.log
+  log = copy @store.log
   committed = log.note.transaction()  // Read first, as the log may grow meanwhile.
   for entries in log.read(copy @progress.next) {
     var done = 0
@@ -100,7 +99,7 @@ fn Decoder.decode(edit self, entries: [Entry]) -> Int {
   // However little log its rows took, it publishes no more than a segment and one transaction.
   claim before Feed.publish(_, _, batch, _, _) {
     batch.is_empty()
-      or batch[..batch.size - 1].sum(each => each.size()) < old @layout.log.segment_size
+      or batch[..batch.size - 1].sum(each => each.size()) < old @store.log.segment_size
   }
 
   // The pages that are compared are the very ones that are then committed.
@@ -111,13 +110,13 @@ fn Decoder.decode(edit self, entries: [Entry]) -> Int {
   }
 
   var found = List<Transaction>(), found_size = 0, taken = 0
-  while taken < entries.size and found_size < @layout.log.segment_size {
+  while taken < entries.size and found_size < @store.log.segment_size {
     // Each commit since the bookmark has been compared, and `found` has those that changed a row.
     invariant row_diff.changes.calls.size == max(@images.transaction - @bookmark.end.transaction, 0)
     invariant has_all_found(found)
     invariant found_size == found.sum(each => each.size())
 
-    @progress.follow(@layout.log, edit @images, entries[taken], (number, images) => {
+    @progress.follow(@store.log, edit @images, entries[taken], (number, images) => {
       // The page file is older than the bookmark. Up to there, the log only brings it up to date.
       if number <= @bookmark.end.transaction { return }
       changes = row_diff.changes(images)
@@ -132,13 +131,13 @@ fn Decoder.decode(edit self, entries: [Entry]) -> Int {
 
   if @progress.settled > @bookmark.position {
     if @images.transaction < @bookmark.end.transaction {
-      fail @layout.log.damaged(@bookmark.position, "follows fewer commits than have been decoded")
+      fail @store.log.damaged(@bookmark.position, "follows fewer commits than have been decoded")
     }
 
-    @layout.log.secure(@progress.settled)
-    @bookmark = @layout.feed().publish(@bookmark, found, @progress.settled, @images.transaction)
+    @store.log.secure(@progress.settled)
+    @bookmark = @store.feed().publish(@bookmark, found, @progress.settled, @images.transaction)
   } else if @images.transaction > @bookmark.end.transaction {
-    fail @layout.log.damaged(@bookmark.position, "follows more commits than have been decoded")
+    fail @store.log.damaged(@bookmark.position, "follows more commits than have been decoded")
   }
 
   @checkpoint_if_due()
@@ -163,10 +162,10 @@ fn Decoder.checkpoint_if_due(edit self) {
   // The page file never passes the bookmark, so the log that's kept covers all that's undecoded.
   proved require @progress.settled <= @bookmark.position
   claim before page_file.save(_, path, _, _, position) {
-    path == (old @layout).decoder_pages() and position <= old @bookmark.position
+    path == (old @store).decoder_pages() and position <= old @bookmark.position
   }
 
-  if not @progress.is_checkpoint_due(@layout.log, @images) { return }
-  @progress.checkpoint(@layout.root, @layout.decoder_pages(), @layout.id, @images)
-  retention.discard_old_log(@layout)
+  if not @progress.is_checkpoint_due(@store.log, @images) { return }
+  @progress.checkpoint(@store.root, @store.decoder_pages(), @store.id, @images)
+  retention.discard_old_log(@store)
 }

@@ -4,7 +4,7 @@ import io
 import json { Json }
 import ./change { Change }
 import ./feed { Feed, Published, Resumed, Transaction }
-import ./layout { Layout }
+import ./layout { OpenStore }
 import ./mark { Mark }
 import ./portion { Limit, Portion }
 
@@ -17,7 +17,7 @@ pub data Resume {
 
 pub Resume is cli.Cli { mark as "--mark M", limit as "--limit K" }
 
-pub fn print(files: Layout, resume: Resume) {
+pub fn print(store: OpenStore, resume: Resume) {
   // A consumer that gives a mark gets no line, and no success, unless it's the one for its number.
   claim before json_line(_, _) { has_checked_mark(resume) }
   claim if succeeds { has_checked_mark(resume) }
@@ -41,7 +41,7 @@ pub fn print(files: Layout, resume: Resume) {
     (last Resumed.next returned none) or has_reached(resume.limit)
   }
 
-  published = files.feed().open()
+  published = store.feed().open()
   var portion = Portion(resume.limit)
   io.with_stdout(add => {
     for (transaction, mark) in published.resume(resume.after, resume.mark, resume.marks) {

@@ -33,7 +33,8 @@ Settings is Bytes { is_saved = true }
 // The other files' labels come from the id, so this one's can't.
 const settings_label: u32 = 0
 
-pub type Layout {
+// A store's folder, held open, with its settings and the names of its files.
+pub type OpenStore {
   path: Path,
   pub readonly root: read io.Folder,  // which every other name here is below
   pub readonly store_folder: Text,
@@ -71,7 +72,7 @@ pub fn create(folder: Path, page_size: PageSize, segment_size: SegmentSize) {
 }
 
 // Opens the store once, so that a command stays with it wherever `path` leads later.
-pub fn with_open<E>(path: Path, use: fn(Layout) fails E) {
+pub fn with_open<E>(path: Path, use: fn(OpenStore) fails E) {
   root = io.Folder.open_to_edit(path) catch io.Error { reason: :missing, .. } { fail NotAStore {} }
   settings = frames.first_value<Settings>(
     root,
@@ -91,7 +92,7 @@ pub fn with_open<E>(path: Path, use: fn(Layout) fails E) {
     id: settings.id,
   }
 
-  use(Layout {
+  use(OpenStore {
     path,
     root,
     store_folder,
@@ -113,7 +114,7 @@ fn real_name(root: io.Folder, path: Path, name: Str) -> Text {
 
 // Makes sure that the settings on the disk say that there's a record of consumers. If they say so
 // already, whoever saved them may not have synced their name yet.
-pub fn Layout.note_roster(self) {
+pub fn OpenStore.note_roster(self) {
   if @has_roster { return @root.sync() }
 
   settings = Settings {
@@ -127,24 +128,29 @@ pub fn Layout.note_roster(self) {
 }
 
 // Whether a file at `path` might be taken for one of the store's own.
-pub fn Layout.is_reserved(self, path: Path) -> Bool {
+pub fn OpenStore.is_reserved(self, path: Path) -> Bool {
   ["log", "store", "decoder"].any(name => io.is_within(path, "{@path}/{name}/"))
 }
 
-pub fn Layout.check_in_place(self) {
+pub fn OpenStore.check_in_place(self) {
   is_in_place =
     io.stat(@path) is some(now) and @root.stat() is some(opened) and now.is_same_file(opened)
   if not is_in_place { fail Switched {} }
 }
 
-pub fn Layout.lock(self, folder: Str, wait: Duration = forever, shared: Bool = false) -> io.Lock {
+pub fn OpenStore.lock(
+  self,
+  folder: Str,
+  wait: Duration = forever,
+  shared: Bool = false,
+) -> io.Lock {
   @root.subfolder(folder).lock(wait, shared)
 }
 
 pub fn pages_in(folder: Str) -> Text { "{folder}/pages" }
 
-pub fn Layout.feed(self) -> Feed { Feed { root: @root, folder: @decoder_folder, label: @id } }
-pub fn Layout.store_pages(self) -> Text { pages_in(@store_folder) }
-pub fn Layout.decoder_pages(self) -> Text { pages_in(@decoder_folder) }
-pub fn Layout.roster_folder(self) -> Text { "{@decoder_folder}/consumers" }
-pub fn Layout.roster(self) -> Text { "{@roster_folder()}/record" }
+pub fn OpenStore.feed(self) -> Feed { Feed { root: @root, folder: @decoder_folder, label: @id } }
+pub fn OpenStore.store_pages(self) -> Text { pages_in(@store_folder) }
+pub fn OpenStore.decoder_pages(self) -> Text { pages_in(@decoder_folder) }
+pub fn OpenStore.roster_folder(self) -> Text { "{@decoder_folder}/consumers" }
+pub fn OpenStore.roster(self) -> Text { "{@roster_folder()}/record" }

@@ -11,7 +11,7 @@ import ./feed { Feed, NotYetDecoded, Trimmed, WrongMark }
 import ./feed_output { Resume }
 import ./frames { Damaged }
 import ./last_commit { Note, NoteWriter }
-import ./layout { Layout, NotAStore, Switched }
+import ./layout { NotAStore, OpenStore, Switched }
 import ./log { PageLog, SegmentSize }
 import ./mark { Mark }
 import ./mirror { InsideStore, NotACopy, WrongRows }
@@ -22,7 +22,7 @@ import ./retention
 import ./roster { Name, UnknownConsumer }
 import ./script { Mistake }
 import ./snapshot
-import ./store
+import ./store { Writer, committed_table }
 import ./trim
 
 const poll_interval = 100ms
@@ -55,7 +55,7 @@ claim never uses files except [
 claim never uses files except [
   layout.create,
   layout.with_open,
-  Layout.check_in_place,
+  OpenStore.check_in_place,
   mirror.destination,
   mirror.read_copy,
   mirror.save_copy,
@@ -98,21 +98,21 @@ claim never uses PageLog.remove except [retention.discard_old_log]
 claim never uses page_file.save except [Progress.checkpoint]
 
 claim never uses Progress.checkpoint except [
-  store.Store.checkpoint_if_due,
+  Writer.checkpoint_if_due,
   decoder.Decoder.checkpoint_if_due,
 ]
 
 // There is one way each to write the log, the feed and the bookmark, to commit and to report it.
 claim never uses frames.add except [PageLog.append, Feed.publish]
-claim never uses PageLog.append except [store.Store.write_record]
-claim never uses store.Store.commit except [script.run_line]
+claim never uses PageLog.append except [Writer.write_record]
+claim never uses Writer.commit except [script.run_line]
 claim never uses script.report_commit except [script.run_line]
 
 claim never uses io.Folder.save except [
   Feed.save_bookmark,
   PageLog.save_again,
   roster.save,
-  Layout.note_roster,
+  OpenStore.note_roster,
 ]
 
 claim never uses mirror.save_copy except [mirror.update]
@@ -179,39 +179,39 @@ fn perform(command: Command) {
       | :forget(folder, _)
       | :consumers(folder)
       | :trim(folder, _)
-      | :status(folder) => layout.with_open(folder.path(), files => perform_on(files, command))
+      | :status(folder) => layout.with_open(folder.path(), store => perform_on(store, command))
   }
 }
 
-fn perform_on(files: Layout, command: Command) {
+fn perform_on(store: OpenStore, command: Command) {
   match command {
     :init(_, _) => panic("init has no store to open")
-    :run(_) => run(files)
-    :get(_, key) => print_value(files, key)
-    :scan(_) => print_table(files)
-    :decode(_, options) => decode(files, options.follow)
-    :feed(_, resume) => feed_output.print(files, resume)
-    :snapshot(_, options) => print_snapshot(files, options.as_of)
+    :run(_) => run(store)
+    :get(_, key) => print_value(store, key)
+    :scan(_) => print_table(store)
+    :decode(_, options) => decode(store, options.follow)
+    :feed(_, resume) => feed_output.print(store, resume)
+    :snapshot(_, options) => print_snapshot(store, options.as_of)
     :mirror(_, file, options) => {
-      through = mirror.update(files, file.path(), options.ack)
+      through = mirror.update(store, file.path(), options.ack)
       io.write_stdout("copied through {through}\n")
     }
     :ack(_, name, number, mark) => {
-      roster.acknowledge(files, name, number, mark)
+      roster.acknowledge(store, name, number, mark)
       io.write_stdout("{name} at {number}\n")
     }
     :forget(_, name) => {
-      roster.forget(files, name)
+      roster.forget(store, name)
       io.write_stdout("forgot {name}\n")
     }
-    :consumers(_) => print_consumers(files)
-    :trim(_, number) => print_trim(trim.through(files, number))
-    :status(_) => print_status(files)
+    :consumers(_) => print_consumers(store)
+    :trim(_, number) => print_trim(trim.through(store, number))
+    :status(_) => print_status(store)
   }
 }
 
-fn run(files: Layout) {
-  var writer = store.open(files)
+fn run(store: OpenStore) {
+  var writer = Writer.open(store)
   script.run(edit writer, io.stdin()) catch Mistake(mistake) {
     writer.close()
     fail mistake
@@ -220,13 +220,13 @@ fn run(files: Layout) {
   writer.close()
 }
 
-fn print_value(files: Layout, key: Str) {
-  value = store.committed_table(files).get(key) else fail NoSuchRow {}
+fn print_value(store: OpenStore, key: Str) {
+  value = committed_table(store).get(key) else fail NoSuchRow {}
   io.write_stdout("{value}\n")
 }
 
-fn print_table(files: Layout) {
-  rows = store.committed_table(files)
+fn print_table(store: OpenStore) {
+  rows = committed_table(store)
   io.with_stdout(
     add => for key in rows.sorted_keys() {
       add("{key} {rows.get(key) else panic("a listed key has a row")}\n")
@@ -234,8 +234,8 @@ fn print_table(files: Layout) {
   )
 }
 
-fn decode(files: Layout, keeps_following: Bool) {
-  var follower = decoder.open(files), reported: Size? = none
+fn decode(store: OpenStore, keeps_following: Bool) {
+  var follower = decoder.open(store), reported: Size? = none
   loop {
     follower.catch_up()
     through = follower.bookmark.end.transaction
@@ -245,17 +245,17 @@ fn decode(files: Layout, keeps_following: Bool) {
   }
 }
 
-fn print_snapshot(files: Layout, number: Size?) {
-  found = snapshot.table_as_of(files, number)
+fn print_snapshot(store: OpenStore, number: Size?) {
+  found = snapshot.table_as_of(store, number)
   io.with_stdout(add => {
     add("through {found.through} mark {found.mark}\n")
     for key in found.rows.keys().sorted() { add("{key} {found.rows[key]}\n") }
   })
 }
 
-fn print_consumers(files: Layout) {
-  trimmed = files.feed().open().last_trimmed()  // Read first, so that it's never past a consumer.
-  print_positions(trimmed, roster.read(files), "")
+fn print_consumers(store: OpenStore) {
+  trimmed = store.feed().open().last_trimmed()  // Read first, so that it's never past a consumer.
+  print_positions(trimmed, roster.read(store), "")
 }
 
 fn print_trim(outcome: trim.Outcome) {
@@ -269,15 +269,15 @@ fn print_positions(trimmed: Size, consumers: roster.Consumers, prefix: Str) {
   })
 }
 
-fn print_status(files: Layout) {
-  decoded = files.feed().bookmark().end.transaction  // Read first, so that it's never the larger.
-  rows = store.committed_table(files)
+fn print_status(store: OpenStore) {
+  decoded = store.feed().bookmark().end.transaction  // Read first, so that it's never the larger.
+  rows = committed_table(store)
   io.with_stdout(add => {
     add("committed through {rows.images.transaction}\n")
     add("decoded through {decoded}\n")
     add("rows {rows.row_count()}\n")
     add("pages {rows.page_count()}\n")
-    add("log segments {files.log.segments().size}\n")
+    add("log segments {store.log.segments().size}\n")
   })
 }
 

@@ -7,7 +7,7 @@ import file_details
 import io
 import ./change { Table }
 import ./feed { Published }
-import ./layout { Layout }
+import ./layout { OpenStore }
 import ./mark { Mark }
 import ./roster { Name }
 import ./snapshot
@@ -44,47 +44,47 @@ fn PlainCopy.text(self) -> Text {
 }
 
 // The file that a save to `given` would write. It needn't exist, even at the end of some links.
-fn destination(layout: Layout, given: Path) -> Path {
-  if layout.is_reserved(given) { fail InsideStore {} }
+fn destination(store: OpenStore, given: Path) -> Path {
+  if store.is_reserved(given) { fail InsideStore {} }
   path = file_details.resolve_link(given)
-  if layout.is_reserved(path) { fail InsideStore {} }
+  if store.is_reserved(path) { fail InsideStore {} }
   path
 }
 
 // The copy's path may go through the store's, and so lead into another store once that's switched.
-fn read_copy(layout: Layout, path: Path) -> List<u8>? {
+fn read_copy(store: OpenStore, path: Path) -> List<u8>? {
   contents: List<u8>? = io.read(path) catch io.Error { reason: :missing, .. } { none }
-  layout.check_in_place()
+  store.check_in_place()
   contents
 }
 
 // A save has settled on its folder by the time that it asks for the contents.
-fn save_copy(layout: Layout, path: Path, contents: Str) {
+fn save_copy(store: OpenStore, path: Path, contents: Str) {
   io.save_with(path, add => {
-    layout.check_in_place()
+    store.check_in_place()
     add(contents)
   })
 }
 
 // Returns the copy, and the feed to bring it up to date from.
-fn load(layout: Layout, path: Path) -> (PlainCopy, Published) {
-  contents = read_copy(layout, path) else return begin(layout)
+fn load(store: OpenStore, path: Path) -> (PlainCopy, Published) {
+  contents = read_copy(store, path) else return begin(store)
   plain = parse(contents) else fail NotACopy {}
-  (plain, layout.feed().open())
+  (plain, store.feed().open())
 }
 
 // If the feed no longer starts from the empty table, a new copy starts from the decoded one.
-fn begin(layout: Layout) -> (PlainCopy, Published) {
-  whole = layout.feed().open()
+fn begin(store: OpenStore) -> (PlainCopy, Published) {
+  whole = store.feed().open()
   if whole.may_have_line(1) { return (PlainCopy {}, whole) }
 
-  (rows, published) = snapshot.decoded_table(layout)
+  (rows, published) = snapshot.decoded_table(store)
   (PlainCopy { through: published.last_line(published.bookmark.end.transaction), rows }, published)
 }
 
 // Applies what the copy hasn't seen, and returns the last transaction in it. Once the copy is
 // saved, that transaction is acknowledged for `consumer`.
-pub fn update(layout: Layout, given: Path, consumer: Name?) -> Size {
+pub fn update(store: OpenStore, given: Path, consumer: Name?) -> Size {
   // Nothing is acknowledged until the copy is safely saved.
   claim before roster.acknowledge(_, _, _, _) {
     last io.save_with(saved, is_durable, _) returned _
@@ -92,9 +92,9 @@ pub fn update(layout: Layout, given: Path, consumer: Name?) -> Size {
       and is_durable
   }
 
-  path = destination(layout, given)
-  _lock = layout.root.lock()  // Or a slow run could save over a newer copy.
-  (found, published) = load(layout, path)
+  path = destination(store, given)
+  _lock = store.root.lock()  // Or a slow run could save over a newer copy.
+  (found, published) = load(store, path)
   var plain = found
   for transaction in published.lines_after(plain.through) {
     change.apply(edit plain.rows, transaction.changes)
@@ -103,9 +103,9 @@ pub fn update(layout: Layout, given: Path, consumer: Name?) -> Size {
 
   digest = change.digest(plain.rows)
   if digest != published.digest() { fail WrongRows {} }
-  save_copy(layout, path, plain.text())
+  save_copy(store, path, plain.text())
   if consumer is some(name) {
-    roster.acknowledge(layout, name, plain.through, Mark { digest })
+    roster.acknowledge(store, name, plain.through, Mark { digest })
   }
 
   plain.through

@@ -6,7 +6,7 @@ import bytes { Bytes }
 import io
 import ./feed { Feed, Published }
 import ./frames { Damaged }
-import ./layout { Layout }
+import ./layout { OpenStore }
 import ./mark { Mark }
 
 pub data Name { spelling: Text }
@@ -41,10 +41,10 @@ pub fn empty_record(id: u32) -> List<u8> { frames.of_value(label_for(id), 0, Rec
 
 // Whoever saved it may not have synced its name yet, and a power cut would then bring back a
 // consumer that needs more, so this syncs it after reading.
-pub fn read(layout: Layout) -> Consumers {
+pub fn read(store: OpenStore) -> Consumers {
   // A record that's lost or damaged is never taken for an empty one.
-  claim if succeeds and layout.has_roster {
-    last frames.first_value<Record>(_, layout.roster(), _) returned found
+  claim if succeeds and store.has_roster {
+    last frames.first_value<Record>(_, store.roster(), _) returned found
       and result == found.consumers
   }
 
@@ -53,32 +53,32 @@ pub fn read(layout: Layout) -> Consumers {
   }
 
   record = frames.first_value<Record>(
-    layout.root,
-    layout.roster(),
-    label_for(layout.id),
+    store.root,
+    store.roster(),
+    label_for(store.id),
   ) catch io.Error { reason: :missing, .. } {
-    if layout.has_roster { fail lost(layout) }
+    if store.has_roster { fail lost(store) }
     return Consumers()
   }
 
-  layout.root.sync(layout.roster_folder())
+  store.root.sync(store.roster_folder())
   record.consumers
 }
 
-fn save(layout: Layout, consumers: Consumers) {
+fn save(store: OpenStore, consumers: Consumers) {
   claim if succeeds { io.Folder.save returned _ }
   claim before io.Folder.save(_, path, data, _, is_durable) {
-    path == layout.roster()
-      and data == frames.of_value(label_for(layout.id), 0, Record { consumers })
+    path == store.roster()
+      and data == frames.of_value(label_for(store.id), 0, Record { consumers })
       and is_durable
   }
 
-  layout.root.save(layout.roster(), frames.of_value(label_for(layout.id), 0, Record { consumers }))
+  store.root.save(store.roster(), frames.of_value(label_for(store.id), 0, Record { consumers }))
 }
 
-fn lost(layout: Layout) -> Damaged {
+fn lost(store: OpenStore) -> Damaged {
   Damaged {
-    file: layout.root.name_of(layout.roster()),
+    file: store.root.name_of(store.roster()),
     problem: "the record of consumers is missing",
   }
 }
@@ -86,26 +86,26 @@ fn lost(layout: Layout) -> Damaged {
 // Nobody else changes the record, or trims, until this is dropped.
 pub type Turn { pub readonly consumers: Consumers, lock: io.Lock }
 
-pub fn take_turn(layout: Layout) -> Turn {
+pub fn take_turn(store: OpenStore) -> Turn {
   claim before read(_) { io.Folder.lock returned _ }
   claim before save(_, saved) { last read returned found and identical(saved, found) }
   claim if succeeds {
     last read returned found and identical(result.consumers, found)
   }
 
-  if not layout.has_roster { layout.root.make_folders(layout.roster_folder()) }
-  lock = layout.lock(layout.roster_folder()) catch io.Error { reason: :missing, .. } {
-    fail lost(layout)
+  if not store.has_roster { store.root.make_folders(store.roster_folder()) }
+  lock = store.lock(store.roster_folder()) catch io.Error { reason: :missing, .. } {
+    fail lost(store)
   }
 
-  consumers = read(layout)
-  if not layout.has_roster { save(layout, consumers) }
-  layout.note_roster()
+  consumers = read(store)
+  if not store.has_roster { save(store, consumers) }
+  store.note_roster()
   Turn { consumers, lock }
 }
 
 // It's refused just when the feed would refuse a portion from there.
-pub fn acknowledge(layout: Layout, name: Name, number: Size, mark: Mark) {
+pub fn acknowledge(store: OpenStore, name: Name, number: Size, mark: Mark) {
   // It only succeeds with the mark for that number, and once the record has been saved with it.
   claim if succeeds { Published.digest_as_of(number: number) returned mark.digest }
   claim if succeeds {
@@ -122,26 +122,26 @@ pub fn acknowledge(layout: Layout, name: Name, number: Size, mark: Mark) {
   }
 
   // Only a line that reads back shows that the feed's head isn't damaged, and one is enough.
-  _ = layout.feed().open().resume(number, mark).first()
+  _ = store.feed().open().resume(number, mark).first()
 
-  turn = take_turn(layout)
-  layout.feed().open().check_has_lines_after(number)  // A trim may have come first.
+  turn = take_turn(store)
+  store.feed().open().check_has_lines_after(number)  // A trim may have come first.
   var consumers = copy turn.consumers
   consumers[name.spelling] = number
-  save(layout, consumers)
+  save(store, consumers)
 }
 
-pub fn forget(layout: Layout, name: Name) {
+pub fn forget(store: OpenStore, name: Name) {
   claim if succeeds {
     last save(_, saved) returned _ and not saved.has(name.spelling)
   }
 
   claim before save(_, saved) { changes_only(name, saved) }
 
-  turn = take_turn(layout)
+  turn = take_turn(store)
   var consumers = copy turn.consumers
   if consumers.swap_remove(name.spelling) is none { fail UnknownConsumer { name } }
-  save(layout, consumers)
+  save(store, consumers)
 }
 
 // Every other consumer is just as the record had it.

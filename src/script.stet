@@ -1,6 +1,6 @@
 // The statements that `run` reads, one on each line.
 import io
-import ./store { Operation, Store, has_logged }
+import ./store { Operation, Writer, has_logged }
 
 type Statement = begin | commit | rollback | work(Operation)
 
@@ -56,40 +56,40 @@ fn parse(line: Str) -> Statement? {
 
 // Runs statements until the input ends, or one of them is wrong. A transaction that's open then is
 // left without a commit, and the next writer rolls it back.
-pub fn run(edit store: Store, take input: io.Reader) {
+pub fn run(edit writer: Writer, take input: io.Reader) {
   var is_open = false, line_number = 0
   while read_line(edit input) is some(line) {
     line_number += 1
-    run_line(edit store, edit is_open, line) catch Problem(problem) {
+    run_line(edit writer, edit is_open, line) catch Problem(problem) {
       fail Mistake { line_number, problem }
     }
 
-    store.checkpoint_if_due()
+    writer.checkpoint_if_due()
   }
 
   if is_open { fail Mistake { line_number, problem: :never_finished } }
 }
 
-fn run_line(edit store: Store, edit is_open: Bool, line: Line) {
+fn run_line(edit writer: Writer, edit is_open: Bool, line: Line) {
   // Nothing is reported as committed until the store says that it is, and has logged that commit.
   claim before report_commit(transaction) {
-    last Store.commit returned transaction and has_logged(:commit(transaction))
+    last Writer.commit returned transaction and has_logged(:commit(transaction))
   }
 
   // It only commits when it's told to, or for work that's outside a transaction.
-  claim before Store.commit(_) {
+  claim before Writer.commit(_) {
     last parse returned some(statement)
       and if old is_open { statement is :commit } else { statement is :work(_) }
   }
 
   // A line that may have been cut short never touches a row.
-  claim before Store.perform(_, operation) { line.has_newline or operation is :tidy }
+  claim before Writer.perform(_, operation) { line.has_newline or operation is :tidy }
 
   // And a transaction stays open from its `begin` until it's been committed or rolled back.
   claim if succeeds {
     is_open
       == (parse returned some(:begin)
-        or (old is_open and Store.commit never called and Store.rollback never called))
+        or (old is_open and Writer.commit never called and Writer.rollback never called))
   }
 
   // This comes first, since the cut may be inside a character.
@@ -105,16 +105,16 @@ fn run_line(edit store: Store, edit is_open: Bool, line: Line) {
     :begin => is_open = true
     :commit => {
       is_open = false
-      report_commit(store.commit())
+      report_commit(writer.commit())
     }
     :rollback => {
       is_open = false
-      store.rollback()
+      writer.rollback()
       io.write_stdout("rolled back\n")
     }
     :work(operation) => {
-      store.perform(operation)
-      if not is_open { report_commit(store.commit()) }
+      writer.perform(operation)
+      if not is_open { report_commit(writer.commit()) }
     }
   }
 }

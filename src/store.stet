@@ -4,16 +4,22 @@ import ./feed { Feed }
 import ./heap { Heap }
 import ./images { Images, Outcome }
 import ./last_commit { Note, NoteWriter }
-import ./layout { Layout }
+import ./layout { OpenStore }
 import ./log { PageLog }
 import ./page_file
 import ./replay { Progress }
 import ./retention
 
 // The one writer. After any failure it's ahead of its log, and has to be dropped.
-pub type Store { layout: Layout, heap: Heap, progress: Progress, note: NoteWriter, lock: io.Lock }
+pub type Writer {
+  store: OpenStore,
+  heap: Heap,
+  progress: Progress,
+  note: NoteWriter,
+  lock: io.Lock,
+}
 
-fn recover(layout: Layout) -> (Images, Progress) {
+fn recover(store: OpenStore) -> (Images, Progress) {
   // It never gives a table that's older than the last commit noted, or than the feed.
   claim if succeeds {
     last Note.transaction returned noted and result.0.transaction >= noted
@@ -24,30 +30,30 @@ fn recover(layout: Layout) -> (Images, Progress) {
   }
 
   // These two are read first, as the log may grow meanwhile.
-  decoded = layout.feed().bookmark().position
-  committed = layout.log.note.transaction()
+  decoded = store.feed().bookmark().position
+  committed = store.log.note.transaction()
 
-  (saved, position) = page_file.load(layout.root, layout.store_pages(), layout.id, layout.page_size)
+  (saved, position) = page_file.load(store.root, store.store_pages(), store.id, store.page_size)
   var images = saved, progress = Progress(position)
-  for entries in layout.log.read(position) {
+  for entries in store.log.read(position) {
     for entry in entries {
-      progress.follow(layout.log, edit images, entry, (_, _) => {})
+      progress.follow(store.log, edit images, entry, (_, _) => {})
     }
   }
 
-  layout.log.check_reaches(progress.settled, decoded)
-  layout.log.check_has_commit(progress.next, images.transaction, committed)
+  store.log.check_reaches(progress.settled, decoded)
+  store.log.check_has_commit(progress.next, images.transaction, committed)
   (images, progress)
 }
 
 // Doesn't wait for the writer.
-pub fn committed_table(layout: Layout) -> Heap {
-  _hold = retention.hold_log(layout)
-  Heap(recover(layout).0)
+pub fn committed_table(store: OpenStore) -> Heap {
+  _hold = retention.hold_log(store)
+  Heap(recover(store).0)
 }
 
 // Waits for any other writer to finish.
-pub fn open(layout: Layout) -> Store {
+pub fn Writer.open(store: OpenStore) -> Writer {
   // No work that an earlier writer left open can become part of the next commit.
   claim if succeeds { result.progress.next == result.progress.settled }
   claim before PageLog.append(_, _, record) { record.outcome is :rollback }
@@ -57,25 +63,25 @@ pub fn open(layout: Layout) -> Store {
     last recover returned found and PageLog.secure(end: found.1.next) returned _
   }
 
-  lock = layout.lock(layout.store_folder)
-  (images, progress) = recover(layout)
-  layout.log.secure(progress.next)
-  note = layout.log.note.open()
+  lock = store.lock(store.store_folder)
+  (images, progress) = recover(store)
+  store.log.secure(progress.next)
+  note = store.log.note.open()
   note.write(images.transaction, progress.next)
-  var store = Store { layout, heap: Heap(images), progress, note, lock }
+  var writer = Writer { store, heap: Heap(images), progress, note, lock }
 
   // An earlier writer stopped partway. Without this, the next commit would take its work along.
-  if store.progress.is_in_transaction() { store.rollback() }
-  retention.discard_old_log(layout)
-  store
+  if writer.progress.is_in_transaction() { writer.rollback() }
+  retention.discard_old_log(store)
+  writer
 }
 
-pub fn Store.close(take self) { @note.sync() }
+pub fn Writer.close(take self) { @note.sync() }
 
 pub type Operation = put(key: Text, value: Text) | delete(key: Text) | relocate(key: Text) | tidy
 
 // Adds to the open transaction, which is everything since the last commit or rollback.
-pub fn Store.perform(edit self, operation: Operation) {
+pub fn Writer.perform(edit self, operation: Operation) {
   claim before PageLog.append(_, _, record) { record.outcome is :unfinished }
 
   match operation {
@@ -97,7 +103,7 @@ pub spec fn has_logged(outcome: Outcome) -> Bool {
 }
 
 // Returns the transaction's number, once it's durable.
-pub fn Store.commit(edit self) -> Size {
+pub fn Writer.commit(edit self) -> Size {
   claim if succeeds {
     result == old @heap.images.transaction + 1 and result == @heap.images.transaction
   }
@@ -114,27 +120,27 @@ pub fn Store.commit(edit self) -> Size {
   transaction
 }
 
-pub fn Store.rollback(edit self) {
+pub fn Writer.rollback(edit self) {
   claim before PageLog.append(_, _, record) { record.outcome is :rollback }
   claim if succeeds { has_logged(:rollback) }
 
   @write_record(:rollback)
 }
 
-pub fn Store.checkpoint_if_due(edit self) {
-  claim before page_file.save(_, path, _, _, _) { path == (old @layout).store_pages() }
+pub fn Writer.checkpoint_if_due(edit self) {
+  claim before page_file.save(_, path, _, _, _) { path == (old @store).store_pages() }
 
-  if not @progress.is_checkpoint_due(@layout.log, @heap.images) { return }
-  @progress.checkpoint(@layout.root, @layout.store_pages(), @layout.id, @heap.images)
-  retention.discard_old_log(@layout)
+  if not @progress.is_checkpoint_due(@store.log, @heap.images) { return }
+  @progress.checkpoint(@store.root, @store.store_pages(), @store.id, @heap.images)
+  retention.discard_old_log(@store)
 }
 
 // A large transaction goes to the log as it runs, so that segments stay near their size.
-fn Store.spill_if_large(edit self) {
-  if @heap.dirty_bytes() >= @layout.log.segment_size { @write_record(:unfinished) }
+fn Writer.spill_if_large(edit self) {
+  if @heap.dirty_bytes() >= @store.log.segment_size { @write_record(:unfinished) }
 }
 
-fn Store.write_record(edit self, outcome: Outcome) {
+fn Writer.write_record(edit self, outcome: Outcome) {
   claim if succeeds { has_logged(outcome) }
 
   claim before PageLog.append(_, _, record) {
@@ -143,7 +149,7 @@ fn Store.write_record(edit self, outcome: Outcome) {
 
   // It goes at the end of the log, and so never over an earlier record.
   claim before PageLog.append(log, at, record) {
-    identical(log, old @layout.log) and at == old @progress.next and record.outcome == outcome
+    identical(log, old @store.log) and at == old @progress.next and record.outcome == outcome
   }
 
   claim if succeeds {
@@ -154,6 +160,6 @@ fn Store.write_record(edit self, outcome: Outcome) {
     last PageLog.append returned entry and end == entry.next
   }
 
-  @progress.advance(@layout.log.append(@progress.next, @heap.next_record(outcome)))
+  @progress.advance(@store.log.append(@progress.next, @heap.next_record(outcome)))
   @note.write(@heap.images.transaction, @progress.next)
 }

@@ -1,6 +1,6 @@
 // Discards the lines of the feed that no named consumer needs.
 import ./feed { Feed }
-import ./layout { Layout }
+import ./layout { OpenStore }
 import ./roster { Consumers }
 
 pub data Outcome {
@@ -8,7 +8,7 @@ pub data Outcome {
   holders: Consumers,  // those who need a line that would otherwise have gone
 }
 
-pub fn through(layout: Layout, number: Size) -> Outcome {
+pub fn through(store: OpenStore, number: Size) -> Outcome {
   // No line goes that's above the number, or that anyone in the record needs.
   claim before Feed.discard_through(_, _, line) {
     line <= number
@@ -22,15 +22,15 @@ pub fn through(layout: Layout, number: Size) -> Outcome {
     any Feed.open(_) returned found { identical(found, cut) }
   }
 
-  turn = roster.take_turn(layout)
-  published = layout.feed().open()
+  turn = roster.take_turn(store)
+  published = store.feed().open()
   wanted = published.last_line(number)
 
   var holders = copy turn.consumers
   holders.retain((_, at) => at < wanted)
   trimmed = if holders.values().min() is some(at) { published.last_line(at) } else { wanted }
 
-  layout.feed().remove_draft()
-  if published.may_have_line(trimmed) { layout.feed().discard_through(published, trimmed) }
+  store.feed().remove_draft()
+  if published.may_have_line(trimmed) { store.feed().discard_through(published, trimmed) }
   Outcome { trimmed, holders }
 }
