@@ -83,7 +83,13 @@ pub fn read_at(
 
 // Adds a frame at `offset`, in place of whatever a crash left there, and returns its end. It still
 // has to be synced.
-pub fn add(edit log: io.Appender, label: u32, offset: Size, body: [u8], shift: Int = 0) -> Size {
+pub fn add(
+  edit appender: io.Appender,
+  label: u32,
+  offset: Size,
+  body: [u8],
+  shift: Int = 0,
+) -> Size {
   // It adds just this frame, at this offset.
   claim before io.Appender.add(turn, data) {
     turn.size == offset - shift and data == encode(label, offset, body)
@@ -95,17 +101,17 @@ pub fn add(edit log: io.Appender, label: u32, offset: Size, body: [u8], shift: I
   }
 
   at = Size(offset - shift)
-  if log.size < at {
-    fail Damaged { file: log.file.name, problem: "it has been cut short" }
+  if appender.size < at {
+    fail Damaged { file: appender.file.name, problem: "it has been cut short" }
   }
 
-  if log.size > at {
-    log.cut_to(at)
-    log.sync()
+  if appender.size > at {
+    appender.cut_to(at)
+    appender.sync()
   }
 
-  log.add(encode(label, offset, body))
-  log.size + shift
+  appender.add(encode(label, offset, body))
+  appender.size + shift
 }
 
 // A frame that holds one value.

@@ -14,27 +14,27 @@ test "a frame that's cut short, or has any byte changed, is refused" {
   expect parse(7, 100, frame) is none
 }
 
-fn append_to_log(offset: Size, body: [u8]) -> Size {
-  var log = io.open_appender("log")
-  add(edit log, 7, offset, body)
+fn append(offset: Size, body: [u8]) -> Size {
+  var appender = io.open_appender("file")
+  add(edit appender, 7, offset, body)
 }
 
 test "appending replaces a torn end" with Fs, Disk, FileInfo, FileControl = FakeDisk.new() {
-  end = append_to_log(0, "one")
-  Fs.files["log"].extend("half of a long frame that was being written")
-  size = append_to_log(end, "two")
-  expect Fs.files["log"] == encode(7, 0, "one") + encode(7, end, "two")
-  expect read_at(io.open("log"), size, 7, end) == "two".bytes
-  expect read_at(io.open("log"), size, 7, end + 1) fails Damaged { .. }
-  expect append_to_log(size + 1, "three") fails Damaged { .. }
+  end = append(0, "one")
+  Fs.files["file"].extend("half of a long frame that was being written")
+  size = append(end, "two")
+  expect Fs.files["file"] == encode(7, 0, "one") + encode(7, end, "two")
+  expect read_at(io.open("file"), size, 7, end) == "two".bytes
+  expect read_at(io.open("file"), size, 7, end + 1) fails Damaged { .. }
+  expect append(size + 1, "three") fails Damaged { .. }
 }
 
 test "frames keep their offsets when the front of their file has gone"
     with Fs, Disk, FileInfo, FileControl = FakeDisk.new() {
-  Fs.files["log"] = encode(7, 500, "one") + copy "torn".bytes
-  var log = io.open_appender("log")
-  expect add(edit log, 7, 523, "two", 500) == 546
-  expect read_at(log.file, log.size, 7, 500, 500) == "one".bytes
-  expect read_at(log.file, log.size, 7, 523, 500) == "two".bytes
-  expect find_at(log.file, log.size, 7, 23) is none
+  Fs.files["file"] = encode(7, 500, "one") + copy "torn".bytes
+  var appender = io.open_appender("file")
+  expect add(edit appender, 7, 523, "two", 500) == 546
+  expect read_at(appender.file, appender.size, 7, 500, 500) == "one".bytes
+  expect read_at(appender.file, appender.size, 7, 523, 500) == "two".bytes
+  expect find_at(appender.file, appender.size, 7, 23) is none
 }

@@ -67,7 +67,7 @@ pub fn create(folder: Path, page_size: PageSize, segment_size: SegmentSize) {
     tree.add_file("store/pages", add => add(no_pages))
     tree.add_file("decoder/pages", add => add(no_pages))
     tree.add_file("decoder/bookmark", add => add(feed.first_bookmark(id)))
-    tree.add_file("decoder/consumers/record", add => add(roster.empty_record(id)))
+    tree.add_file("decoder/consumers/record", add => add(roster.empty_roster(id)))
   })
 }
 

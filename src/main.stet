@@ -258,9 +258,7 @@ fn print_consumers(store: OpenStore) {
   print_positions(trimmed, roster.read(store), "")
 }
 
-fn print_trim(outcome: trim.Outcome) {
-  print_positions(outcome.trimmed, outcome.holders, "held by ")
-}
+fn print_trim(done: trim.Report) { print_positions(done.trimmed, done.holders, "held by ") }
 
 fn print_positions(trimmed: Size, consumers: roster.Consumers, prefix: Str) {
   io.with_stdout(add => {

@@ -221,7 +221,7 @@ spec fn are_apart(page: [u8], count: Int, start: Int) -> Bool {
     }
 }
 
-// A blank page is sound, and each edit below keeps a page so.
+// A blank page is sound, and each edit above keeps a page so.
 pub spec fn is_sound(page: [u8]) -> Bool {
   4 + 4 * count_of(page) <= area_start(page)
     and total_size(page, count_of(page)) <= page.size - area_start(page)

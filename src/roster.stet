@@ -29,30 +29,30 @@ pub Name is FromText {
 // Each name needs the lines after its transaction.
 pub type Consumers = Map<Text, Size>
 
-data Record { consumers: Consumers = Map() }
-Record is Bytes { is_saved = true }
+data Roster { consumers: Consumers = Map() }
+Roster is Bytes { is_saved = true }
 
 pub data UnknownConsumer { name: Name }
 
 // Sets its frame apart from those of the other small files.
 fn label_for(id: u32) -> u32 { id ^ 0x8000_0000 }
 
-pub fn empty_record(id: u32) -> List<u8> { frames.of_value(label_for(id), 0, Record {}) }
+pub fn empty_roster(id: u32) -> List<u8> { frames.of_value(label_for(id), 0, Roster {}) }
 
 // Whoever saved it may not have synced its name yet, and a power cut would then bring back a
 // consumer that needs more, so this syncs it after reading.
 pub fn read(store: OpenStore) -> Consumers {
   // A record that's lost or damaged is never taken for an empty one.
   claim if succeeds and store.has_roster {
-    last frames.first_value<Record>(_, store.roster(), _) returned found
+    last frames.first_value<Roster>(_, store.roster(), _) returned found
       and result == found.consumers
   }
 
   claim if succeeds {
-    after frames.first_value<Record>(_, _, _) returned _ { io.Folder.sync returned _ }
+    after frames.first_value<Roster>(_, _, _) returned _ { io.Folder.sync returned _ }
   }
 
-  record = frames.first_value<Record>(
+  roster = frames.first_value<Roster>(
     store.root,
     store.roster(),
     label_for(store.id),
@@ -62,18 +62,18 @@ pub fn read(store: OpenStore) -> Consumers {
   }
 
   store.root.sync(store.roster_folder())
-  record.consumers
+  roster.consumers
 }
 
 fn save(store: OpenStore, consumers: Consumers) {
   claim if succeeds { io.Folder.save returned _ }
   claim before io.Folder.save(_, path, data, _, is_durable) {
     path == store.roster()
-      and data == frames.of_value(label_for(store.id), 0, Record { consumers })
+      and data == frames.of_value(label_for(store.id), 0, Roster { consumers })
       and is_durable
   }
 
-  store.root.save(store.roster(), frames.of_value(label_for(store.id), 0, Record { consumers }))
+  store.root.save(store.roster(), frames.of_value(label_for(store.id), 0, Roster { consumers }))
 }
 
 fn lost(store: OpenStore) -> Damaged {

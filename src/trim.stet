@@ -3,12 +3,12 @@ import ./feed { Feed }
 import ./layout { OpenStore }
 import ./roster { Consumers }
 
-pub data Outcome {
+pub data Report {
   trimmed: Size,       // the last line that's ever been discarded
   holders: Consumers,  // those who need a line that would otherwise have gone
 }
 
-pub fn through(store: OpenStore, number: Size) -> Outcome {
+pub fn through(store: OpenStore, number: Size) -> Report {
   // No line goes that's above the number, or that anyone in the record needs.
   claim before Feed.discard_through(_, _, line) {
     line <= number
@@ -32,5 +32,5 @@ pub fn through(store: OpenStore, number: Size) -> Outcome {
 
   store.feed().remove_draft()
   if published.may_have_line(trimmed) { store.feed().discard_through(published, trimmed) }
-  Outcome { trimmed, holders }
+  Report { trimmed, holders }
 }
