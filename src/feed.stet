@@ -8,6 +8,7 @@ import bytes { Bytes }
 import io
 import ./change { Change }
 import ./frames { Damaged }
+import ./labels
 import ./mark { Mark }
 import ./position { Position }
 import ./signposts { End, Signpost }
@@ -84,10 +85,13 @@ pub spec fn Bookmark.is_past(self, earlier: Bookmark) -> Bool {
     and @end.feed_size >= earlier.end.feed_size
 }
 
-pub fn first_bookmark(label: u32) -> List<u8> { frames.of_value(label, 0, SavedBookmark {}) }
+pub fn first_bookmark(id: u32) -> List<u8> {
+  frames.of_value(labels.bookmark(id), 0, SavedBookmark {})
+}
 
-pub data Feed { root: read io.Folder, folder: Str, label: u32, batch_size: Size = 32_768 }
+pub data Feed { root: read io.Folder, folder: Str, id: u32, batch_size: Size = 32_768 }
 
+fn Feed.batch_label(self) -> u32 { labels.feed_batch(@id) }
 fn Feed.path(self) -> Text { "{@folder}/feed" }
 fn Feed.bookmark_path(self) -> Text { "{@folder}/bookmark" }
 
@@ -101,7 +105,7 @@ pub fn Feed.bookmark(self) -> Bookmark {
     after frames.first_value<SavedBookmark>(_, _, _) returned _ { io.Folder.sync returned _ }
   }
 
-  saved = frames.first_value<SavedBookmark>(@root, @bookmark_path(), @label)
+  saved = frames.first_value<SavedBookmark>(@root, @bookmark_path(), labels.bookmark(@id))
   @root.sync(@folder)
   saved.restored()
 }
@@ -110,12 +114,9 @@ fn Feed.stale_bookmark(self) -> Damaged {
   @damaged_bookmark("it's older than the feed's last trim")
 }
 
-// Sets the head's frame apart from a first batch's.
-fn Feed.head_label(self) -> u32 { @label ^ 0x4000_0000 }
-
 // A head that's damaged is taken for none, and then the batches aren't where they should be.
 fn Feed.read_front(self, file: io.File) -> Front {
-  body = frames.find_at(file, largest_head, @head_label(), 0) else return Front {}
+  body = frames.find_at(file, largest_head, labels.feed_head(@id), 0) else return Front {}
   head = bytes.try_decode<Head>(body)
     else fail Damaged { file: file.name, problem: "its head has an unknown format" }
   Front { head, shift: head.start - (frames.header_size + body.size) }
@@ -124,8 +125,10 @@ fn Feed.read_front(self, file: io.File) -> Front {
 fn Feed.save_bookmark(self, bookmark: Bookmark) {
   claim if succeeds { io.Folder.save returned _ }
   claim before io.Folder.save(_, path, data, _, is_durable) {
-    path == @bookmark_path() and data == frames.of_value(@label, 0, bookmark.saved()) and is_durable
+    path == @bookmark_path()
+      and data == frames.of_value(labels.bookmark(@id), 0, bookmark.saved())
+      and is_durable
   }
 
-  @root.save(@bookmark_path(), frames.of_value(@label, 0, bookmark.saved()))
+  @root.save(@bookmark_path(), frames.of_value(labels.bookmark(@id), 0, bookmark.saved()))
 }

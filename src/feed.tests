@@ -20,7 +20,7 @@ data Model {
 
 fn empty_feed(root: io.Folder, batch_size: Size) -> Feed {
   root.make_folders("decoder")
-  feed = Feed { root, folder: "decoder", label: 7, batch_size }
+  feed = Feed { root, folder: "decoder", id: 7, batch_size }
   feed.save_bookmark(Bookmark {})
   feed
 }

@@ -2,9 +2,9 @@
 //
 //     CRC-32C of the rest | the frame's own offset | size of the body | body
 //
-// The checksum starts from the file's label, which is made from the store's random id. With the
-// offset, that keeps a frame from passing anywhere but where it was written: not in a stale block,
-// nor in another store, nor inside a value that was made to look like one.
+// The checksum starts from a label (labels.stet), which is made from the store's random id. With
+// the offset, that keeps a frame from passing anywhere but where it was written: not in a stale
+// block, nor in another store, nor inside a value that was made to look like one.
 //
 // Frames keep their offsets when the front of their file is discarded. `shift` is how many bytes
 // earlier in the file they are then.

@@ -6,6 +6,7 @@
 // So a power cut can tear it, and a note that can't be read just vouches for nothing.
 import io
 import ./frames
+import ./labels
 import ./position { Position }
 
 // The last commit, and the end of the last record that its own writer saw synced.
@@ -13,13 +14,10 @@ data Reached { transaction: Size = 0, end: Position = Position {} }
 
 pub data Note { root: read io.Folder, path: Text, id: u32 }
 
-// Sets its frame apart from those of the other small files, whose freed blocks it may be given.
-fn Note.label(self) -> u32 { ~@id }
-
 pub type NoteWriter { file: io.File, label: u32 }
 
 pub fn Note.open(self) -> NoteWriter {
-  NoteWriter { file: @root.open_to_write(@path), label: @label() }
+  NoteWriter { file: @root.open_to_write(@path), label: labels.last_commit(@id) }
 }
 
 pub fn NoteWriter.write(self, transaction: Size, end: Position) {
@@ -49,7 +47,7 @@ fn Note.load(self) -> Reached {
 
   // `io.read` would give up while a busy writer keeps changing the file.
   contents = file.read_exact(0, file.size()) else return Reached {}
-  parse(@label(), contents) else Reached {}
+  parse(labels.last_commit(@id), contents) else Reached {}
 }
 
 fn parse(label: u32, frame: [u8]) -> Reached? {

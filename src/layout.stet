@@ -14,6 +14,7 @@ import io
 import system
 import ./feed { Feed }
 import ./frames
+import ./labels
 import ./last_commit { Note }
 import ./log { PageLog, SegmentSize }
 import ./page { PageSize }
@@ -29,9 +30,6 @@ data Settings {
 }
 
 Settings is Bytes { is_saved = true }
-
-// The other files' labels come from the id, so this one's can't.
-const settings_label: u32 = 0
 
 // A store's folder, held open, with its settings and the names of its files.
 pub type OpenStore {
@@ -54,7 +52,7 @@ pub data Switched {}
 pub fn create(folder: Path, page_size: PageSize, segment_size: SegmentSize) {
   id = u32(Random.below(1 << 32))
   settings = Settings { page_size, segment_size, id, has_roster: true }
-  no_pages = frames.of_value(id, 0, page_file.Header {})
+  no_pages = frames.of_value(labels.page_file_header(id), 0, page_file.Header {})
   options = system.TreeOptions {
     max_total_bytes: Size.largest(),
     mode: 0o666,
@@ -63,7 +61,7 @@ pub fn create(folder: Path, page_size: PageSize, segment_size: SegmentSize) {
 
   file_trees.save_tree_with(folder, options, (edit tree) => {
     for name in ["log", "store", "decoder", "decoder/consumers"] { tree.add_folder(name) }
-    tree.add_file("settings", add => add(frames.of_value(settings_label, 0, settings)))
+    tree.add_file("settings", add => add(frames.of_value(labels.settings, 0, settings)))
     tree.add_file("store/pages", add => add(no_pages))
     tree.add_file("decoder/pages", add => add(no_pages))
     tree.add_file("decoder/bookmark", add => add(feed.first_bookmark(id)))
@@ -77,7 +75,7 @@ pub fn with_open<E>(path: Path, use: fn(OpenStore) fails E) {
   settings = frames.first_value<Settings>(
     root,
     "settings",
-    settings_label,
+    labels.settings,
   ) catch io.Error { reason: :missing, .. } {
     fail NotAStore {}
   }
@@ -124,7 +122,7 @@ pub fn OpenStore.note_roster(self) {
     has_roster: true,
   }
 
-  @root.save("settings", frames.of_value(settings_label, 0, settings))
+  @root.save("settings", frames.of_value(labels.settings, 0, settings))
 }
 
 // Whether a file at `path` might be taken for one of the store's own.
@@ -149,7 +147,7 @@ pub fn OpenStore.lock(
 
 pub fn pages_in(folder: Str) -> Text { "{folder}/pages" }
 
-pub fn OpenStore.feed(self) -> Feed { Feed { root: @root, folder: @decoder_folder, label: @id } }
+pub fn OpenStore.feed(self) -> Feed { Feed { root: @root, folder: @decoder_folder, id: @id } }
 pub fn OpenStore.store_pages(self) -> Text { pages_in(@store_folder) }
 pub fn OpenStore.decoder_pages(self) -> Text { pages_in(@decoder_folder) }
 pub fn OpenStore.roster_folder(self) -> Text { "{@decoder_folder}/consumers" }

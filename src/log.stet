@@ -5,6 +5,7 @@ import bytes { Bytes }
 import io
 import ./frames { Damaged }
 import ./images { Record }
+import ./labels
 import ./last_commit { Note }
 import ./position { Position }
 
@@ -27,7 +28,7 @@ fn name_of(segment: Size) -> Text { segment.zero_pad(10) }
 
 pub fn PageLog.path(self, segment: Size) -> Text { "{@folder}/{name_of(segment)}" }
 
-fn PageLog.label(self, segment: Size) -> u32 { @id ^ u32.wrap(segment) }
+fn PageLog.label(self, segment: Size) -> u32 { labels.log_segment(@id, segment) }
 
 // The numbers of the segments that are on the disk, in order. Other files there are passed over.
 pub fn PageLog.segments(self) -> List<Size> {

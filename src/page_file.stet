@@ -1,10 +1,10 @@
 // A page file: the committed page images as of a point in the log, from which replay can go on.
 // It's a header and then a frame for each page, and is only ever replaced whole.
 import bytes { Bytes }
-import crc
 import io
 import ./frames { Damaged }
 import ./images { Images }
+import ./labels
 import ./page { PageSize }
 import ./position { Position }
 
@@ -26,11 +26,11 @@ pub fn save(root: io.Folder, path: Str, id: u32, images: Images, position: Posit
     position,
     transaction: images.transaction,
     page_count: images.committed.size,
-    page_label: crc.crc32c(id, bytes.encode(Header { position })),
+    page_label: labels.pages(id, bytes.encode(Header { position })),
   }
 
   root.save_with(path, add => {
-    first = frames.of_value(id, 0, header)
+    first = frames.of_value(labels.page_file_header(id), 0, header)
     add(first)
     var offset = first.size
     for contents in images.committed {
@@ -44,7 +44,7 @@ pub fn load(root: io.Folder, path: Str, id: u32, page_size: PageSize) -> (Images
   file = root.open(path)
   file_size = file.size()
   var offset: Size = 0, pages = List<List<u8>>()
-  header = frames.read_value<Header>(file, id, edit offset)
+  header = frames.read_value<Header>(file, labels.page_file_header(id), edit offset)
   for _ in 0..header.page_count {
     contents = frames.read_at(file, file_size, header.page_label, offset)
     if contents.size != page_size {

@@ -2,6 +2,7 @@
 // their own page file, so a segment can go only once both files on disk are past it.
 import io
 import ./frames
+import ./labels
 import ./layout { OpenStore, pages_in }
 import ./log { PageLog }
 import ./page_file
@@ -15,13 +16,20 @@ fn durable_start(store: OpenStore, folder: Str) -> Position {
   }
 
   claim if succeeds {
-    last frames.first_value<page_file.Header>(_, pages_in(folder), store.id) returned found
-      and result == found.position
+    last frames.first_value<page_file.Header>(
+      _,
+      pages_in(folder),
+      labels.page_file_header(store.id),
+    ) returned found and result == found.position
   }
 
   claim before io.Folder.sync(_, synced) { synced == folder }
 
-  header = frames.first_value<page_file.Header>(store.root, pages_in(folder), store.id)
+  header = frames.first_value<page_file.Header>(
+    store.root,
+    pages_in(folder),
+    labels.page_file_header(store.id),
+  )
   store.root.sync(folder)
   header.position
 }

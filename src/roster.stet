@@ -6,6 +6,7 @@ import bytes { Bytes }
 import io
 import ./feed { Feed, Published }
 import ./frames { Damaged }
+import ./labels
 import ./layout { OpenStore }
 import ./mark { Mark }
 
@@ -34,10 +35,7 @@ Roster is Bytes { is_saved = true }
 
 pub data UnknownConsumer { name: Name }
 
-// Sets its frame apart from those of the other small files.
-fn label_for(id: u32) -> u32 { id ^ 0x8000_0000 }
-
-pub fn empty_roster(id: u32) -> List<u8> { frames.of_value(label_for(id), 0, Roster {}) }
+pub fn empty_roster(id: u32) -> List<u8> { frames.of_value(labels.roster(id), 0, Roster {}) }
 
 // Whoever saved it may not have synced its name yet, and a power cut would then bring back a
 // consumer that needs more, so this syncs it after reading.
@@ -55,7 +53,7 @@ pub fn read(store: OpenStore) -> Consumers {
   roster = frames.first_value<Roster>(
     store.root,
     store.roster(),
-    label_for(store.id),
+    labels.roster(store.id),
   ) catch io.Error { reason: :missing, .. } {
     if store.has_roster { fail lost(store) }
     return Consumers()
@@ -69,11 +67,11 @@ fn save(store: OpenStore, consumers: Consumers) {
   claim if succeeds { io.Folder.save returned _ }
   claim before io.Folder.save(_, path, data, _, is_durable) {
     path == store.roster()
-      and data == frames.of_value(label_for(store.id), 0, Roster { consumers })
+      and data == frames.of_value(labels.roster(store.id), 0, Roster { consumers })
       and is_durable
   }
 
-  store.root.save(store.roster(), frames.of_value(label_for(store.id), 0, Roster { consumers }))
+  store.root.save(store.roster(), frames.of_value(labels.roster(store.id), 0, Roster { consumers }))
 }
 
 fn lost(store: OpenStore) -> Damaged {

@@ -137,7 +137,7 @@ fn Feed.add_batch(
 ) -> End {
   // The frames follow on from the feed's end, and from each other.
   claim before frames.add(_, label, offset, _, moved) {
-    label == @label
+    label == @batch_label()
       and moved == shift
       and if frames.add never called {
         offset == was.feed_size
@@ -178,12 +178,13 @@ fn Feed.add_batch(
     children = signposts.plant(edit roots, was)
     if not children.is_empty() {
       list = Batch { previous: was.last_batch, transactions: [], signposts: children }
-      end.feed_size = frames.add(edit turn, @label, end.feed_size, bytes.encode(list), shift)
+      end.feed_size =
+        frames.add(edit turn, @batch_label(), end.feed_size, bytes.encode(list), shift)
     }
   }
 
   end.last_batch = end.feed_size
-  end.feed_size = frames.add(edit turn, @label, end.feed_size, body, shift)
+  end.feed_size = frames.add(edit turn, @batch_label(), end.feed_size, body, shift)
   end
 }
 

@@ -28,11 +28,11 @@ pub fn Feed.open(self) -> Published {
 }
 
 fn Feed.open_at(self, take bookmark: Bookmark) -> Published {
-  if bookmark.end.feed_size == 0 { return Published { bookmark, label: @label } }
+  if bookmark.end.feed_size == 0 { return Published { bookmark, label: @batch_label() } }
 
   file = @root.open(@path())
   Front { head, shift } = @read_front(file)
-  Published { bookmark, head, label: @label, file, shift }
+  Published { bookmark, head, label: @batch_label(), file, shift }
 }
 
 // The last line that's ever been discarded, or 0.

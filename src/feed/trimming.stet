@@ -19,7 +19,7 @@ pub fn Feed.discard_through(self, published: Published, line: Size) {
   @replace_front(
     published,
     end,
-    frames.of_value(@head_label(), 0, head) + first,
+    frames.of_value(labels.feed_head(@id), 0, head) + first,
   ) catch io.Error(failure) {
     @remove_draft()  // It may have filled the disk.
     fail failure
@@ -31,7 +31,7 @@ pub fn Feed.discard_through(self, published: Published, line: Size) {
 fn Feed.rest_of_batch(self, batch: Batch, line: Size, end: Size) -> List<u8> {
   claim result.is_empty() == every each in batch.transactions { each.number <= line }
   claim result.is_empty()
-    or (frames.parse(@label, Size(end - result.size), result) is some(body)
+    or (frames.parse(@batch_label(), Size(end - result.size), result) is some(body)
       and bytes.spells(body, Batch {
         previous: 0,
         transactions: batch.transactions.filter(each => each.number > line),
@@ -40,7 +40,7 @@ fn Feed.rest_of_batch(self, batch: Batch, line: Size, end: Size) -> List<u8> {
   kept = batch.transactions.filter(each => each.number > line)
   if kept.is_empty() { return [] }
   body = bytes.encode(Batch { previous: 0, transactions: kept })
-  frames.encode(@label, Size(end - frames.header_size - body.size), body)
+  frames.encode(@batch_label(), Size(end - frames.header_size - body.size), body)
 }
 
 // Puts `front` in place of everything before the offset `end`.
