@@ -1,6 +1,7 @@
 import sim
 import system { FakeDisk }
 import tasks
+import ./pauses { at_each_file_operation }
 
 with Fs, Disk, FileInfo, FileControl = FakeDisk.new()
 
@@ -106,10 +107,8 @@ test "nor does one that's held up at any step while the writer adds that record"
   (log, end) = written(root, 1)
   if each(true, false) { log.note.open().write(1, end) }
   replaces_gate = each(false, true)
-  operation = each(1..=most_operations)
-  (exit_code, writer) = sim.pause_at_file_operation(
-    operation,
-    500ms,  // So the reader goes on before the writer's sync fails.
+  (exit_code, _) = at_each_file_operation(
+    most_operations,
     () => sim.process(() => {
       expect entries_from(log, Position {}).map(entry => entry.record) == [commit(1)]
       0
@@ -118,13 +117,10 @@ test "nor does one that's held up at any step while the writer adds that record"
       if replaces_gate { io.save("gate", "") }  // As `note_roster` may.
       append_in_vain(log, end, commit(2))
     },
+    longest_pause: 500ms,  // So the reader goes on before the writer's sync fails.
   )
 
   expect exit_code == 0
-
-  // The reader really is held up, and none of its operations is left out.
-  if operation == 1 { expect writer is not none }
-  if operation == most_operations { expect writer is none }
 }
 
 test "a writer that's waiting for a reader goes on waiting if the gate is replaced" {

@@ -1,22 +1,17 @@
 // One command is held up at each of its file operations in turn, while others overtake it.
-import sim
 import server/scenarios { becomes_true, read_file, remove_file, start_command }
+import ./pauses { at_each_file_operation }
 import ./scene { churn, output, with_store }
 
 with scenarios
 
 const most_operations = 200
 
-// The others may need a lock that's held, and after 10 s of waiting they'd say so.
-const longest_pause = 5s
-
 // While `command` is held up, `work` is done and the same command is started again. Returns what
 // that second run printed.
-fn overtake(command: Str, work: concurrent fn()) -> Text {
-  operation = each(1..=most_operations)
-  (_, overtaker) = sim.pause_at_file_operation(
-    operation,
-    longest_pause,
+fn run_again_meanwhile(command: Str, work: concurrent fn()) -> Text {
+  (_, overtaker) = at_each_file_operation(
+    most_operations,
     () => output(command),
     _ => {
       work()
@@ -28,7 +23,6 @@ fn overtake(command: Str, work: concurrent fn()) -> Text {
     },
   )
 
-  if operation == most_operations { expect overtaker is none }  // So none was left out.
   second = overtaker else {
     work()
     return output(command)
@@ -42,7 +36,7 @@ test "a slow mirror never saves over a newer copy" {
   with_store(() => {
     _ = output("run db", "put a 1\n")
     _ = output("decode db")
-    printed = overtake("mirror db copy", () => {
+    printed = run_again_meanwhile("mirror db copy", () => {
       _ = output("run db", "put a 2\n")
       _ = output("decode db")
     })
@@ -54,7 +48,7 @@ test "a slow mirror never saves over a newer copy" {
 test "a slow decoder never moves the bookmark back" {
   with_store(() => {
     _ = output("run db", churn(0, 1))
-    printed = overtake("decode db", () => { _ = output("run db", "put b 2\n") })
+    printed = run_again_meanwhile("decode db", () => { _ = output("run db", "put b 2\n") })
     expect printed == "decoded through 2\n" and output("feed db").lines().size == 2
   })
 }
@@ -63,7 +57,7 @@ test "a slow decoder that saves a segment again loses none of a writer's commits
   with_store(() => {
     _ = output("run db", "put a 1\n")
     remove_file("db/store/last_commit")  // So that nothing vouches for that record.
-    printed = overtake("decode db", () => { _ = output("run db", "put b 2\n") })
+    printed = run_again_meanwhile("decode db", () => { _ = output("run db", "put b 2\n") })
     expect printed == "decoded through 2\n" and output("scan db") == "a 1\nb 2\n"
   })
 }
@@ -71,10 +65,8 @@ test "a slow decoder that saves a segment again loses none of a writer's commits
 test "a slow reader doesn't take a log that has grown for one that's damaged" {
   with_store(() => {
     _ = output("run db", "put a 1\n")
-    operation = each(1..=most_operations)
-    (status, overtaken) = sim.pause_at_file_operation(
-      operation,
-      longest_pause,
+    (status, _) = at_each_file_operation(
+      most_operations,
       () => output("status db"),
       _ => {
         _ = output("run db", "put a 2\n")
@@ -82,7 +74,6 @@ test "a slow reader doesn't take a log that has grown for one that's damaged" {
       },
     )
 
-    if operation == most_operations { expect overtaken is none }
     expect [(1, 0), (2, 0), (2, 2)].any(((committed, decoded)) => {
       status.starts_with("committed through {committed}\ndecoded through {decoded}\n")
     })

@@ -2,6 +2,7 @@
 import sim
 import tasks
 import server/scenarios { check_all_or_nothing, power_loss, read_file, run_command, set_disk_fault }
+import ./pauses { at_each_file_operation }
 import ./scene { has_segment, long, output, with_store, with_tool }
 
 with scenarios
@@ -139,18 +140,11 @@ test "wherever a writer is killed, and the next sync fails, what's reported late
   with_store(() => {
     _ = output("run db", transactions(1, 1))
     _ = output("decode db")
-    operation = each(1..=most_operations)
-    (killed, was_reached) = sim.pause_at_file_operation(
-      operation,
-      5s,
+    (killed, _) = at_each_file_operation(
+      most_operations,
       () => run_command("run db", input: transactions(2, 2)),
-      caller => {
-        sim.kill(caller)
-        true
-      },
+      caller => sim.kill(caller),
     )
-
-    if operation == most_operations { expect was_reached is none }  // So none was left out.
 
     // Its first sync is the bookmark's.
     set_disk_fault(:error_after(1), optional: true, checks_next_run: false)

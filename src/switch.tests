@@ -1,7 +1,7 @@
 // A store's name is given to another store while a command is using it.
 import io
-import sim
 import server/scenarios { becomes_true, main_host, run_command, start_command }
+import ./pauses { at_each_file_operation }
 import ./scene { back_up, churn, link, mark_at, output, restore, with_store }
 
 with scenarios
@@ -100,19 +100,16 @@ test "wherever a switch comes, a command does just what it would have, or stops 
     input = churn(0, 1)
     (first, other) = (files_in("current"), files_in("b"))
 
-    // The first operation is the one that chooses the store.
-    operation = each(2..=command.most_operations)
-    (finished, was_reached) = sim.pause_at_file_operation(
-      operation,
-      5s,
+    (finished, was_reached) = at_each_file_operation(
+      command.most_operations,
       () => run_command(line.replace("STORE", "current"), input: input),
       _ => {
         Switch.rename.perform()
         true
       },
+      first_operation: 2,  // The one before it chooses the store.
     )
 
-    if operation == command.most_operations { expect was_reached is none }  // So none was left out.
     if was_reached is none { return }
 
     expect files_in("current") == other

@@ -4,14 +4,12 @@ import server/scenarios {
   CommandResult, becomes_true, check_all_or_nothing, check_concurrent, power_loss, read_file,
   run_command, start_command,
 }
+import ./pauses { at_each_file_operation }
 import ./scene { ack, back_up, mark_at, output, with_store }
 
 with scenarios
 
 const most_operations = 200
-
-// The others may need a lock that's held, and after 10 s of waiting they'd say so.
-const longest_pause = 5s
 
 // Transaction n inserts the row "n". The feed has two batches, of 1 to 3 and of 4 and 5, and
 // transaction 6 isn't decoded yet.
@@ -39,10 +37,8 @@ fn lines(after: Int, through: Int) -> Text {
 
 // Holds `command` up at one of its file operations, or else does `work` after it.
 fn overtake(command: Str, work: concurrent fn(Int?)) -> CommandResult {
-  operation = each(1..=most_operations)
-  (finished, was_reached) = sim.pause_at_file_operation(
-    operation,
-    longest_pause,
+  (finished, was_reached) = at_each_file_operation(
+    most_operations,
     () => run_command(command),
     caller => {
       work(caller)
@@ -50,8 +46,6 @@ fn overtake(command: Str, work: concurrent fn(Int?)) -> CommandResult {
     },
   )
 
-  if operation == 1 { expect was_reached is not none }
-  if operation == most_operations { expect was_reached is none }  // So none was left out.
   if was_reached is none { work(none) }
   finished
 }
