@@ -1,7 +1,7 @@
 // Consumers of the feed, who resume with the mark of the last line that they applied.
 import json { Json }
-import server/scenarios { read_file_bytes, run_command, write_file }
-import ./scene { back_up, churn, output, restore, with_store }
+import server/scenarios { run_command, write_file }
+import ./scene { back_up, churn, contents_of, output, restore, with_store }
 
 with scenarios
 
@@ -93,7 +93,7 @@ test "resuming near the end with a mark doesn't read the start of the feed" {
     _ = output("decode db")
     lines = lines_of(output("feed db --marks"))
 
-    var feed = read_file_bytes("db/decoder/feed") else panic("the decoder made a feed")
+    var feed = contents_of("db/decoder/feed")
     feed[..feed.size / 2].fill(0)
     write_file("db/decoder/feed", feed)
     expect run_command("feed db --marks").exit_code == 4

@@ -1,16 +1,12 @@
 // Readers and those who change a store never keep each other waiting for long.
 import tasks
-import server/scenarios { read_file_bytes, remove_file, set_disk_fault, start_command, write_file }
-import ./scene { output, with_tool }
+import server/scenarios { remove_file, set_disk_fault, start_command, write_file }
+import ./scene { contents_of, output, with_tool }
 
 with scenarios
 
 // What a crash may leave behind.
 type Left = nothing | no_note | torn_end | unnoted_commit
-
-fn contents_of(path: Str) -> List<u8> {
-  read_file_bytes(path) else panic("the store has that file")
-}
 
 // The row "a" is 1 from the first transaction on, which is decoded. The second isn't.
 fn Left.prepare(self) {

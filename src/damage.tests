@@ -3,7 +3,7 @@ import server/scenarios {
   becomes_true, power_loss, read_file_bytes, start_command, remove_file, run_command, write_file,
 }
 import ./frames
-import ./scene { ack, back_up, churn, output, with_store, with_tool }
+import ./scene { ack, back_up, churn, contents_of, output, with_store, with_tool }
 
 with scenarios
 
@@ -88,7 +88,7 @@ test "a commit that's in the feed can't quietly vanish from the log" {
     match each(0..2) {
       0 => remove_file(File.last_segment.path)
       else => {
-        contents = read_file_bytes(File.last_segment.path) else panic("the store has that file")
+        contents = contents_of(File.last_segment.path)
         write_file(File.last_segment.path, contents[..contents.size - 1])
       }
     }
@@ -100,10 +100,6 @@ test "a commit that's in the feed can't quietly vanish from the log" {
 const first_segment = "db/log/0000000000"
 const note = "db/store/last_commit"
 const four_commits = "put a 1\nput b 2\nput c 3\nput d 4\n"
-
-fn contents_of(path: Str) -> List<u8> {
-  read_file_bytes(path) else panic("the store has that file")
-}
 
 // Every command that reads the log has to name the segment, and none may write over what's left.
 fn expect_reported(segment: Str) {

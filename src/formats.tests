@@ -1,16 +1,23 @@
 // Stores that earlier builds wrote have to go on working.
 import server/scenarios {
-  check_all_or_nothing, check_concurrent, read_file, read_file_bytes, remove_file, run_command,
-  write_file,
+  check_all_or_nothing, check_concurrent, read_file, remove_file, run_command, write_file,
 }
-import ./scene { ack, back_up, churn, expect_trimmed, mark_at, output, with_tool }
+import ./scene {
+  ack, back_up, churn, contents_of, expect_trimmed, mark_at, mark_on, output, with_tool,
+}
 
 // It has been decoded through transaction 4 of 5, and its first segment has been discarded.
 const first_store = embed "../test/samples/first-store/"
 
-test "a store that the first build wrote can be read, added to and copied" with scenarios {
+fn with_first_store(scene: fn()) {
   with_tool(() => {
     for (name, contents) in first_store { write_file("db/{name}", contents) }
+    scene()
+  })
+}
+
+test "a store that the first build wrote can be read, added to and copied" with scenarios {
+  with_first_store(() => {
     bo = "bo {"x".repeat(60)}\n"
     expect output("scan db") == "ann 2\n{bo}cy 3\n"
     expect output("mirror db copy") == "copied through 4\n"
@@ -27,20 +34,17 @@ test "a store that the first build wrote can be read, added to and copied" with 
   })
 }
 
-fn last_mark(printed: Str) -> Str { printed.trim_suffix("\"}\n").last_bytes(16) }
-
 test "it has marks for all its transactions, the same as a new store's with those rows"
     with scenarios {
-  with_tool(() => {
-    for (name, contents) in first_store { write_file("db/{name}", contents) }
+  with_first_store(() => {
     marked = output("feed db --marks")
     expect marked.lines().size == 3
-    mark = last_mark(marked)
+    mark = mark_on(marked)
 
     _ = output("init new")
     _ = output("run new", "put bo {"x".repeat(60)}\nput ann 2\n")
     _ = output("decode new")
-    expect last_mark(output("feed new --marks")) == mark
+    expect mark_on(output("feed new --marks")) == mark
     expect output("feed db --after 4 --mark {mark}") == ""
     expect run_command("feed db --after 1 --mark {mark}").exit_code == 1
 
@@ -48,13 +52,6 @@ test "it has marks for all its transactions, the same as a new store's with thos
     expect output("decode db") == "decoded through 5\n"
     resumed = output("feed db --after 4 --mark {mark}")
     expect resumed.lines().size == 1 and output("feed db --marks") == marked + resumed
-  })
-}
-
-fn with_first_store(scene: fn()) {
-  with_tool(() => {
-    for (name, contents) in first_store { write_file("db/{name}", contents) }
-    scene()
   })
 }
 
@@ -117,7 +114,7 @@ test "a store that an earlier build trimmed keeps its consumers, marks and last 
     expect output("feed db --after 5 --mark 54ab424d81e10dde").ends_with("db91d1edd5d9f9bd\"}\n")
 
     // Only the note of the last commit tells this from a log that a crash tore.
-    segment = read_file_bytes("db/log/0000000002") else panic("the store has that file")
+    segment = contents_of("db/log/0000000002")
     write_file("db/log/0000000002", segment[..segment.size - 1])
     expect run_command("scan db").exit_code == 4
   })

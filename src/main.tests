@@ -4,7 +4,9 @@ import server/scenarios {
   run_command, start_command, write_file,
 }
 import ./frames
-import ./scene { churn, has_segment, long, output, with_store, with_tool }
+import ./scene {
+  back_up, churn, contents_of, has_segment, long, output, restore, with_store, with_tool,
+}
 
 test "init makes a store, but never over anything" with scenarios {
   with_tool(() => {
@@ -182,7 +184,7 @@ test "the log is kept until the decoder is past it, and no longer" with scenario
 
 test "the log is kept while the store needs it, however far the decoder is" with scenarios {
   with_store(() => {
-    first_pages = read_file_bytes("db/store/pages") else panic("init saves a page file")
+    first_pages = contents_of("db/store/pages")
     _ = output("run db", churn(0, 12))
     write_file("db/store/pages", first_pages)
     expect output("decode db") == "decoded through 12\n"
@@ -193,7 +195,7 @@ test "the log is kept while the store needs it, however far the decoder is" with
 test "a reader isn't upset by a checkpoint that discards log" with scenarios {
   with_store(() => {
     _ = output("run db", churn(0, 1))
-    first_pages = read_file_bytes("db/store/pages") else panic("init saves a page file")
+    first_pages = contents_of("db/store/pages")
     _ = output("run db", churn(1, 6))
     write_file("db/store/pages", first_pages)
     _ = output("decode db")
@@ -245,7 +247,7 @@ test "small edits to a long row don't pile up in one batch of the feed" with sce
 
     // That's a segment's size, and one more transaction with its two values.
     largest = 256 + 2 * long.size + 64
-    feed = read_file_bytes("db/decoder/feed") else panic("the decoder made a feed")
+    feed = contents_of("db/decoder/feed")
     var at = 0
     while at < feed.size {
       batch_size = Int(feed.load_le64(at + 12))
@@ -260,13 +262,12 @@ test "mirror refuses a copy that has work which the store lost when it was resto
   with_store(() => {
     _ = output("run db", "put a 1\n")
     _ = output("decode db")
-    names: List<Text> = ["log/0000000000", "store/last_commit", "decoder/feed", "decoder/bookmark"]
-    backup = names.map(name => read_file_bytes("db/{name}") else panic("the store has that file"))
+    backup = back_up()
     _ = output("run db", "put lost 1\n")
     _ = output("decode db")
     _ = output("mirror db copy")
 
-    for index, name in names { write_file("db/{name}", backup[index]) }
+    restore(backup)
     expect output("run db", "put b 1\nput c 1\n") == "committed 2\ncommitted 3\n"
     _ = output("decode db")
     expect run_command("mirror db copy").exit_code == 1

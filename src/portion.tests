@@ -1,6 +1,6 @@
 import json { Json }
-import server/scenarios { CommandResult, read_file_bytes, run_command, write_file }
-import ./scene { churn, expect_trimmed, long, mark_at, output, with_store, with_tool }
+import server/scenarios { CommandResult, run_command, write_file }
+import ./scene { churn, contents_of, expect_trimmed, long, mark_at, output, with_store, with_tool }
 
 with scenarios
 
@@ -101,7 +101,7 @@ test "the feed isn't read beyond a full portion, and damage there is reported by
     lines = output("feed db --marks").lines()
     first_two = output("feed db").lines()[..2].join("\n") + "\n"
 
-    var feed = read_file_bytes("db/decoder/feed") else panic("the decoder made a feed")
+    var feed = contents_of("db/decoder/feed")
     feed[feed.size - 1] ^= 0x10
     write_file("db/decoder/feed", feed)
     expect output("feed db --limit 2") == first_two
@@ -239,7 +239,7 @@ fn check_portion_reads_little(after: Int, last: Int) {
   commands = resumptions.map(options => "feed db --after {after} {options}")
   expected = commands.map(command => "{output(command).lines()[0]}\n")
 
-  whole = read_file_bytes("db/decoder/feed") else panic("the decoder made a feed")
+  whole = contents_of("db/decoder/feed")
   var spoiled = copy whole
   line_at = whole.find_bytes("<{after + 1}>xxxxxxxxxx") else panic("the line is in the feed")
   for number in after + 2..=last {

@@ -3,7 +3,7 @@ import sim
 import tasks
 import server/scenarios { check_all_or_nothing, power_loss, read_file, run_command, set_disk_fault }
 import ./pauses { at_each_file_operation }
-import ./scene { has_segment, long, output, with_store, with_tool }
+import ./scene { has_segment, long, mark_on, output, with_store, with_tool }
 
 with scenarios
 
@@ -176,7 +176,7 @@ test "whatever befalls a decoder that writes signposts, the feed resumes from ea
     lines = output("feed db --marks").lines()
     expect lines.size == 5
     for after in 1..5 {
-      mark = lines[after - 1].trim_suffix("\"}").last_bytes(16)
+      mark = mark_on(lines[after - 1])
       expect output("feed db --after {after} --mark {mark} --limit 1").lines() == [lines[after]]
     }
   })

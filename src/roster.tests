@@ -1,8 +1,7 @@
 import server/scenarios {
-  check_all_or_nothing, check_concurrent, power_loss, read_file_bytes, remove_file, run_command,
-  write_file,
+  check_all_or_nothing, check_concurrent, power_loss, remove_file, run_command, write_file,
 }
-import ./scene { ack, back_up, mark_at, output, with_store }
+import ./scene { ack, back_up, contents_of, mark_at, output, with_store }
 
 with scenarios
 
@@ -60,7 +59,7 @@ test "a record that's damaged or lost is reported, and isn't begun again" {
   with_three_commits(() => {
     ack("a", 1)
     path = "db/decoder/consumers/record"
-    whole = read_file_bytes(path) else panic("the store has that file")
+    whole = contents_of(path)
     if each(true, false) { remove_file(path) } else { write_file(path, whole[..whole.size - 1]) }
 
     files = back_up()

@@ -20,6 +20,13 @@ pub fn output(command: Str, input: Str = "") -> Text {
   finished.stdout
 }
 
+pub fn contents_of(path: Str) -> List<u8> {
+  read_file_bytes(path) else panic("the store has that file")
+}
+
+// The mark at the end of a line of the feed, or of the last of several.
+pub fn mark_on(line: Str) -> Text { line.trim_end().trim_suffix("\"}").last_bytes(16) }
+
 // The mark of the table as of that transaction.
 pub fn mark_at(number: Int) -> Text {
   output("snapshot db --as-of {number}").cut('\n').0.last_bytes(16)

@@ -1,5 +1,5 @@
-import server/scenarios { becomes_true, read_file_bytes, run_command, start_command, write_file }
-import ./scene { churn, output, with_store }
+import server/scenarios { becomes_true, run_command, start_command, write_file }
+import ./scene { churn, contents_of, output, with_store }
 
 with scenarios
 
@@ -40,7 +40,7 @@ test "a snapshot reports a bookmark that's been put back behind the decoder's pa
   with_store(() => {
     _ = output("run db", churn(0, 1))
     _ = output("decode db")
-    earlier = read_file_bytes("db/decoder/bookmark") else panic("the store has that file")
+    earlier = contents_of("db/decoder/bookmark")
     _ = output("run db", churn(1, 6))
     _ = output("decode db")
 

@@ -1,5 +1,5 @@
-import server/scenarios { CommandResult, read_file_bytes, run_command }
-import ./scene { ack, churn, expect_trimmed, mark_at, output, with_store, with_tool }
+import server/scenarios { CommandResult, run_command }
+import ./scene { ack, churn, contents_of, expect_trimmed, mark_at, output, with_store, with_tool }
 
 with scenarios
 
@@ -75,9 +75,7 @@ test "a trim beyond what's decoded discards nothing" {
   })
 }
 
-fn feed_size() -> Int {
-  read_file_bytes("db/decoder/feed")?.size else panic("there's a feed")
-}
+fn feed_size() -> Int { contents_of("db/decoder/feed").size }
 
 test "the space comes back, even from part of a batch, and decoding goes on" {
   with_tool(() => {

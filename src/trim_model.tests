@@ -1,6 +1,6 @@
 // Named consumers, trims and snapshots against a plain model, and a twin that's never trimmed.
 import server/scenarios { power_loss, read_file, remove_file, run_command }
-import ./scene { expect_trimmed, output, with_store }
+import ./scene { expect_trimmed, mark_on, output, with_store }
 
 with scenarios
 
@@ -44,7 +44,7 @@ fn Model.number(self, back: Back) -> Int { max(@decoded + 1 - back, 0) }
 fn Model.mark(self, number: Int) -> Text {
   count = @lines().count(line => line <= number)
   if count == 0 { return "0000000000000000" }
-  output("feed twin --marks").lines()[count - 1].trim_suffix("\"}").last_bytes(16)
+  mark_on(output("feed twin --marks").lines()[count - 1])
 }
 
 fn Model.commit(edit self, a: Held, b: Held) {
