@@ -1,15 +1,10 @@
 // Consumers of the feed, who resume with the mark of the last line that they applied.
-import json { Json }
 import server/scenarios { run_command, write_file }
+import ./feed_lines { Line, Rows, apply_lines, marked_lines }
 import ./scene { back_up, churn, contents_of, output, restore, with_store }
+import ./two_rows { Held, set_rows }
 
 with scenarios
-
-data Event { op: Text, key: Text, before: Text?, after: Text? }
-data Line { transaction: Int, changes: List<Event>, mark: Text }
-Line is Json
-
-fn lines_of(printed: Str) -> List<Line> { printed.lines().map(line => json.decode<Line>(line)) }
 
 fn expect_refused(after: Int, mark: Str) {
   finished = run_command("feed db --after {after} --mark {mark}")
@@ -22,8 +17,8 @@ test "a consumer that has work which the store lost when it was restored is refu
     backup = back_up()
     _ = output("run db", "put b 2\n")
     _ = output("decode db")
-    [first, second] = lines_of(output("feed db --marks")) else panic("there are two commits")
-    expect lines_of(output("feed db --after 1 --mark {first.mark}")) == [second]
+    [first, second] = marked_lines(output("feed db --marks")) else panic("there are two commits")
+    expect marked_lines(output("feed db --after 1 --mark {first.mark}")) == [second]
     expect output("feed db --after 2 --mark {second.mark}") == ""
 
     // It's refused while the feed is short of its number, when it's just there, and beyond.
@@ -34,7 +29,7 @@ test "a consumer that has work which the store lost when it was restored is refu
       expect_refused(2, second.mark)
     }
 
-    resumed = lines_of(output("feed db --after 1 --mark {first.mark}"))
+    resumed = marked_lines(output("feed db --after 1 --mark {first.mark}"))
     expect resumed.map(line => line.changes[0].key) == ["c", "d"]
   })
 }
@@ -91,29 +86,19 @@ test "resuming near the end with a mark doesn't read the start of the feed" {
   with_store(() => {
     _ = output("run db", churn(0, 6))
     _ = output("decode db")
-    lines = lines_of(output("feed db --marks"))
+    lines = marked_lines(output("feed db --marks"))
 
     var feed = contents_of("db/decoder/feed")
     feed[..feed.size / 2].fill(0)
     write_file("db/decoder/feed", feed)
     expect run_command("feed db --marks").exit_code == 4
-    expect lines_of(output("feed db --after 5 --mark {lines[4].mark}")) == lines[5..]
+    expect marked_lines(output("feed db --after 5 --mark {lines[4].mark}")) == lines[5..]
     expect_refused(5, lines[5].mark)
   })
 }
 
-// With so few tables, two histories often pass through the same one.
-table Held | value: Text? {
-  missing  | none
-  short    | "1"
-  long     | "0123456789".repeat(15)
-}
-
-// A transaction leaves the rows "a" and "b" like this, which may be as they were.
 type Step = commit(a: Held, b: Held) | decode
 type Steps = List<Step> where it.size <= 4
-
-type Rows = Map<Text, Text>
 
 // The table as of each transaction, from 0 on.
 type History = List<Rows>
@@ -125,17 +110,8 @@ fn take_steps(edit history: History, steps: [Step]) {
       continue
     }
 
-    var rows = Rows(), script = "begin\n"
-    for (key, held) in [("a", a), ("b", b)] {
-      if held.value is some(value) {
-        rows[key] = value
-        script.add("put {key} {value}\n")
-      } else {
-        script.add("delete {key}\n")
-      }
-    }
-
-    expect output("run db", script + "commit\n") == "committed {history.size}\n"
+    (script, rows) = set_rows(a, b)
+    expect output("run db", script) == "committed {history.size}\n"
     history.push(rows)
   }
 }
@@ -152,7 +128,7 @@ fn note_marks(edit seen: Map<Text, Rows>, history: History, lines: [Line]) {
 // A consumer that has any table seen so far resumes from any number, even one that's still to come.
 fn check_consumers(edit seen: Map<Text, Rows>, history: History) {
   _ = output("decode db")
-  note_marks(edit seen, history, lines_of(output("feed db --marks")))
+  note_marks(edit seen, history, marked_lines(output("feed db --marks")))
   for after in 0..=history.size {
     for mark, had in copy seen {
       if history.get(after) != had {
@@ -160,18 +136,10 @@ fn check_consumers(edit seen: Map<Text, Rows>, history: History) {
         continue
       }
 
-      lines = lines_of(output("feed db --after {after} --mark {mark}"))
+      lines = marked_lines(output("feed db --after {after} --mark {mark}"))
       note_marks(edit seen, history, lines)
       var rows = had
-      for event in lines.flat_map(line => line.changes) {
-        expect rows.get(event.key) == event.before
-        if event.after is some(value) {
-          rows[event.key] = value
-        } else {
-          _ = rows.swap_remove(event.key)
-        }
-      }
-
+      apply_lines(edit rows, lines)
       expect rows == history.last()
     }
   }

@@ -1,5 +1,5 @@
-import json { Json }
 import server/scenarios { CommandResult, run_command, write_file }
+import ./feed_lines { Rows, apply_lines, as_scanned, marked_lines, parse_line }
 import ./scene { churn, contents_of, expect_trimmed, long, mark_at, output, with_store, with_tool }
 
 with scenarios
@@ -113,16 +113,10 @@ test "the feed isn't read beyond a full portion, and damage there is reported by
   })
 }
 
-data Event { key: Text, before: Text?, after: Text? }
-data Line { transaction: Int, changes: List<Event>, mark: Text? }
-Line is Json
-
 // The longest start of these lines that's within the limit, or else the first of them.
 fn model_portion(lines: [Str], limit: Int) -> List<Str> {
   var kept = copy lines
-  while kept.size > 1 and kept.sum(line => json.decode<Line>(line).changes.size) > limit {
-    _ = kept.pop()
-  }
+  while kept.size > 1 and kept.sum(line => parse_line(line).changes.size) > limit { _ = kept.pop() }
 
   kept
 }
@@ -178,30 +172,20 @@ test "a consumer that asks until it gets nothing has the table, with commits and
 ) {
   with_store(() => {
     commit_all(first, "a")
-    var rows = Map<Text, Text>(), number = 0, mark = mark_at(0), is_first = true
+    var rows = Rows(), number = 0, mark = mark_at(0), is_first = true
     loop {
-      lines = output("feed db --after {number} --mark {mark} --limit {limit}").lines()
-      if lines.is_empty() { break }
-      for line in lines.map(text => json.decode<Line>(text)) {
-        for event in line.changes {
-          expect rows.get(event.key) == event.before
-          if event.after is some(value) {
-            rows[event.key] = value
-          } else {
-            _ = rows.swap_remove(event.key)
-          }
-        }
-
-        number = line.transaction
-        mark = line.mark else panic("--mark prints marks")
-      }
+      lines = marked_lines(output("feed db --after {number} --mark {mark} --limit {limit}"))
+      last = lines.last() else break
+      apply_lines(edit rows, lines)
+      number = last.transaction
+      mark = last.mark
 
       if is_first { commit_all(later, "b") }
       is_first = false
       _ = output("trim db {number}")
     }
 
-    expect rows.keys().sorted().map(key => "{key} {rows[key]}\n").join("") == output("scan db")
+    expect as_scanned(rows) == output("scan db")
   })
 }
 

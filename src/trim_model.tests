@@ -1,15 +1,10 @@
 // Named consumers, trims and snapshots against a plain model, and a twin that's never trimmed.
 import server/scenarios { power_loss, read_file, remove_file, run_command }
+import ./feed_lines { as_scanned }
 import ./scene { expect_trimmed, mark_on, output, with_store }
+import ./two_rows { Held, set_rows }
 
 with scenarios
-
-// Short values share a batch of the feed, and a long one ends it.
-table Held | value: Text? {
-  missing  | none
-  short    | "1"
-  long     | "0123456789".repeat(15)
-}
 
 type Who = a | b
 
@@ -48,14 +43,9 @@ fn Model.mark(self, number: Int) -> Text {
 }
 
 fn Model.commit(edit self, a: Held, b: Held) {
-  var rows = "", script = "begin\n"
-  for (key, held) in [("a", a), ("b", b)] {
-    if held.value is some(value) { rows.add("{key} {value}\n") }
-    script.add(if held.value is some(value) { "put {key} {value}\n" } else { "delete {key}\n" })
-  }
-
-  for store in ["db", "twin"] { _ = output("run {store}", script + "commit\n") }
-  @tables.push(rows)
+  (script, rows) = set_rows(a, b)
+  for store in ["db", "twin"] { _ = output("run {store}", script) }
+  @tables.push(as_scanned(rows))
 }
 
 fn Model.decode(edit self) {
