@@ -4,6 +4,8 @@ A small table store whose log holds only byte changes to pages, and a decoder th
 back into row inserts, updates and deletions. A row that only moved makes no event, and neither does
 rolled-back work. Build it with `stet build -o rowfeed`, and put that on your PATH.
 
+## An example
+
 ```sh
 rowfeed init fund
 rowfeed run fund <<'END'
@@ -20,14 +22,24 @@ END
 rowfeed decode fund
 rowfeed feed fund
 rowfeed mirror fund members.txt
+cat members.txt
 ```
 
 `feed` prints a line for each transaction that changed a row. Every commit takes the next number, so
 the feed's numbers have gaps. Transaction 2 only moved a row.
 
-```json
+```text
+committed 1
+committed 2
+rolled back
+committed 3
+decoded through 3
 {"transaction":1,"changes":[{"op":"insert","key":"m1","before":null,"after":"Ann,41000"}]}
 {"transaction":3,"changes":[{"op":"update","key":"m1","before":"Ann,41000","after":"Ann,43500"},{"op":"insert","key":"m2","before":null,"after":"Bo,38000"}]}
+copied through 3
+through 3
+m1 Ann,43500
+m2 Bo,38000
 ```
 
 ## Commands
@@ -98,7 +110,7 @@ To keep every portion within K, commit a large update as several transactions.
 ```sh
 number=0 mark=0000000000000000  # or the ones that you saved, or a snapshot's
 while true; do
-  rowfeed feed fund --after "$number" --mark "$mark" --limit 100000 > portion || exit
+  rowfeed feed fund --after "$number" --mark "$mark" --limit 10000 > portion || exit
   [ -s portion ] || break
   number=$(tail -n 1 portion | cut -d , -f 1 | cut -d : -f 2)
   mark=$(tail -c 19 portion | cut -c 1-16)

@@ -3,6 +3,8 @@
 set -eu
 export LC_ALL=C
 
+rowfeed() { "$PROGRAM" "$@"; }
+
 awk 'BEGIN {
   srand(1)
   padding = sprintf("%400s", ""); gsub(/ /, "x", padding)
@@ -21,56 +23,50 @@ awk 'BEGIN {
 }' > script
 { printf 'put big '; head -c 30000000 /dev/zero | tr '\0' z; echo; } > big
 
-"$PROGRAM" init db
-cat script big | "$PROGRAM" run db > /dev/null
-printf 'move big\ntidy\n' | "$PROGRAM" run db > /dev/null
-[ "$("$PROGRAM" decode db)" = "decoded through 104" ]
-[ "$("$PROGRAM" feed db | wc -l)" -eq 102 ]
-[ "$("$PROGRAM" feed db --after 102 | wc -c)" -eq 0 ]
+rowfeed init fund
+cat script big | rowfeed run fund > /dev/null
+printf 'move big\ntidy\n' | rowfeed run fund > /dev/null
+[ "$(rowfeed decode fund)" = "decoded through 104" ]
+[ "$(rowfeed feed fund | wc -l)" -eq 102 ]
+[ "$(rowfeed feed fund --after 102 | wc -c)" -eq 0 ]
 
 # A consumer that stopped after the first line, or the last, resumes with that line's mark.
-"$PROGRAM" feed db --marks > marked
+rowfeed feed fund --marks > marked
 mark_of() { sed -n "$1p" marked | tail -c 19 | cut -c 1-16; }
-"$PROGRAM" feed db --after 1 --mark "$(mark_of 1)" > resumed
+rowfeed feed fund --after 1 --mark "$(mark_of 1)" > resumed
 tail -n +2 marked | cmp - resumed
-"$PROGRAM" feed db --after 104 --mark "$(mark_of 102)" > resumed
+rowfeed feed fund --after 104 --mark "$(mark_of 102)" > resumed
 [ ! -s resumed ]
 
 # README.md's loop gets every line once. The first transaction is over the limit, and comes alone.
 load() { cat "$1" >> loaded; grep -o '{"op":' "$1" | wc -l >> counts; }
-number=0 mark=0000000000000000
-while true; do
-  "$PROGRAM" feed db --after "$number" --mark "$mark" --limit 10000 > portion || exit
-  [ -s portion ] || break
-  number=$(tail -n 1 portion | cut -d , -f 1 | cut -d : -f 2)
-  mark=$(tail -c 19 portion | cut -c 1-16)
-  load portion "$number" "$mark" || exit
-done
+python3 "$(dirname "$0")/readme.py" "**To take a portion at a time,**" sh > loop
+. ./loop
 cmp marked loaded
 awk 'NR == 1 ? $1 != 200000 : $1 > 10000 { exit 1 }' counts
 
 awk '$1 == "put" { rows[$2] = $3 } $1 == "delete" { delete rows[$2] }
   END { for (key in rows) print key, rows[key] }' script | sort > members
 cut -c 5- big | cat - members > expected
-"$PROGRAM" scan db | cmp - expected
-"$PROGRAM" mirror db copy > /dev/null
+rowfeed scan fund | cmp - expected
+rowfeed mirror fund copy > /dev/null
 tail -n +2 copy | cmp - expected
-[ "$("$PROGRAM" get db big | wc -c)" -eq 30000001 ]
+[ "$(rowfeed get fund big | wc -c)" -eq 30000001 ]
 
 # The log that's left is no more than about the size of the pages.
-"$PROGRAM" status db > /dev/null
-[ "$(cat db/log/* | wc -c)" -le "$(($(wc -c < db/store/pages) * 2))" ]
+rowfeed status fund > /dev/null
+[ "$(cat fund/log/* | wc -c)" -le "$(($(wc -c < fund/store/pages) * 2))" ]
 
 # A trim gives the space back, and leaves the snapshots, the lines that are kept and a new copy alone.
-"$PROGRAM" snapshot db | tail -n +2 | cmp - expected
-"$PROGRAM" snapshot db --as-of 101 > valuation
+rowfeed snapshot fund | tail -n +2 | cmp - expected
+rowfeed snapshot fund --as-of 101 > valuation
 { echo "through 101 mark $(mark_of 101)"; cat members; } | cmp - valuation
-"$PROGRAM" ack db payroll 50 "$(mark_of 50)" > /dev/null
-[ "$("$PROGRAM" trim db 104)" = "$(printf 'trimmed through 50\nheld by payroll at 50')" ]
-"$PROGRAM" feed db --after 50 --mark "$(mark_of 50)" > resumed
+rowfeed ack fund payroll 50 "$(mark_of 50)" > /dev/null
+[ "$(rowfeed trim fund 104)" = "$(printf 'trimmed through 50\nheld by payroll at 50')" ]
+rowfeed feed fund --after 50 --mark "$(mark_of 50)" > resumed
 tail -n +51 marked | cmp - resumed
-"$PROGRAM" snapshot db --as-of 101 | cmp - valuation
-"$PROGRAM" mirror db new --ack payroll > /dev/null
+rowfeed snapshot fund --as-of 101 | cmp - valuation
+rowfeed mirror fund new --ack payroll > /dev/null
 cmp copy new
-[ "$("$PROGRAM" trim db 104)" = "trimmed through 102" ]
-[ "$(cat db/decoder/feed* | wc -c)" -le 100 ]
+[ "$(rowfeed trim fund 104)" = "trimmed through 102" ]
+[ "$(cat fund/decoder/feed* | wc -c)" -le 100 ]

@@ -5,16 +5,13 @@ import os
 import pathlib
 import subprocess
 
+import readme
+
 PROGRAM = os.environ["PROGRAM"]
-README = (pathlib.Path(__file__).parent.parent / "README.md").read_text()
 
 
 def rowfeed(*arguments, script=""):
     return subprocess.run([PROGRAM, *arguments], input=script, check=True, capture_output=True, text=True).stdout
-
-
-def recipe(heading):
-    return README.split(heading)[1].split("```sh\n")[1].split("```")[0]
 
 
 def paste(commands, setup):
@@ -22,7 +19,7 @@ def paste(commands, setup):
 
 
 REAL = 'rowfeed() { "$PROGRAM" "$@"; }'
-START = recipe("**To start a consumer,**")
+START = readme.example("**To start a consumer,**")
 NOBODY = "trimmed through 0\n"
 
 rowfeed("init", "fund")
@@ -43,8 +40,7 @@ load() { echo load >> steps; }
 """
 
 # Whichever call of any recipe fails, nothing comes after it, and the recipe fails too.
-section = README.split("\n## Consuming the feed\n")[1].split("\n## ")[0]
-recipes = [block.split("```")[0] for block in section.split("```sh\n")[1:]]
+recipes = readme.recipes_in("Consuming the feed")
 assert len(recipes) >= 2
 for commands in recipes:
     for broken in itertools.count(1):

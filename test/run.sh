@@ -3,6 +3,7 @@
 set -eu
 
 rowfeed() { "$PROGRAM" "$@"; }
+example() { python3 "$(dirname "$0")/readme.py" "$@"; }
 
 expect_exit() {
   expected_code=$1
@@ -15,38 +16,9 @@ expect_exit() {
   fi
 }
 
-{
-  rowfeed init fund
-  rowfeed run fund <<'END'
-put m1 Ann,41000
-move m1
-begin
-delete m1
-rollback
-begin
-put m1 Ann,43500
-put m2 Bo,38000
-commit
-END
-  rowfeed decode fund
-  rowfeed feed fund
-  rowfeed mirror fund members.txt
-  cat members.txt
-} > out
-
-diff - out <<'END'
-committed 1
-committed 2
-rolled back
-committed 3
-decoded through 3
-{"transaction":1,"changes":[{"op":"insert","key":"m1","before":null,"after":"Ann,41000"}]}
-{"transaction":3,"changes":[{"op":"update","key":"m1","before":"Ann,41000","after":"Ann,43500"},{"op":"insert","key":"m2","before":null,"after":"Bo,38000"}]}
-copied through 3
-through 3
-m1 Ann,43500
-m2 Bo,38000
-END
+example "## An example" sh > commands
+. ./commands > out
+example "## An example" text | diff - out
 
 expect_exit 1 rowfeed get fund m3
 printf 'put m3 \377\n' | expect_exit 1 rowfeed run fund
