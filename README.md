@@ -1,10 +1,20 @@
 # rowfeed
 
-A small table store whose log holds only byte changes to pages, and a decoder that turns that log
-back into row inserts, updates and deletions. A row that only moved makes no event, and neither does
-rolled-back work. Build it with `stet build -o rowfeed`, and put that on your PATH.
+A pension fund's calculation team needs to know which member records have changed, so that it can
+keep a copy of them up to date without reading them all again. But the store that holds the records
+only logs which bytes of its pages changed. That log is no use to them as it is, since a row may span
+pages, and its bytes also change when it's merely moved, or when work is later rolled back.
+
+rowfeed is that small store, along with a decoder that turns its log back into row inserts, updates
+and deletions. The result is a feed that shows each changed row before and after, and that the team
+can read from wherever it left off.
+
+Build it with `stet build -o rowfeed`, and put that file on your PATH.
 
 ## An example
+
+This makes a store in a new folder named `fund`, and changes some members. It then decodes the log,
+prints the feed, and applies the feed to a plain copy of the table.
 
 ```sh
 rowfeed init fund
@@ -25,8 +35,7 @@ rowfeed mirror fund members.txt
 cat members.txt
 ```
 
-`feed` prints a line for each transaction that changed a row. Every commit takes the next number, so
-the feed's numbers have gaps. Transaction 2 only moved a row.
+It prints this:
 
 ```text
 committed 1
@@ -41,6 +50,26 @@ through 3
 m1 Ann,43500
 m2 Bo,38000
 ```
+
+The two lines of JSON are the feed, which has a line for each transaction that changed a row. Every
+commit takes the next number, so the feed's numbers have gaps. Transaction 2 has no line because it
+only moved a row, and the deletion has none because it was rolled back.
+
+In daily use, you'd leave `rowfeed decode fund --follow` running, and each program that needs the
+changes would call `feed` or `mirror`.
+
+## Terms
+
+- A **row** is a key and a value. The store keeps its rows in **pages**, which all have one size.
+- The **log** records the changes to those pages. It's kept in numbered files called **segments**, so
+  that old ones can be removed.
+- The **bookmark** is the decoder's saved place in the log. It goes on from there when it's run again.
+- A **consumer** is any program that reads the feed. It may give the store a name, and
+  **acknowledge** under that name how far it has got.
+- A **mark** is a checksum of the whole table as of one transaction. A consumer saves it, and hands it
+  back when it resumes, to check that its copy still matches the store.
+- A **snapshot** is the whole table as of one transaction, which a new consumer can start from.
+- A **trim** discards old lines of the feed that no named consumer still needs.
 
 ## Commands
 
@@ -72,15 +101,21 @@ The exit code is 1 for a mistake in the input, a missing row or consumer, a refu
 transaction that's trimmed or not yet decoded. It's 2 for a wrong command line, 3 if a file can't be
 used, and 4 if one is damaged.
 
-## Consuming the feed
+## Marks
 
-With `--marks` or `--mark`, each line of `feed` ends with a `mark` of 16 hexadecimal digits, which is
-a checksum of the whole table after that transaction, and depends on those rows alone. The empty
-table's is 0000000000000000.
+With `--marks` or `--mark`, each line of `feed` ends with the table's mark after that transaction. A
+mark has 16 hexadecimal digits, and depends on the rows alone. The empty table's is 0000000000000000.
+For example, this resumes after the first transaction of the store above:
 
-```json
-{"transaction":1,"changes":[{"op":"insert","key":"a","before":null,"after":"1"}],"mark":"fdbaac19ed354597"}
+```sh
+rowfeed feed fund --after 1 --mark f292bfdf743ba4dd
 ```
+
+```text
+{"transaction":3,"changes":[{"op":"update","key":"m1","before":"Ann,41000","after":"Ann,43500"},{"op":"insert","key":"m2","before":null,"after":"Bo,38000"}],"mark":"cef9787b71a48720"}
+```
+
+## Consuming the feed
 
 **To start a consumer,** load a snapshot, and acknowledge the number and mark on its first line under
 a name of its own. That's 1 to 64 ASCII letters, digits, `-` or `_`, beginning with a letter. If the
@@ -102,8 +137,8 @@ whole one and has a mark that's accepted, so only its exit code can tell you.
 `mark` together with what you did with it. Ignore a last line that has no newline.
 
 **To take a portion at a time,** add `--limit K`, where K is a whole number from 1 on, and ask again
-until `feed` succeeds with nothing to print. A portion is as many whole lines as have at most K
-inserts, updates and deletions in all, so a short one needn't be the last. A transaction is never
+until `feed` succeeds with nothing to print. A portion ends before the first line that would take it
+past K inserts, updates and deletions, so a short one needn't be the last. A transaction is never
 split: **if the next one alone has more than K changes, it's printed whole,** as a portion by itself.
 To keep every portion within K, commit a large update as several transactions.
 
@@ -145,7 +180,7 @@ run beside `run` and `decode --follow`, but first restart any that an earlier bu
 From then on, `feed`, `snapshot`, `ack` and `mirror` refuse a number or a copy from before T as
 "trimmed", and so does plain `feed`. Everything from T on is as it was. So give every consumer a name
 before the first trim. To keep the table as of a valuation, acknowledge its transaction under a name
-too. If the record of consumers is damaged or lost, `trim` exits with 4 and discards nothing.
+too.
 
 ## Restoring a store
 
@@ -176,25 +211,26 @@ running goes on with the store that it began with, or exits with 3. So restart `
 
 ## How it works
 
-- **The store** (`heap`, `store`) cuts rows into fragments in slotted pages. It logs the bytes that
-  differ, and whether each transaction was committed or rolled back. No record says what a row is.
-- **The decoder** (`decoder`, `row_diff`) replays that log on its own page images. At a commit, it
-  reassembles the rows whose cells differ, before and after, and compares them by key.
+The names in parentheses are modules in src/. NOTES.md has the rules that must always hold.
+
+- **The store** (`heap`, `store`) cuts rows into fragments in pages. It logs the bytes that differ,
+  and whether each transaction was committed or rolled back. No record says what a row is.
+- **The decoder** (`decoder`, `row_diff`) replays that log on its own copy of the pages. At a commit,
+  it reassembles the rows whose fragments differ, before and after, and compares them by key.
 - **The feed** (`feed`) is synced first, and then published by saving the bookmark. Readers stop at
   the bookmark, so a kill between the two steps shows nothing twice.
-- **Signposts** (`signposts`) are about 32 KB apart in the feed, and each has the mark at that point.
-  A reader searches them from the bookmark, and only walks back from the nearest one.
+- **Signposts** (`signposts`) are places in the feed, about 32 KB apart, whose transaction and mark are
+  saved. They let a reader find its place without reading the lines that are far from it.
 - **The last commit** (`last_commit`) is also noted outside the log, so that a log that has lost its
-  end is reported, and isn't taken for one that a crash tore. If the log goes beyond that note, its
-  last segment is saved again before anything is built on it, in case a sync of it failed.
-- **Readers** take no lock on log that the note covers. For the rest they do, but a writer that has to
-  wait for them keeps new ones out meanwhile.
-- **Log is discarded** (`retention`) once the store's and the decoder's page files are both past it.
-- **A trim** (`trim`) copies the lines that it keeps to a new file, and renames that over the feed. A
-  reader keeps the file that it opened, and the decoder only waits for the last of the copying. Trims
-  take turns with changes to the record of consumers (`roster`).
+  end is reported, and isn't taken for one that a crash tore. Readers take no lock on log that this
+  note covers, and `log/locking` explains the rest of the locking.
+- **A page file** (`page_file`) saves all the pages as of one point in the log. The store and the
+  decoder each have one, and log is discarded (`retention`) once both are past it.
+- **A trim** (`trim`) copies the lines that it keeps to a new file, and renames that over the feed.
+  Trims take turns with changes to the record of consumers (`roster`).
 - **A snapshot** (`snapshot`) needs no copy of its own. It's the decoder's page file, with the log
   replayed up to the bookmark, and the feed's later changes undone.
+- **Every file** (`layout`) is made of checksummed frames (`frames`, `labels`), so that damage shows.
 
 The store and the decoder load their pages into memory at each start. A transaction has to fit there
 too, along with a segment of log and as much again of the feed. With a million rows (180 MB),
@@ -202,126 +238,76 @@ loading them takes about 1.5 s, decoding that takes about 1 s and 800 MB, and op
 takes about 0.4 s. A snapshot takes about 1.2 s and 500 MB, and 1 s more for each gigabyte of feed
 after it. A trim takes about 5 s for each gigabyte that it keeps.
 
-## What's proved
+## What's proved, and what's only tested
 
-Each of these is about one step, and none says that the step can't panic. That they add up across
-restarts, crashes and other processes is only tested.
+None of SPEC.md's promises is proved from end to end. The proofs are about single steps, and don't
+say that a step can't panic. That the steps add up, across restarts, crashes and other processes, is
+only tested. `stet prove --list-claims` lists every claim.
 
-**Commits**
-- `committed N` is printed only after a record that says "commit N" has been written at the
-  writer's place in the log, and synced. N is one more than the commit before.
-- That record reads back as it was written, and replaying it gives exactly the pages that the table
-  was reading. Finding the records in the log's files, and where they end, is only tested.
-- A commit makes the working pages the committed ones. No other record changes those, and a
-  rollback leaves nothing behind in the pages. A writer never starts inside an earlier writer's
-  transaction.
-- The store only commits at `commit`, or after a statement that's outside a transaction. Reading the
-  statements, and remembering from line to line that a transaction is open, are only tested.
-- A line with no newline never puts, deletes or moves a row. Finding the newline is only tested.
-- A reader only reads log that the writer has noted as synced, or else it holds that segment's lock
-  while it reads, and syncs what it found. Loading the note, and that the lock keeps a writer out, are
-  only tested.
-- Before a writer starts, or the bookmark moves, it's checked that the log was noted as synced that
-  far, or else a segment is asked to be saved again. That the right one is then saved is only tested.
+### SPEC.md's promises
 
-**Rows**
-- Tidying a page keeps every cell in its slot with the same bytes. Making, filling or freeing a cell
-  leaves the others alone. That's for a well-formed page, which a blank one is and each of those
-  edits keeps. That `put`, `delete` and `move` make the right edits is only tested.
-- If the pages hold one table before a transaction and another after it, there's exactly one event,
-  with the right values, for each row that differs, and none for any other. So a row that only moved
-  makes no event. That the store's pages hold the table that they should, with no key twice, is
-  only tested.
-- Applying those events to the old table succeeds, and gives exactly the new one.
+**Applying the feed to a plain copy gives exactly the committed table.** It's proved that replaying a
+log record gives exactly the pages that the store had. It's also proved that, if the pages hold one
+table before a transaction and another after it, the decoder finds exactly the rows that differ, and
+that applying those events to the old table gives the new one. That `put`, `delete` and `move` leave
+the right table in the pages is only tested. So are finding the records in the log's files, reading
+the feed back, its JSON and `mirror`'s file.
 
-**The feed**
-- For every commit that the bookmark passes, the decoder compares the rows. The batches that it
-  writes have just the commits that changed one, each once, in order and under its own number.
-- They go where the published feed ends, and are synced before their bookmark is saved. Without their
-  last transaction, their rows take fewer bytes than a segment of log. Each has one transaction, or
-  rows within the size set for a batch. Measuring them is only tested.
-- The decoder starts from the bookmark that it read, and goes on from the one that it saved. Each
-  one that it saves is further on in the log, and its transaction and feed size are no lower.
-- Reading the feed back, `--after`, what the signposts say, the JSON and `mirror`'s file are only
-  tested.
+**A row that only moved produces no event.** This is proved for a row that the pages hold with the
+same value before and after, wherever it is and however it's cut up. Tidying a well-formed page is
+proved to keep every fragment as it was. That `move` writes the same row back is only tested.
 
-**Marks**
-- The table's checksum depends on its rows alone. Adding a transaction's events to it gives the next
-  table's, and taking them off gives the one before.
-- With `--mark`, `feed` prints a line or succeeds only if that's the mark that it worked out for
-  `--after`. It calls a mark wrong only if it worked out another, or the feed doesn't reach that far.
-  That it works the mark out from the right transactions, and prints the right ones, is only tested.
+**Neither does rolled-back work.** It's proved that only a commit changes the committed pages, that a
+rollback leaves nothing behind in the pages, and that a writer never starts inside an earlier one's
+transaction. Reading a script, and remembering from line to line that a transaction is open, are only
+tested.
 
-**Portions**
-- The lines that `feed --limit K` picks have at most K changes in all, or else there's just one.
-  Once it has left a line out, it picks no later one.
-- The limit only stops the reading once a line has been picked, and the portion has reached K changes
-  or would with the next line.
-- Printing the lines that were picked, and reading K, are only tested. So it isn't proved that an
-  empty portion means you're up to date, or that the portions add up to the whole feed.
+**Kills never repeat or skip a transaction.** It's proved that the decoder compares the rows at every
+commit that its bookmark passes. It adds the ones that changed a row to the feed once and in order,
+and syncs them before it saves the bookmark, which only moves forward. That this survives a kill is
+only tested, with a simulated kill, power cut or disk error at each file operation, and with real
+kills.
 
-**Snapshots, consumers and trims**
-- Undoing a transaction's events gives exactly the table before it. That a snapshot undoes the right
-  transactions is only tested.
-- A trim never cuts the feed at a line above its N, or above any consumer's number in the record that
-  it read. Nothing else trims.
-- Once a store has a record of consumers, one that's missing or can't be read is never taken for an
-  empty one.
-- The batch that's cut keeps just its later lines. That the cut is in the right batch, that the rest
-  is copied whole, and that a trim discards all that it may, are only tested.
-- An `ack` succeeds only if its mark is the one worked out for its number, and that number has been
-  saved. It first takes the lock that trims take, and checks that the feed isn't trimmed past that
-  number. That the lock keeps a trim out is only tested.
-- Neither `ack` nor `forget` changes another consumer.
-- `feed` prints a line or succeeds only if the feed that it opened says it isn't trimmed past
-  `--after`. Saving and reading back how far that is are only tested.
-- `mirror` acknowledges nothing until its copy has been saved. The number and mark are only tested.
+**Log that the decoder still needs is never discarded.** It's proved that a segment is removed only if
+it's before the positions just read from both the store's and the decoder's page file, and that the
+decoder never saves its page file beyond its bookmark. The files' names, and the pages in them, are
+only tested.
 
-**Staying with one store**
-- Once a command has opened its store, it reaches files only through an open folder or file, and never
-  by a path. `mirror`'s own copy is the exception, and that it stops after a switch is only tested.
+### Other rules
 
-**Discarding log**
-- Only the decoder saves the decoder's page file, and never with a position beyond its bookmark. A
-  segment is removed only if it's before the positions just read from both the store's and the
-  decoder's page file. The files' names, and the pages in them, are only tested.
+- **Commits.** It's proved that `committed N` is printed only after that commit has been written to
+  the log and synced, and that a line with no newline never puts, deletes or moves a row. Finding the
+  newline is only tested.
+- **Marks.** It's proved that a table's mark depends on its rows alone, and that `feed --mark` and
+  `ack` succeed only with the mark that they worked out for their number. That they work it out from
+  the right transactions is only tested.
+- **Portions.** It's proved that the lines that `feed --limit K` picks have at most K changes in all,
+  or else there's just one, and that once a line hasn't fitted, it picks no later one. Reading and
+  printing them are only tested, so it isn't proved that the portions add up to the feed, or that an
+  empty one means that you're up to date.
+- **Snapshots.** It's proved that undoing a transaction's events gives the table before it. That a
+  snapshot undoes the right transactions is only tested.
+- **Trims.** It's proved that a trim never asks to cut the feed above its N, or above any consumer's
+  number in the record that it read, and that `mirror` acknowledges nothing until its copy is saved.
+  Making the cut in the right place, and copying the rest whole, are only tested.
+- **Switched stores.** It's proved that a command that has opened its store reaches files only through
+  an open folder or file, apart from `mirror`'s copy. What happens after a switch is only tested.
 
-## What's only tested
+### What else is only tested
 
-- The table, the feed and the plain copy agree with a simple model, on generated work.
-- A consumer that resumes with its mark is refused if its table wasn't the store's, and otherwise ends
-  up with the decoded table. That's tried on generated work before and after a restore.
-- A portion is what a model cuts from the whole feed, and a number or mark is refused in the same way
-  with a limit as without. A consumer that asks until it gets nothing ends up with the decoded table,
-  with commits and trims between its portions.
-- A portion or an `ack` reads no line that's far beyond it. From any number, the signposts lead to a
-  model's lines and marks, after trims and in a feed that began without them.
-- A script that's cut at any byte has just its whole statements carried out.
-- No transaction is lost, repeated or skipped. That's tried with a simulated kill, power cut or disk
-  error at each file operation, with a kill and then a failed sync, with several commands at once,
-  and with real kills.
-- The locks. A writer, a decoder, a mirror and a reader are each held up at every file operation
-  while others overtake them, and a reader is held up at each while a writer adds a record whose
-  sync then fails.
-- A crowd of readers doesn't hold up a writer, a decoder or a trim, even after a crash, and a busy
-  writer doesn't hold up a reader.
-- A changed byte, a cut file or a lost segment is either reported or makes no difference, whether or
-  not the log has been decoded. So is a file from another store, or a page from an earlier save.
-  NOTES.md has the cases that aren't covered.
-- Snapshots, acks and trims agree with a model, and with a twin store that's never trimmed.
-- A `trim`, `ack` or `forget` happens wholly or not at all, with a kill, power cut or disk error at
-  each file operation. Trims, acks, decoders and readers are held up at each while others overtake
-  them, and trims are killed for real beside a writer and a decoder.
-- A command whose store is switched for another, at each of its file operations, leaves the other one
-  alone. It does just what it would have done, or nothing.
-- This page's recipes for consumers stop and fail, whichever of their calls of `rowfeed` fails.
-- A store that the first build wrote still works, and can be trimmed.
+- The table, the feed, copies, marks, portions, snapshots and trims agree with simple models on
+  generated work, and so do consumers that resume after a restore.
+- The locks keep commands apart. Writers, decoders, mirrors, trims and readers are held up at every
+  file operation while others overtake them, and a crowd of readers doesn't hold up a writer.
+- A `trim`, `ack` or `forget` happens wholly or not at all, whatever fails.
+- A changed byte, a cut file, a lost segment or a file from another store is either reported or makes
+  no difference. NOTES.md has the cases that aren't covered.
+- Stores that earlier builds wrote still work.
+- The examples on this page run as they're shown, and its recipes stop if a call of `rowfeed` fails.
 
-## What's checked at run time
+### What's checked as it runs
 
-Checksums, the order of commits and the shape of each row. Also that the log reaches the last commit
-that was noted, and that the log and the decoder's page file agree with the bookmark. `mirror`
-checks its whole copy against a checksum of the table, which the bookmark carries, and `feed`
-checks a consumer's mark against the same, or the one in the next signpost. If it prints marks as far
-as the feed's end, it checks the last against the bookmark's. `snapshot` checks the decoded table
-against that too, and then that each change that it undoes left the row that it finds.
+The program checks the checksums of what it reads, the order of commits and the shape of each row. It
+checks that the log reaches the last commit that was noted, and agrees with the bookmark. `mirror` and
+`snapshot` check their whole table against the decoded table's mark, and so does a `feed` that prints
+marks as far as the end.

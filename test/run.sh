@@ -1,5 +1,5 @@
 #!/bin/sh
-# Runs README.md's example through the built program, $PROGRAM, and checks each exit code.
+# Runs README.md's examples through the built program, $PROGRAM, and checks each exit code.
 set -eu
 
 rowfeed() { "$PROGRAM" "$@"; }
@@ -16,9 +16,11 @@ expect_exit() {
   fi
 }
 
-example "## An example" sh > commands
-. ./commands > out
-example "## An example" text | diff - out
+for heading in "## An example" "## Marks"; do
+  example "$heading" sh > commands
+  . ./commands > out
+  example "$heading" text | diff - out
+done
 
 expect_exit 1 rowfeed get fund m3
 printf 'put m3 \377\n' | expect_exit 1 rowfeed run fund
